@@ -1,0 +1,123 @@
+// The syntax of an EPANET .inp file: sections of lines, each with fields and perhaps a comment.
+
+// The sections that can name a node or a link, and those known not to.
+pub type Section =
+  | junctions
+  | reservoirs
+  | tanks
+  | pipes
+  | pumps
+  | valves
+  | demands
+  | emitters
+  | leakage
+  | status
+  | roughness
+  | controls
+  | rules
+  | quality
+  | sources
+  | reactions
+  | mixing
+  | energy
+  | tags
+  | coordinates
+  | vertices
+  | labels
+  | backdrop
+  | title
+  | patterns
+  | curves
+  | times
+  | report
+  | options
+  | end      // [END], and whatever follows it
+  | unknown  // any other heading, and whatever comes before the first
+
+pub data Line {
+  number: Int,
+  section: Section,
+  is_heading: Bool,
+  text: Str,          // the whole line, without its ending
+  fields: List<Str>,  // without quotes, and empty for a heading
+  comment: Str,       // what follows the first semicolon, trimmed
+}
+
+// A mistake in the model.
+pub data Invalid { line: Int, message: Text }
+
+const blanks = ascii_set(" \t\r")
+
+pub fn split_lines(text: Str) -> List<Line> {
+  var lines = List<Line>(), section = Section.unknown
+  for index, line in text.lines() {
+    (content, comment) = line.cut(';')
+    fields = split_fields(content)
+    is_heading = section != :end and content.trim_start().starts_with("[")
+    if is_heading { section = section_named(fields[0]) }
+    lines.push(Line {
+      number: index + 1,
+      section,
+      is_heading,
+      text: line,
+      fields: if is_heading { [] } else { fields },
+      comment: (comment else "").trim(),
+    })
+  }
+
+  lines
+}
+
+fn section_named(heading: Str) -> Section {
+  (name, _) = heading.trim_prefix("[").cut(']')
+  Section.from_name(name.lower_ascii()) else :unknown
+}
+
+// Splits at blanks, except between double quotes.
+fn split_fields(content: Str) -> List<Str> {
+  var fields = List<Str>(), rest = content.trim_start()
+  while not rest.is_empty() {
+    if rest.strip_prefix("\"") is some(quoted) {
+      (field, after) = quoted.cut('"')
+      fields.push(field)
+      rest = (after else "").trim_start()
+    } else {
+      end = rest.find_in(blanks) else rest.size
+      fields.push(rest[..end])
+      rest = rest[end..].trim_start()
+    }
+  }
+
+  fields
+}
+
+pub fn Line.invalid(self, take message: Text) -> Invalid { Invalid { line: @number, message } }
+
+// Returns a field that has to be there. `what` names it in the failure.
+pub fn Line.field(self, at: Int, what: Str) -> Str {
+  from self
+
+  @fields.get(at) else fail @invalid("the {what} is missing")
+}
+
+pub fn Line.float(self, at: Int, what: Str) -> F64 {
+  field = @field(at, what)
+  field.to_float() else fail @invalid("the {what} isn't a number: {field}")
+}
+
+// Like EPANET, this ignores case, and accepts any word that begins with the keyword.
+pub fn Line.has_keyword(self, at: Int, keyword: Str) -> Bool {
+  @fields.get(at) is some(field) and field.upper_ascii().starts_with(keyword)
+}
+
+// Lays out a line that `split_lines` reads back as these fields and this comment.
+pub fn format_line(fields: [Text], comment: Str = "") -> Text {
+  var line = ""
+  for field in fields {
+    needs_quotes = field.is_empty() or field.starts_with("[") or field.find_in(blanks) is not none
+    cell = if needs_quotes { "\"{field}\"" } else { field }
+    line.add(" {cell.pad_end(15)}")
+  }
+
+  if comment.is_empty() { line.trim_end() } else { "{line} ;{comment}" }
+}
