@@ -110,6 +110,10 @@ pub fn Line.has_keyword(self, at: Int, keyword: Str) -> Bool {
   @fields.get(at) is some(field) and field.upper_ascii().starts_with(keyword)
 }
 
+pub fn Line.has_any_keyword(self, at: Int, keywords: [Str]) -> Bool {
+  keywords.any(keyword => @has_keyword(at, keyword))
+}
+
 // Lays out a line that `split_lines` reads back as these fields and this comment.
 pub fn format_line(fields: [Text], comment: Str = "") -> Text {
   var line = ""

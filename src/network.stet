@@ -3,7 +3,12 @@ import ./inp { Line }
 
 pub type NodeKind = junction | reservoir | tank
 
-pub data Node { id: Text, kind: NodeKind }
+pub data Node {
+  id: Text,
+  kind: NodeKind,
+  is_kept: Bool = false,           // It has to stay.
+  has_fixed_demand: Bool = false,  // It has to stay, and can't take another junction's demand.
+}
 
 // These are in the model's own units.
 pub data Pipe { length: F64, diameter: F64, roughness: F64, minor_loss: F64 = 0.0 }
@@ -109,6 +114,4 @@ fn Network.add_pipe(edit self, line: Line) {
   @add_link(line, :pipe(Pipe { length, diameter, roughness, minor_loss }), is_kept: is_valve)
 }
 
-fn is_status(line: Line, at: Int) -> Bool {
-  line.has_keyword(at, "OPEN") or line.has_keyword(at, "CLOSED") or line.has_keyword(at, "CV")
-}
+fn is_status(line: Line, at: Int) -> Bool { line.has_any_keyword(at, ["OPEN", "CLOSED", "CV"]) }

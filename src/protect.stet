@@ -1,0 +1,121 @@
+// Marks the nodes and links that the rest of the model depends on, so that they're kept.
+import ./inp { Line }
+import ./network { Network }
+
+pub fn mark_dependencies(edit network: Network, lines: [Line]) {
+  for line in lines {
+    if line.fields.is_empty() { continue }
+    match line.section {
+      :controls => mark_control(edit network, line)
+      :rules => mark_rule_clause(edit network, line)
+      :status => mark_status(edit network, line)
+      :sources => keep_node(edit network, line, 0)
+      :emitters => if line.float(1, "emitter coefficient") != 0.0 {
+        keep_node(edit network, line, 0)
+      }
+      :leakage => if line.float(1, "leak area") != 0.0 or line.float(2, "leak expansion") != 0.0 {
+        keep_link(edit network, line, 0)
+      }
+      :report => mark_report(edit network, line)
+      :options => if line.has_keyword(0, "QUAL") and line.has_keyword(1, "TRACE") {
+        keep_node(edit network, line, 2)
+      }
+
+      // There's no telling how to update such a section, so nothing that it might name is removed.
+      :unknown => for word in line.fields { _ = keep_named(edit network, word) }
+
+      // These lines can go along with what they describe.
+      :junctions | :pipes | :demands | :roughness | :quality | :reactions => {}
+      :tags | :coordinates | :vertices | :labels => {}
+
+      // These name nothing that could be removed.
+      :reservoirs | :tanks | :pumps | :valves | :energy | :mixing => {}
+      :title | :patterns | :curves | :times | :backdrop | :end => {}
+    }
+  }
+}
+
+// Keeps the node and the link with this name, and returns whether there is either.
+pub fn keep_named(edit network: Network, id: Str) -> Bool {
+  if network.node_by_id.get(id) is some(node) { network.nodes[node].is_kept = true }
+  if network.link_by_id.get(id) is some(link) { network.links[link].is_kept = true }
+  network.node_by_id.has(id) or network.link_by_id.has(id)
+}
+
+fn keep_node(edit network: Network, line: Line, at: Int) {
+  node = network.node_in(line, at)
+  network.nodes[node].is_kept = true
+}
+
+fn keep_link(edit network: Network, line: Line, at: Int) {
+  link = network.link_in(line, at)
+  network.links[link].is_kept = true
+}
+
+// LINK id setting IF NODE id ABOVE|BELOW value, or LINK id setting AT TIME|CLOCKTIME time.
+fn mark_control(edit network: Network, line: Line) {
+  keep_link(edit network, line, 1)
+  if not line.has_any_keyword(4, ["TIME", "CLOCKTIME"]) { keep_node(edit network, line, 5) }
+}
+
+// A clause such as IF TANK 1 LEVEL ABOVE 4, or THEN PIPE 12 STATUS IS CLOSED.
+fn mark_rule_clause(edit network: Network, line: Line) {
+  if line.has_any_keyword(0, ["RULE", "PRIORITY", "DISABLED", "ENABLED"]) { return }
+  if not line.has_any_keyword(0, ["IF", "AND", "OR", "THEN", "ELSE"]) {
+    fail line.invalid("a rule's clause can't begin with {line.fields[0]}")
+  }
+
+  if line.has_any_keyword(1, ["NODE", "JUNC", "RESER", "TANK"]) {
+    node = network.node_in(line, 2)
+    network.nodes[node].is_kept = true
+
+    // With a neighbour's demand added, the rule would fire at different times.
+    if line.has_keyword(3, "DEMA") { network.nodes[node].has_fixed_demand = true }
+  } else if line.has_any_keyword(1, ["LINK", "PIPE", "PUMP", "VALVE"]) {
+    keep_link(edit network, line, 2)
+  } else if not line.has_keyword(1, "SYST") {
+    fail line.invalid("a rule's clause has to be about a node, a link or the system")
+  }
+}
+
+// A link and its status, or the first and last of a range of links and their status.
+fn mark_status(edit network: Network, line: Line) {
+  if line.fields.size < 3 {
+    link = network.link_in(line, 0)
+    if not line.has_keyword(1, "OPEN") { network.links[link].is_kept = true }
+  } else {
+    for edit link in network.links {
+      if is_in_range(link.id, line.fields[0], line.fields[1]) { link.is_kept = true }
+    }
+  }
+}
+
+// EPANET compares names by the numbers that they begin with if both bounds have one, and otherwise
+// as text.
+fn is_in_range(id: Str, first: Str, last: Str) -> Bool {
+  if leading_number(first) is some(low) and leading_number(last) is some(high) {
+    leading_number(id) is some(number) and low <= number <= high
+  } else {
+    first <= id <= last
+  }
+}
+
+const digits = ascii_set("0123456789")
+
+fn leading_number(id: Str) -> Int? {
+  number = try id[..id.skip(0, digits)].to_int()
+  if number > 0 { number } else { none }
+}
+
+// NODES or LINKS, and then ALL, NONE or a list of names.
+fn mark_report(edit network: Network, line: Line) {
+  for id in line.fields[1..] {
+    if line.has_keyword(0, "NODE") and network.node_by_id.get(id) is some(node) {
+      network.nodes[node].is_kept = true
+    }
+
+    if line.has_keyword(0, "LINK") and network.link_by_id.get(id) is some(link) {
+      network.links[link].is_kept = true
+    }
+  }
+}
