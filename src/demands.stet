@@ -1,0 +1,98 @@
+// Customer demands. They're never floats, so adding them up loses no digit.
+import big
+import decimal
+import ./inp { Line }
+import ./network { Network }
+
+pub data Demand {
+  junction: Size,
+  pattern: Text,        // empty for the model's default pattern
+  category: Text,       // empty for none
+  amount: big.Integer,  // in units of the last of the model's decimal places
+}
+
+// A demand of zero has no entry. `places` is the most decimal places that any demand is given to.
+pub data Demands { entries: List<Demand>, places: Size }
+
+data Written { junction: Size, pattern: Text, category: Text, number: decimal.Unbounded }
+
+// This is beyond any float that a modelling program could print. Without it, a short number such as
+// 1e-999999999 would fill the memory.
+const max_digits = 400
+
+pub fn Demands.from_lines(lines: [Line], network: Network) -> Demands {
+  var written = List<Written>(), is_listed = List.filled(network.nodes.size, false)
+  for line in lines {
+    if not is_demand_line(line) { continue }
+    demand = read_demand(line, network, at: 1)
+    is_listed[demand.junction] = true
+    written.push(demand)
+  }
+
+  // As in EPANET, a junction's lines in [DEMANDS] replace the demand on its own line.
+  for line in lines {
+    if line.section != :junctions or line.fields.size < 3 { continue }
+    demand = read_demand(line, network, at: 2)
+    if not is_listed[demand.junction] { written.push(demand) }
+  }
+
+  written.retain(demand => demand.number != decimal.Unbounded.of_int(0))
+  places = written.map(demand => demand.number.size().1).max() else 0
+  entries = written.map(demand => Demand {
+    junction: demand.junction,
+    pattern: demand.pattern,
+    category: demand.category,
+    amount: in_units(demand.number, places),
+  })
+
+  Demands { entries, places }
+}
+
+// [DEMANDS] may also hold a multiplier for the whole model.
+pub fn is_demand_line(line: Line) -> Bool {
+  line.section == :demands and not line.fields.is_empty() and not line.has_keyword(0, "MULTIPLY")
+}
+
+// The junction comes first, the amount is at `at`, and the pattern follows it.
+fn read_demand(line: Line, network: Network, at: Int) -> Written {
+  junction = network.node_in(line, 0)
+  if network.nodes[junction].kind != :junction {
+    fail line.invalid("{line.fields[0]} has a demand, but isn't a junction")
+  }
+
+  field = line.field(at, "demand")
+  number =
+    decimal.Unbounded.read(field) else fail line.invalid("the demand isn't a number: {field}")
+  (whole_digits, places) = number.size()
+  if whole_digits > max_digits or places > max_digits {
+    fail line.invalid("the demand has over {max_digits} digits before or after its point")
+  }
+
+  // The category is the comment, or in some programs' files a fourth field.
+  category = if line.section != :demands {
+    ""
+  } else if line.fields.size > 3 {
+    "{line.fields[3..].join(" ")} {line.comment}".trim()
+  } else {
+    line.comment
+  }
+
+  Written { junction, pattern: line.fields.get(at + 1) else "", category, number }
+}
+
+fn in_units(number: decimal.Unbounded, places: Int) -> big.Integer {
+  text = number.text()
+  parts = decimal.split(text) else panic("a number's own text can be split")
+  sign = if number.is_negative { "-" } else { "" }
+  zeros = "0".repeat(places + parts.scale())
+  big.Integer.parse_decimal("{sign}{parts.digits()}{zeros}") else panic("these are a few digits")
+}
+
+// Writes an amount in full, with no exponent and no zeros at the end of its fraction.
+pub fn Demands.format(self, amount: big.Integer) -> Text {
+  digits = amount.abs().decimal().pad_start(@places + 1, '0')
+  point = digits.size - @places
+  sign = if amount.negative { "-" } else { "" }
+  fraction = digits[point..].trim_end_chars("0")
+  if fraction.is_empty() { "{sign}{digits[..point]}" } else { "{sign}{digits[..point]}.{fraction}" }
+}
