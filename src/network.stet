@@ -10,6 +10,11 @@ pub data Node {
   has_fixed_demand: Bool = false,  // It has to stay, and can't take another junction's demand.
 }
 
+// Only a junction can have a demand.
+pub fn Node.can_take_demand(self) -> Bool { @kind == :junction and not @has_fixed_demand }
+
+pub fn Node.can_be_removed(self) -> Bool { @can_take_demand() and not @is_kept }
+
 // These are in the model's own units.
 pub data Pipe { length: F64, diameter: F64, roughness: F64, minor_loss: F64 = 0.0 }
 
@@ -21,6 +26,12 @@ pub data Link {
   to: Size,
   kind: LinkKind,
   is_kept: Bool = false,  // It has to stay exactly as it is.
+}
+
+pub fn Link.can_be_removed(self) -> Bool { @kind is :pipe(_) and not @is_kept }
+
+pub fn Link.other_end(self, node: Size) -> Size {
+  if node == @from { @to } else { @from }
 }
 
 // Nodes and links have separate names, so a junction and a pipe may both be called 12.
