@@ -88,6 +88,58 @@ fn in_units(number: decimal.Unbounded, places: Int) -> big.Integer {
   big.Integer.parse_decimal("{sign}{parts.digits()}{zeros}") else panic("these are a few digits")
 }
 
+// Moves each demand to its junction's home, and adds up those that then share a junction, a
+// pattern and a category.
+pub fn gather(entries: [Demand], home: [Size]) -> List<Demand> {
+  require every demand in entries { demand.junction < home.size }
+
+  // Any set of junctions ends up with just what was sent to it. That includes a single junction.
+  claim every pattern: Text, is_inside: [Bool] {
+    total(result, pattern, is_inside)
+      == entries.sum(demand => share(demand, home[demand.junction], pattern, is_inside))
+  }
+
+  claim every demand in result { home.has(demand.junction) }
+
+  var gathered = List<Demand>(), position = Map<(Size, Text, Text), Size>()
+  for done, demand in entries {
+    invariant every each in gathered { home.has(each.junction) }
+    invariant every key, at in position {
+      at < gathered.size and gathered[at].junction == key.0 and gathered[at].pattern == key.1
+    }
+
+    invariant every pattern: Text, is_inside: [Bool] {
+      total(gathered, pattern, is_inside)
+        == entries[..done].sum(each => share(each, home[each.junction], pattern, is_inside))
+    }
+
+    junction = home[demand.junction]
+    key = (junction, demand.pattern, demand.category)
+    if position.get(key) is some(at) {
+      gathered[at].amount = gathered[at].amount.add(demand.amount)
+    } else {
+      position[key] = gathered.size
+      gathered.push(Demand { ..demand, junction })
+    }
+  }
+
+  gathered
+}
+
+// The demand under one pattern at a set of junctions.
+pub spec fn total(entries: [Demand], pattern: Str, is_inside: [Bool]) -> Int {
+  entries.sum(demand => share(demand, demand.junction, pattern, is_inside))
+}
+
+// What a demand adds to that total if it's at this junction.
+pub spec fn share(demand: Demand, junction: Int, pattern: Str, is_inside: [Bool]) -> Int {
+  if demand.pattern == pattern and is_inside.get(junction) == true {
+    demand.amount.value()
+  } else {
+    0
+  }
+}
+
 // Writes an amount in full, with no exponent and no zeros at the end of its fraction.
 pub fn Demands.format(self, amount: big.Integer) -> Text {
   digits = amount.abs().decimal().pad_start(@places + 1, '0')

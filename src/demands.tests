@@ -60,3 +60,23 @@ test "a bad demand is refused" {
   expect demands_of("[JUNCTIONS]\nA\n[TANKS]\nT\n[DEMANDS]\n{line}") fails Invalid(problem)
     and problem == Invalid { line: 6, message }
 }
+
+fn demand(junction: Size, pattern: Str, category: Str, amount: Int) -> Demand {
+  Demand { junction, pattern, category, amount: big.Integer.from_int(amount) }
+}
+
+test "demands are added up only if they share a home, a pattern and a category" {
+  entries = [
+    demand(0, "day", "", 1),
+    demand(1, "day", "", 2),
+    demand(1, "night", "", 4),
+    demand(1, "day", "school", 8),
+    demand(2, "day", "", 16),
+  ]
+  expect gather(entries, [0, 0, 2]) == [
+    demand(0, "day", "", 3),
+    demand(0, "night", "", 4),
+    demand(0, "day", "school", 8),
+    demand(2, "day", "", 16),
+  ]
+}

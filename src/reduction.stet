@@ -1,0 +1,61 @@
+// What a list of steps does to a model's connections and demands.
+import ./contraction { Contraction, Step }
+import ./demands { Demand }
+import ./network { Link, Node }
+
+pub type Reduction { pub readonly contraction: Contraction, pub readonly demands: List<Demand> }
+
+pub fn reduce(nodes: [Node], links: [Link], before: [Demand], steps: [Step]) -> Reduction {
+  require every demand in before { demand.junction < nodes.size }
+
+  claim contraction.spares_protected(result.contraction, nodes, links)
+  claim contraction.only_closes_gaps(result.contraction, links)
+
+  // Each pattern's total is unchanged in the whole network, and in each part of it that pumps,
+  // valves and protected pipes cut off.
+  claim every pattern: Text, is_inside: [Bool] {
+    if is_zone(is_inside, nodes, links) {
+      demands.total(result.demands, pattern, is_inside) == demands.total(before, pattern, is_inside)
+    }
+  }
+
+  // No demand is left at a junction that's gone.
+  claim every demand in result.demands {
+    result.contraction.home.get(demand.junction) == demand.junction
+  }
+
+  after = contraction.contract(nodes, links, steps)
+  prove every is_inside: [Bool] {
+    if is_zone(is_inside, nodes, links) {
+      every node, target in after.home { is_inside[target] == is_inside[node] }
+    }
+  } by {
+    stays_in_zone(nodes, links, after, is_inside)
+  }
+
+  Reduction { contraction: after, demands: demands.gather(before, after.home) }
+}
+
+// A set of nodes that no ordinary pipe leads out of.
+spec fn is_zone(is_inside: [Bool], nodes: [Node], links: [Link]) -> Bool {
+  is_inside.size == nodes.size and every link in links {
+    if link.kind is :pipe(_) and not link.is_kept {
+      is_inside.get(link.from) == is_inside.get(link.to)
+    }
+  }
+}
+
+proof fn stays_in_zone(nodes: [Node], links: [Link], after: Contraction, is_inside: [Bool]) {
+  require contraction.spares_protected(after, nodes, links)
+  require contraction.only_closes_gaps(after, links)
+
+  claim if is_zone(is_inside, nodes, links) {
+    every node, target in after.home { is_inside[target] == is_inside[node] }
+  }
+
+  if is_zone(is_inside, nodes, links) {
+    spec label = is_inside.map(inside => if inside { 1 } else { 0 })
+    prove contraction.agrees_across(label, links, after.is_link_removed)
+    prove every node, target in after.home { label.get(target) == label.get(node) }
+  }
+}
