@@ -67,6 +67,17 @@ pub fn Network.from_lines(lines: [Line]) -> Network {
   network
 }
 
+// Lists the links that meet at each node.
+pub fn Network.links_at_nodes(self) -> List<List<Size>> {
+  var links_at = List.filled(@nodes.size, List<Size>())
+  for at, link in @links {
+    links_at[link.from].push(at)
+    links_at[link.to].push(at)
+  }
+
+  links_at
+}
+
 // Returns the node that a field names.
 pub fn Network.node_in(self, line: Line, at: Int) -> Size {
   id = line.field(at, "node")

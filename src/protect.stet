@@ -1,4 +1,5 @@
 // Marks the nodes and links that the rest of the model depends on, so that they're kept.
+import ./demands { Demand }
 import ./inp { Line }
 import ./network { Network }
 
@@ -32,6 +33,13 @@ pub fn mark_dependencies(edit network: Network, lines: [Line]) {
       :reservoirs | :tanks | :pumps | :valves | :energy | :mixing => {}
       :title | :patterns | :curves | :times | :backdrop | :end => {}
     }
+  }
+}
+
+// A negative demand is a supply, such as a borehole, and shouldn't be moved or mixed with use.
+pub fn mark_inflows(edit network: Network, entries: [Demand]) {
+  for demand in entries {
+    if demand.amount.negative { network.nodes[demand.junction].has_fixed_demand = true }
   }
 }
 

@@ -1,0 +1,16 @@
+// Everything that's read from a model's text.
+import ./demands { Demands }
+import ./inp { Line }
+import ./network { Network }
+import ./protect
+
+pub data Model { lines: List<Line>, network: Network, demands: Demands }
+
+pub fn Model.parse(text: Str) -> Model {
+  lines = inp.split_lines(text)
+  var network = Network.from_lines(lines)
+  demands = Demands.from_lines(lines, network)
+  protect.mark_dependencies(edit network, lines)
+  protect.mark_inflows(edit network, demands.entries)
+  Model { lines, network, demands }
+}
