@@ -12,7 +12,6 @@ pub type Section =
   | emitters
   | leakage
   | status
-  | roughness
   | controls
   | rules
   | quality

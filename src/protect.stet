@@ -26,7 +26,7 @@ pub fn mark_dependencies(edit network: Network, lines: [Line]) {
       :unknown => for word in line.fields { _ = keep_named(edit network, word) }
 
       // These lines can go along with what they describe.
-      :junctions | :pipes | :demands | :roughness | :quality | :reactions => {}
+      :junctions | :pipes | :demands | :quality | :reactions => {}
       :tags | :coordinates | :vertices | :labels => {}
 
       // These name nothing that could be removed.

@@ -1,0 +1,143 @@
+// Writes the reduced model by editing the original's lines, so that what isn't affected stays as
+// its author wrote it.
+import ./demands
+import ./inp { Line, Section }
+import ./model { Model }
+import ./reduction { Reduction }
+
+type Edit = keep | drop | replace(Text)
+
+// Lines to add before the line at this index.
+data Addition { before: Size, lines: List<Text> }
+
+type Rewriter {
+  model: read Model,
+  reduction: read Reduction,
+  gains_demand: List<Bool>,  // Such a junction gets all of its demands listed anew in [DEMANDS].
+}
+
+pub fn reduced_lines(model: Model, reduction: Reduction) -> List<Text> {
+  var gains_demand = List.filled(model.network.nodes.size, false)
+  for demand in model.demands.entries {
+    home = reduction.contraction.home[demand.junction]
+    if home != demand.junction { gains_demand[home] = true }
+  }
+
+  rewriter = Rewriter { model, reduction, gains_demand }
+  additions = [add_to_section(model.lines, :demands, rewriter.demand_lines())]
+  var lines = List<Text>()
+  for at in 0..=model.lines.size {
+    for addition in additions {
+      if addition.before == at { lines.extend(addition.lines) }
+    }
+
+    line = model.lines.get(at) else break
+    match rewriter.edit_for(line) {
+      :keep => lines.push(line.text)
+      :drop => {}
+      :replace(text) => lines.push(text)
+    }
+  }
+
+  lines
+}
+
+// Adds lines at the end of a section, or in a new one at the end of the model.
+fn add_to_section(old_lines: [Line], section: Section, take lines: List<Text>) -> Addition {
+  last = old_lines.find_last_where(line => line.section == section and not line.text.is_blank())
+  if last is some(at) { return Addition { before: at + 1, lines } }
+
+  before = old_lines.find_where(line => line.section == :end) else old_lines.size
+  if not lines.is_empty() {
+    lines.insert(0, "[{section.name.upper_ascii()}]")
+    lines.push("")
+  }
+
+  Addition { before, lines }
+}
+
+fn Rewriter.edit_for(self, line: Line) -> Edit {
+  if line.fields.is_empty() { return :keep }
+  match line.section {
+    :junctions => @edit_junction(line)
+    :pipes | :leakage | :vertices => drop_if(@names_removed_link(line, 0))
+    :emitters | :coordinates => drop_if(@names_removed_node(line, 0))
+    :demands => drop_if(
+      demands.is_demand_line(line) and (@names_removed_node(line, 0) or @names_gainer(line))
+    )
+    :tags => drop_if(
+      (line.has_keyword(0, "NODE") and @names_removed_node(line, 1))
+        or (line.has_keyword(0, "LINK") and @names_removed_link(line, 1))
+    )
+    :labels => @edit_label(line)
+
+    // With one more field, these give a range of names, whose bounds don't have to exist.
+    :status => drop_if(line.fields.size < 3 and @names_removed_link(line, 0))
+    :quality => drop_if(line.fields.size == 2 and @names_removed_node(line, 0))
+    :reactions => drop_if(
+      line.fields.size == 3
+        and line.has_any_keyword(0, ["BULK", "WALL"])
+        and @names_removed_link(line, 1)
+    )
+
+    // Whatever these name is kept.
+    :reservoirs | :tanks | :pumps | :valves | :controls | :rules | :sources => :keep
+    :energy | :mixing | :report | :options | :unknown => :keep
+    :title | :patterns | :curves | :times | :backdrop | :end => :keep
+  }
+}
+
+fn drop_if(is_gone: Bool) -> Edit {
+  if is_gone { :drop } else { :keep }
+}
+
+fn Rewriter.node_at(self, line: Line, at: Int) -> Size? {
+  @model.network.node_by_id.get(try line.fields.get(at))
+}
+
+fn Rewriter.link_at(self, line: Line, at: Int) -> Size? {
+  @model.network.link_by_id.get(try line.fields.get(at))
+}
+
+fn Rewriter.names_removed_node(self, line: Line, at: Int) -> Bool {
+  @node_at(line, at) is some(node) and @reduction.contraction.is_node_removed(node)
+}
+
+fn Rewriter.names_removed_link(self, line: Line, at: Int) -> Bool {
+  @link_at(line, at) is some(link) and @reduction.contraction.is_link_removed[link]
+}
+
+fn Rewriter.names_gainer(self, line: Line) -> Bool {
+  @node_at(line, 0) is some(node) and @gains_demand[node]
+}
+
+fn Rewriter.home_id(self, node: Size) -> Text {
+  @model.network.nodes[@reduction.contraction.home[node]].id
+}
+
+// EPANET would ignore a demand that was left on the junction's own line, but a person, or another
+// program, might count it twice.
+fn Rewriter.edit_junction(self, line: Line) -> Edit {
+  if @names_gainer(line) and line.fields.size > 2 {
+    :replace(inp.format_line([line.fields[0], line.fields[1], "0"], line.comment))
+  } else {
+    drop_if(@names_removed_node(line, 0))
+  }
+}
+
+// A position, the label's text, and perhaps the node that it's anchored to.
+fn Rewriter.edit_label(self, line: Line) -> Edit {
+  anchor = @node_at(line, 3) else return :keep
+  if not @reduction.contraction.is_node_removed(anchor) { return :keep }
+  fields: List<Text> = [line.fields[0], line.fields[1], line.fields[2], @home_id(anchor)]
+  :replace(inp.format_line(fields, line.comment))
+}
+
+fn Rewriter.demand_lines(self) -> List<Text> {
+  listed = @reduction.demands.filter(demand => @gains_demand[demand.junction])
+  listed.sorted_by(demand => demand.junction).map(demand => {
+    var fields: List<Text> = [@home_id(demand.junction), @model.demands.format(demand.amount)]
+    if not demand.pattern.is_empty() { fields.push(demand.pattern) }
+    inp.format_line(fields, demand.category)
+  })
+}

@@ -1,0 +1,88 @@
+import ./simplify { Settings }
+import ./sketch
+
+// Returns the lines that go, each after a minus, and then those that are new, each after a plus.
+fn changes(links: Str, more: Str) -> List<Text> { changes_to(sketch.model_text(links, more)) }
+
+fn changes_to(text: Str) -> List<Text> {
+  after = simplify.simplify(Model.parse(text), Settings { max_diameter: 100.0 }).lines
+  before: List<Text> = text.lines().map(line => "{line}")
+  gone = before.filter(line => not after.has(line)).map(line => "-{line}")
+  added = after.filter(line => not before.has(line) and not line.is_empty())
+  gone + added.map(line => "+{line.words().list().join(" ")}")
+}
+
+test "every section forgets a trimmed junction and its pipe" {
+  more = """
+    [STATUS]
+    ab Open
+    [EMITTERS]
+    b 0
+    [LEAKAGE]
+    ab 0 0
+    [QUALITY]
+    a 0.1
+    b 0.2
+    b c 0.3
+    [REACTIONS]
+    Order Bulk 1
+    Bulk ab -0.5
+    Wall ab -1
+    Wall Ra -1
+    [TAGS]
+    NODE b house
+    LINK ab uPVC
+    LINK b stray
+    [COORDINATES]
+    b 1 2
+    [VERTICES]
+    ab 3 4
+    [LABELS]
+    5 6 "Old mill" b
+    7 8 "b"
+    """
+  expect changes("R-a a-b", more) == [
+    "-b",
+    "-ab a b 10 50 140",
+    "-ab Open",
+    "-b 0",
+    "-ab 0 0",
+    "-b 0.2",
+    "-Bulk ab -0.5",
+    "-Wall ab -1",
+    "-NODE b house",
+    "-LINK ab uPVC",
+    "-b 1 2",
+    "-ab 3 4",
+    `-5 6 "Old mill" b`,
+    `+5 6 "Old mill" a`,
+  ]
+}
+
+test "demands are added exactly, and those of other junctions are left as written" {
+  more = "[DEMANDS]\nMULTIPLY 2\nb 0.2 day\na 0.1 day\nb 3 day ;school\nb 1e-3\nc 1.50"
+  expect changes("R-a a-b T-c", more) == [
+    "-b", "-ab a b 10 50 140", "-b 0.2 day", "-a 0.1 day", "-b 3 day ;school", "-b 1e-3",
+    "+a 0.3 day", "+a 3 day ;school", "+a 0.001",
+  ]
+}
+
+test "a [DEMANDS] section is added before [END] if it's needed" {
+  text = """
+    [JUNCTIONS]
+    a 12 1 day ;corner
+    b 11 2 night
+    [TANKS]
+    T
+    [PIPES]
+    1 T a 5 50 140
+    2 a b 5 50 140
+    [END]
+    b
+    """
+  lines = simplify.simplify(Model.parse(text), Settings { max_diameter: 100.0 }).lines
+  expect lines.map(line => line.words().list().join(" ")) == [
+    "[JUNCTIONS]", "a 12 0 ;corner", "[TANKS]", "T", "[PIPES]", "1 T a 5 50 140",
+    "[DEMANDS]", "a 1 day", "a 2 night", "", "[END]", "b",
+  ]
+}
