@@ -3,8 +3,9 @@ import ./demands { Demands }
 import ./inp { Line }
 import ./network { Network }
 import ./protect
+import ./units { Units }
 
-pub data Model { lines: List<Line>, network: Network, demands: Demands }
+pub data Model { lines: List<Line>, network: Network, demands: Demands, units: Units }
 
 pub fn Model.parse(text: Str) -> Model {
   lines = inp.split_lines(text)
@@ -12,5 +13,5 @@ pub fn Model.parse(text: Str) -> Model {
   demands = Demands.from_lines(lines, network)
   protect.mark_dependencies(edit network, lines)
   protect.mark_inflows(edit network, demands.entries)
-  Model { lines, network, demands }
+  Model { lines, network, demands, units: Units.from_lines(lines) }
 }

@@ -1,11 +1,16 @@
-import ./simplify { Settings }
+import ./simplify
 import ./sketch
 
-// Returns the lines that go, each after a minus, and then those that are new, each after a plus.
-fn changes(links: Str, more: Str) -> List<Text> { changes_to(sketch.model_text(links, more)) }
+fn reduced(text: Str) -> List<Text> {
+  simplified = simplify.simplify(text, simplify.Settings { max_diameter: 100.0 })
+  output = simplified.model.utf8() else panic("the input was UTF-8")
+  output.lines().map(line => "{line}")
+}
 
-fn changes_to(text: Str) -> List<Text> {
-  after = simplify.simplify(Model.parse(text), Settings { max_diameter: 100.0 }).lines
+// Returns the lines that go, each after a minus, and then those that are new, each after a plus.
+fn changes(links: Str, more: Str) -> List<Text> {
+  text = sketch.model_text(links, more)
+  after = reduced(text)
   before: List<Text> = text.lines().map(line => "{line}")
   gone = before.filter(line => not after.has(line)).map(line => "-{line}")
   added = after.filter(line => not before.has(line) and not line.is_empty())
@@ -80,7 +85,7 @@ test "a [DEMANDS] section is added before [END] if it's needed" {
     [END]
     b
     """
-  lines = simplify.simplify(Model.parse(text), Settings { max_diameter: 100.0 }).lines
+  lines = reduced(text)
   expect lines.map(line => line.words().list().join(" ")) == [
     "[JUNCTIONS]", "a 12 0 ;corner", "[TANKS]", "T", "[PIPES]", "1 T a 5 50 140",
     "[DEMANDS]", "a 1 day", "a 2 night", "", "[END]", "b",
