@@ -9,6 +9,7 @@ import ./simplify { Refusal, Settings }
 data Options {
   model: cli.File,
   out: cli.File,            // where to write the reduced model
+  map: cli.File,            // where to write the map of moved demand, as CSV
   max_diameter: Diameter?,  // the widest dead-end pipe to trim (default: 100 mm, or 4 in)
   keep: List<Text>,         // a junction or a pipe to keep as it is
 }
@@ -16,6 +17,7 @@ data Options {
 Options is cli.Cli {
   model as "MODEL",
   out as "-o --out FILE",
+  map as "-m --map FILE",
   max_diameter as "-d --max-diameter DIAMETER",
   keep as "-k --keep ID"
 }
@@ -30,6 +32,8 @@ table Trouble | exit_code: u8 {
 
 data Failure { trouble: Trouble, message: Text }
 
+const same_outputs = "--out and --map are the same file"
+
 fn run(options: Options) {
   name = options.model.text()
   input = io.read(options.model.path()) catch e {
@@ -37,6 +41,12 @@ fn run(options: Options) {
   }
 
   require_different(options.model.path(), options.out.path(), "--out is the original model")
+  require_different(options.model.path(), options.map.path(), "--map is the original model")
+  if options.out.text() == options.map.text() {
+    fail Failure { trouble: :bad_usage, message: same_outputs }
+  }
+
+  require_different(options.out.path(), options.map.path(), same_outputs)
 
   settings = Settings { max_diameter: options.max_diameter, keep: options.keep }
   simplified = simplify.simplify(input, settings) catch e {
@@ -56,6 +66,10 @@ fn run(options: Options) {
     }
   }
 
+  // The map goes first, so that there's never a new model without its map. Two names for a new file
+  // can only be told to be the same once it exists.
+  save(options.map.path(), simplified.map)
+  require_different(options.out.path(), options.map.path(), same_outputs)
   save(options.out.path(), simplified.model)
   io.print_error(simplified.summary)
 }

@@ -1,5 +1,6 @@
 // These tests run the real main on a simulated machine.
-import server/scenarios { CommandResult, read_file, run_command, write_file }
+import csv
+import server/scenarios { CommandResult, check_all_or_nothing, read_file, run_command, write_file }
 import ./sketch
 
 fn with_model(model: Str, scene: fn()) {
@@ -12,7 +13,7 @@ fn refusal(exit_code: Int, message: Str) -> CommandResult {
 
 // Returns the junctions that are left after a run with these options.
 fn junctions_left(options: Str) -> Text {
-  expect run_command("in -o out {options}").exit_code == 0
+  expect run_command("in -o out -m map {options}").exit_code == 0
   output = read_file("out") else panic("it succeeded")
   output.cut_text("[RESERVOIRS]").0.trim_prefix("[JUNCTIONS]").words().list().join(" ")
 }
@@ -38,13 +39,42 @@ test "each mistake has its message and exit code, and nothing is written" with s
   with_model(model, () => {
     write_file("bad", "[JUNCTIONS]\na\na")
     write_file("empty", "")
-    expect run_command("bad -o out") == refusal(1, "bad:3: there's already a node a")
-    expect run_command("empty -o out") == refusal(1, "empty: there are no junctions in it")
-    expect run_command("x -o out") == refusal(2, "\"x\": no such file or folder")
-    expect run_command("in -o out -k z") == refusal(2, "--keep: there's no node or link z")
-    expect run_command("in -o ./in") == refusal(2, "--out is the original model")
-    expect run_command("in -o out -d -1").exit_code == 2
-    expect run_command("in -o no/out").exit_code == 3
-    expect read_file("out") is none and read_file("in") == model
+    expect run_command("bad -o out -m map") == refusal(1, "bad:3: there's already a node a")
+    expect run_command("empty -o out -m map") == refusal(1, "empty: there are no junctions in it")
+    expect run_command("x -o out -m map") == refusal(2, "\"x\": no such file or folder")
+    expect run_command("in -o out -m map -k z") == refusal(2, "--keep: there's no node or link z")
+    expect run_command("in -o ./in -m map") == refusal(2, "--out is the original model")
+    expect run_command("in -o out -m map -d -1").exit_code == 2
+    expect run_command("in -o out -m in") == refusal(2, "--map is the original model")
+    expect run_command("in -o out -m out") == refusal(2, "--out and --map are the same file")
+    expect run_command("in -o out -m no/map").exit_code == 3
+    expect read_file("out") is none and read_file("map") is none and read_file("in") == model
+  })
+}
+
+test "the model isn't written over the map under another name" with scenarios {
+  with_model(sketch.model_text("R-a a-b"), () => {
+    expect run_command("in -o ./map -m map") == refusal(2, "--out and --map are the same file")
+    expect run_command("in -o no/out -m map").exit_code == 3
+  })
+}
+
+test "the map has every removed junction, and where its demand ended up" with scenarios {
+  demands = "[DEMANDS]\na 9\nc 0.50 day ;Smit, J\nc 2 ;=cmd"
+  with_model(sketch.model_text("R-a a-b b-c", demands), () => {
+    expect run_command("in -o out -m map").exit_code == 0
+    expect csv.rows(read_file("map") else "", ',').map(row => row.join("|")) == [
+      "removed_junction|moved_to|demand|pattern|category",
+      "b|a|0||",
+      "c|a|0.5|day|Smit, J",
+      "c|a|2||'=cmd",
+    ]
+  })
+}
+
+test "whatever fails, each output is whole or untouched" with scenarios {
+  other_output = each("map", "out")
+  with_model(sketch.model_text("R-a a-b"), () => {
+    check_all_or_nothing("in -o out -m map", ignored_files: [other_output])
   })
 }

@@ -1,5 +1,6 @@
 // Puts the stages together. It takes bytes and returns bytes.
 import ./dead_ends
+import ./demand_map
 import ./encoding
 import ./model { Model }
 import ./protect
@@ -11,7 +12,7 @@ pub data Settings {
   keep: List<Text> = [],  // the names of more nodes and links to keep
 }
 
-pub data Simplified { model: List<u8>, summary: Text }
+pub data Simplified { model: List<u8>, map: Text, summary: Text }
 
 pub type Refusal = no_junctions | nothing_to_keep(Text)
 
@@ -35,5 +36,9 @@ pub fn simplify(input: [u8], settings: Settings) -> Simplified {
     pipes: {pipes} -> {pipes - steps.size}
     dead-end pipes trimmed (up to {max_diameter} {model.units.diameter_unit}): {steps.size}
     """
-  Simplified { model: style.encode(rewrite.reduced_lines(model, reduced)), summary }
+  Simplified {
+    model: style.encode(rewrite.reduced_lines(model, reduced)),
+    map: demand_map.to_csv(model, reduced.contraction),
+    summary,
+  }
 }

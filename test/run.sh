@@ -22,14 +22,15 @@ expect_text() {
 printf '[JUNCTIONS]\r\nVo\353l 5\r\ntip 6\r\n[TANKS]\r\nT\r\n[PIPES]\r\n1 T Vo\353l 9 50 140\r\n' > kept
 { cat kept; printf '2 Vo\353l tip 9 50 140\r\n'; } > in
 LC_ALL=C grep -av tip kept > expected
-expect_exit 0 "$PROGRAM" in -o reduced -d 50
+expect_exit 0 "$PROGRAM" in -o reduced -m map -d 50
 cmp expected reduced
+expect_text map "tip,Voël,0"
 
 ln -s in link
-expect_exit 2 "$PROGRAM" in -o link
+expect_exit 2 "$PROGRAM" in -o link -m map
 expect_text err 'is the original model'
 
-expect_exit 2 "$PROGRAM" missing -o reduced
+expect_exit 2 "$PROGRAM" missing -o reduced -m map
 expect_text err 'no such file or folder'
 
 expect_exit 0 "$PROGRAM" --help
