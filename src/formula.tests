@@ -1,0 +1,50 @@
+fn value_of(text: Str) -> F64 {
+  Formula.parse(text).resistance(Pipe { length: 100.0, diameter: 4.0, roughness: 2.0 })
+}
+
+test "operators bind as they do on paper" {
+  (text, value) = each(
+    ("L - D - C", 94.0),
+    ("l / d / c", 12.5),
+    ("L + D * C", 108.0),
+    (" ( L + D ) * C ", 208.0),
+    ("-D^2", -16.0),
+    ("L * D^-1", 25.0),
+    ("C^3^2", 512.0),
+    ("sqrt(D) + log10(L) + ln(1)", 4.0),
+    ("2.5e-1 * 1E+2 - .5", 24.5),
+  )
+  expect value_of(text) == value
+}
+
+test "a mistake is reported with its column" {
+  (text, column) =
+    each(("", 1), ("L *", 4), ("L / Q", 5), ("L D", 3), ("(L", 3), ("1.2.3", 1), ("ln L", 4))
+  expect Formula.parse(text) fails scan.ParseError(e) and e.column == column
+}
+
+test "any text is parsed or refused" (text: Text, depth: u16) {
+  _ = value_of("(".repeat(depth) + text) catch scan.ParseError(_) { 0.0 }
+}
+
+// How much the resistance grows when a pipe's diameter is halved and its roughness doubled.
+fn growth(options: Str, diameter: F64, roughness: F64) -> Text {
+  text = "[OPTIONS]\n{options}"
+  lines = inp.split_lines(text)
+  formula = Formula.from_lines(lines, Units.from_lines(lines))
+  narrow = Pipe { length: 1.0, diameter: diameter / 2.0, roughness: roughness * 2.0 }
+  (
+    formula.resistance(narrow) / formula.resistance(Pipe { length: 1.0, diameter, roughness })
+  ).to_fixed(1)
+}
+
+test "the model's options choose the formula" {
+  expect growth("", 100.0, 70.0) == "8.1"  // 2^4.871 / 2^1.852
+  expect growth("Headloss H-W", 100.0, 70.0) == "8.1"
+  expect growth("Headloss c-m", 100.0, 0.01) == "161.2"  // 2^5.333 * 2^2
+
+  // The same pipe in both units. Its friction factor goes from 0.02234 to 0.02975.
+  expect growth("Headloss D-W\nUnits LPS", 304.8, 0.3048) == "42.6"
+  expect growth("Headloss D-W\nUnits GPM", 12.0, 1.0) == "42.6"
+  expect growth("Headloss X", 1.0, 1.0) fails inp.Invalid { line: 2, .. }
+}
