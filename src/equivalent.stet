@@ -1,0 +1,81 @@
+// Sizes the one pipe that stands in for a run of them.
+import ./formula { Formula }
+import ./network { Pipe }
+
+// The formula doesn't give this pipe a positive resistance, or no diameter gives the run's.
+pub type Unsolvable = bad_resistance(Size) | no_diameter
+
+// The new pipe has the run's length and its longest pipe's roughness, and whatever diameter gives
+// it the run's resistance.
+pub fn pipe_for(run: [Pipe], formula: Formula) -> Pipe {
+  require not run.is_empty()
+
+  claim if succeeds {
+    is_close(formula.resistance(result), resistance_of(run, formula))
+  }
+
+  if run.find_where(pipe => not is_positive(formula.resistance(pipe))) is some(at) {
+    fail Unsolvable.bad_resistance(at)
+  }
+
+  target = resistance_of(run, formula)
+  longest = run.max_by(pipe => pipe.length) else panic("the run isn't empty")
+  var joined = Pipe { ..longest, length: rounded(run.sum(pipe => pipe.length), digits: 12) }
+  if not is_close(formula.resistance(joined), target) {
+    joined.diameter = rounded(solve_diameter(joined, formula, target), digits: 7)
+  }
+
+  // A minor loss goes with the square of the velocity, so with the diameter to the power of -4.
+  minor_loss = run.sum(pipe => pipe.minor_loss * (joined.diameter / pipe.diameter).powi(4))
+  joined.minor_loss = rounded(minor_loss, digits: 7)
+
+  is_writable = joined.length.is_finite() and joined.minor_loss.is_finite()
+  if not is_writable or not is_close(formula.resistance(joined), target) {
+    fail Unsolvable.no_diameter
+  }
+
+  joined
+}
+
+// Resistances in series add up.
+fn resistance_of(run: [Pipe], formula: Formula) -> F64 { run.sum(pipe => formula.resistance(pipe)) }
+
+// To within 0.001%.
+fn is_close(resistance: F64, target: F64) -> Bool { (resistance / target - 1.0).abs() <= 1e-5 }
+
+fn is_positive(x: F64) -> Bool { x > 0.0 and x.is_finite() }
+
+// This assumes that a wider pipe has less resistance. If that's not so, the caller's check fails.
+fn solve_diameter(pipe: Pipe, formula: Formula, target: F64) -> F64 {
+  var low = pipe.diameter, high = pipe.diameter
+  while low > 0.0 and formula.resistance(Pipe { ..pipe, diameter: low }) < target {
+    high = low
+    low /= 2.0
+  }
+
+  while is_positive(high) and formula.resistance(Pipe { ..pipe, diameter: high }) > target {
+    low = high
+    high *= 2.0
+  }
+
+  for _ in 0..40 {
+    middle = (low + high) / 2.0
+    if formula.resistance(Pipe { ..pipe, diameter: middle }) > target {
+      low = middle
+    } else {
+      high = middle
+    }
+  }
+
+  high
+}
+
+// Rounds to significant digits here, so that the number that's checked is the one that's written.
+fn rounded(x: F64, digits: Int) -> F64 {
+  if not is_positive(x) { return x }
+  magnitude = x.log10().floor().to_int() else panic("a float's logarithm is small")
+  exponent = magnitude - digits + 1
+  significand =
+    (x / F64.from_decimal(1, magnitude) * F64.from_decimal(1, digits - 1)).round().to_int()
+  if significand is some(whole) { F64.from_decimal(whole, exponent) } else { x }
+}
