@@ -67,6 +67,12 @@ pub fn Network.from_lines(lines: [Line]) -> Network {
   network
 }
 
+// Returns the sizes of a link that's known to be a pipe.
+pub fn Network.pipe(self, link: Size) -> Pipe {
+  :pipe(pipe) = @links[link].kind else panic("the link is a pipe")
+  pipe
+}
+
 // Lists the links that meet at each node.
 pub fn Network.links_at_nodes(self) -> List<List<Size>> {
   var links_at = List.filled(@nodes.size, List<Size>())

@@ -1,0 +1,116 @@
+// Finds the runs of pipes that have no branch along them.
+import ./contraction { Step }
+import ./network { Network }
+
+// `pipes[i]` lies between `nodes[i]` and `nodes[i + 1]`. The pipe at `survivor` points along the
+// run, and will stretch from end to end. The junctions on each side of it merge into that end.
+pub data Run { nodes: List<Size>, pipes: List<Size>, survivor: Size }
+  where pipes.size >= 2, nodes.size == pipes.size + 1, survivor < pipes.size
+
+data Chain { nodes: List<Size>, pipes: List<Size> }
+
+pub fn Run.steps(self) -> List<Step> {
+  var steps = List<Step>()
+  for at in reverse 0..@survivor {
+    steps.push(Step { junction: @nodes[at + 1], pipe: @pipes[at] })
+  }
+
+  for at in @survivor + 1..@pipes.size {
+    steps.push(Step { junction: @nodes[at], pipe: @pipes[at] })
+  }
+
+  steps
+}
+
+// Looks at the network as it is after the steps in `trimmed`.
+pub fn find(network: Network, trimmed: [Step]) -> List<Run> {
+  var runs = List<Run>()
+  for chain in find_chains(network, trimmed) {
+    for part in split_if_needed(network, chain) {
+      if part.pipes.size >= 2 { runs.push(run_along(network, part)) }
+    }
+  }
+
+  runs
+}
+
+fn find_chains(network: Network, trimmed: [Step]) -> List<Chain> {
+  var is_used = List.filled(network.links.size, false)
+  for step in trimmed { is_used[step.pipe] = true }
+  links_at = network.links_at_nodes().map(links => links.filter(link => not is_used[link]))
+  is_inner = List.filled_by(network.nodes.size, node => {
+    network.nodes[node].can_be_removed()
+      and links_at[node].size == 2
+      and links_at[node].all(link => network.links[link].can_be_removed())
+  })
+
+  // What's left for the second pass is the rings that touch nothing else.
+  var chains = List<Chain>()
+  for starts_inside in [false, true] {
+    for start, links in links_at {
+      if is_inner[start] != starts_inside { continue }
+      for first in links {
+        if is_used[first] { continue }
+        var chain = Chain { nodes: [start], pipes: [] }, node = start, link = first
+        loop {
+          is_used[link] = true
+          node = network.links[link].other_end(node)
+          chain.pipes.push(link)
+          chain.nodes.push(node)
+          if node == start or not is_inner[node] { break }
+          link = if links_at[node][0] == link { links_at[node][1] } else { links_at[node][0] }
+        }
+
+        if chain.pipes.size >= 2 { chains.push(chain) }
+      }
+    }
+  }
+
+  chains
+}
+
+// The middle junction stays if the chain is a loop, since a pipe needs two different ends, or if
+// neither end can take demand.
+fn split_if_needed(network: Network, chain: Chain) -> List<Chain> {
+  first = chain.nodes[0]
+  last = chain.nodes[chain.pipes.size]
+  has_taker = network.nodes[first].can_take_demand() or network.nodes[last].can_take_demand()
+  if first != last and has_taker { return [chain] }
+
+  middle = chain.nodes.size / 2
+  [
+    Chain { nodes: chain.nodes[..middle + 1], pipes: chain.pipes[..middle] },
+    Chain { nodes: chain.nodes[middle..], pipes: chain.pipes[middle..] },
+  ]
+}
+
+fn run_along(network: Network, chain: Chain) -> Run {
+  survivor = choose_survivor(network, chain)
+  if network.links[chain.pipes[survivor]].from == chain.nodes[survivor] {
+    Run { nodes: chain.nodes, pipes: chain.pipes, survivor }
+  } else {
+    Run {
+      nodes: chain.nodes.reversed(),
+      pipes: chain.pipes.reversed(),
+      survivor: chain.pipes.size - 1 - survivor,
+    }
+  }
+}
+
+// The pipe at the halfway point sends each junction to the nearer end. But if an end can't take
+// demand, the pipe beside it sends them all to the other.
+fn choose_survivor(network: Network, chain: Chain) -> Size {
+  last = chain.pipes.size - 1
+  if not network.nodes[chain.nodes[0]].can_take_demand() { return 0 }
+  if not network.nodes[chain.nodes[last + 1]].can_take_demand() { return last }
+
+  lengths = chain.pipes.map(link => network.pipe(link).length)
+  halfway = lengths.sum() / 2.0
+  var distance = 0.0
+  for at in 0..last {
+    distance += lengths[at]
+    if distance > halfway { return at }
+  }
+
+  last
+}
