@@ -2,15 +2,17 @@
 import cli
 import io
 import system
+import ./formula { Formula }
 import ./inp
 import ./simplify { Refusal, Settings }
 
-// Makes an EPANET water model smaller, by trimming small dead ends.
+// Makes an EPANET water model smaller, by trimming small dead ends and joining runs of pipes.
 data Options {
   model: cli.File,
   out: cli.File,            // where to write the reduced model
   map: cli.File,            // where to write the map of moved demand, as CSV
   max_diameter: Diameter?,  // the widest dead-end pipe to trim (default: 100 mm, or 4 in)
+  formula: Text?,           // a pipe's resistance, from its L, D and C (default: the model's own)
   keep: List<Text>,         // a junction or a pipe to keep as it is
 }
 
@@ -19,6 +21,7 @@ Options is cli.Cli {
   out as "-o --out FILE",
   map as "-m --map FILE",
   max_diameter as "-d --max-diameter DIAMETER",
+  formula as "-f --formula FORMULA",
   keep as "-k --keep ID"
 }
 
@@ -48,21 +51,15 @@ fn run(options: Options) {
 
   require_different(options.out.path(), options.map.path(), same_outputs)
 
-  settings = Settings { max_diameter: options.max_diameter, keep: options.keep }
+  var settings = Settings { max_diameter: options.max_diameter, keep: options.keep }
+  if options.formula is some(text) { settings.formula = parse_formula(text) }
   simplified = simplify.simplify(input, settings) catch e {
     fail match e {
       inp.Invalid(invalid) => Failure {
         trouble: :bad_model,
         message: "{name}:{invalid.line}: {invalid.message}",
       }
-      Refusal(:no_junctions) => Failure {
-        trouble: :bad_model,
-        message: "{name}: there are no junctions in it",
-      }
-      Refusal(:nothing_to_keep(id)) => Failure {
-        trouble: :bad_usage,
-        message: "--keep: there's no node or link {id}",
-      }
+      Refusal(refusal) => explain(refusal, name)
     }
   }
 
@@ -72,6 +69,24 @@ fn run(options: Options) {
   require_different(options.out.path(), options.map.path(), same_outputs)
   save(options.out.path(), simplified.model)
   io.print_error(simplified.summary)
+}
+
+fn parse_formula(text: Str) -> Formula {
+  Formula.parse(text) catch e {
+    fail Failure { trouble: :bad_usage, message: "--formula, column {e.column}: {e.message}" }
+  }
+}
+
+fn explain(refusal: Refusal, name: Str) -> Failure {
+  (trouble, message): (Trouble, Text) = match refusal {
+    :no_junctions => (:bad_model, "{name}: there are no junctions in it")
+    :nothing_to_keep(id) => (:bad_usage, "--keep: there's no node or link {id}")
+    :bad_resistance(id) => (:bad_model, "the formula doesn't give pipe {id} a positive resistance")
+    :no_diameter(id) =>
+      (:bad_model, "no diameter gives one pipe the resistance of the run through pipe {id}")
+  }
+
+  Failure { trouble, message }
 }
 
 fn require_different(first: Path, second: Path, message: Str) {

@@ -19,7 +19,7 @@ fn junctions_left(options: Str) -> Text {
 }
 
 test "the options choose what goes" with scenarios {
-  with_model(sketch.model_text("R-a a-b/75 a-c/110"), () => {
+  with_model(sketch.model_text("R>a a-b/75 a-c/110"), () => {
     expect junctions_left("") == "a c"
     expect junctions_left("--max-diameter 110") == "a"
     expect junctions_left("-d 0") == "a b c"
@@ -29,7 +29,7 @@ test "the options choose what goes" with scenarios {
 }
 
 test "a US model's default is 4 inches" with scenarios {
-  with_model(sketch.model_text("R-a a-b/4 a-c/6", "Units GPM"), () => {
+  with_model(sketch.model_text("R>a a-b/4 a-c/6", "Units GPM"), () => {
     expect junctions_left("") == "a c"
   })
 }
@@ -76,5 +76,26 @@ test "whatever fails, each output is whole or untouched" with scenarios {
   other_output = each("map", "out")
   with_model(sketch.model_text("R-a a-b"), () => {
     check_all_or_nothing("in -o out -m map", ignored_files: [other_output])
+  })
+}
+
+test "a supplied formula sizes the joined pipe" with scenarios {
+  with_model(sketch.model_text("a-b/200/10 b-c/300/10"), () => {
+    summary = """
+      junctions: 3 -> 2
+      pipes: 2 -> 1
+      dead-end pipes trimmed (up to 100 mm): 0
+      runs joined: 1
+
+      """
+    expect run_command("in -o out -m map -f L/D") == CommandResult { stderr: summary }
+    expect (read_file("out") else "").words().list().join(" ").contains("bc a c 20 240 140 0 Open")
+
+    expect run_command("in -o out -m map -f L/Q")
+      == refusal(2, "--formula, column 3: expected a number, L, D, C, sqrt, ln or log10")
+    expect run_command("in -o out -m map -f D-250")
+      == refusal(1, "the formula doesn't give pipe ab a positive resistance")
+    expect run_command("in -o out -m map -f C")
+      == refusal(1, "no diameter gives one pipe the resistance of the run through pipe bc")
   })
 }

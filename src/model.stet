@@ -1,11 +1,18 @@
 // Everything that's read from a model's text.
 import ./demands { Demands }
+import ./formula { Formula }
 import ./inp { Line }
 import ./network { Network }
 import ./protect
 import ./units { Units }
 
-pub data Model { lines: List<Line>, network: Network, demands: Demands, units: Units }
+pub data Model {
+  lines: List<Line>,
+  network: Network,
+  demands: Demands,
+  units: Units,
+  formula: Formula,
+}
 
 pub fn Model.parse(text: Str) -> Model {
   lines = inp.split_lines(text)
@@ -13,5 +20,6 @@ pub fn Model.parse(text: Str) -> Model {
   demands = Demands.from_lines(lines, network)
   protect.mark_dependencies(edit network, lines)
   protect.mark_inflows(edit network, demands.entries)
-  Model { lines, network, demands, units: Units.from_lines(lines) }
+  units = Units.from_lines(lines)
+  Model { lines, network, demands, units, formula: Formula.from_lines(lines, units) }
 }

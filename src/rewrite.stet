@@ -3,6 +3,7 @@
 import ./demands
 import ./inp { Line, Section }
 import ./model { Model }
+import ./network { Pipe }
 import ./reduction { Reduction }
 
 type Edit = keep | drop | replace(Text)
@@ -13,17 +14,19 @@ data Addition { before: Size, lines: List<Text> }
 type Rewriter {
   model: read Model,
   reduction: read Reduction,
+  joined: read Map<Size, Pipe>,
   gains_demand: List<Bool>,  // Such a junction gets all of its demands listed anew in [DEMANDS].
 }
 
-pub fn reduced_lines(model: Model, reduction: Reduction) -> List<Text> {
+// `joined` has the new sizes of each pipe that now stands for a run.
+pub fn reduced_lines(model: Model, reduction: Reduction, joined: Map<Size, Pipe>) -> List<Text> {
   var gains_demand = List.filled(model.network.nodes.size, false)
   for demand in model.demands.entries {
     home = reduction.contraction.home[demand.junction]
     if home != demand.junction { gains_demand[home] = true }
   }
 
-  rewriter = Rewriter { model, reduction, gains_demand }
+  rewriter = Rewriter { model, reduction, joined, gains_demand }
   additions = [add_to_section(model.lines, :demands, rewriter.demand_lines())]
   var lines = List<Text>()
   for at in 0..=model.lines.size {
@@ -60,7 +63,8 @@ fn Rewriter.edit_for(self, line: Line) -> Edit {
   if line.fields.is_empty() { return :keep }
   match line.section {
     :junctions => @edit_junction(line)
-    :pipes | :leakage | :vertices => drop_if(@names_removed_link(line, 0))
+    :pipes => @edit_pipe(line)
+    :leakage | :vertices => drop_if(@names_removed_link(line, 0))
     :emitters | :coordinates => drop_if(@names_removed_node(line, 0))
     :demands => drop_if(
       demands.is_demand_line(line) and (@names_removed_node(line, 0) or @names_gainer(line))
@@ -123,6 +127,18 @@ fn Rewriter.edit_junction(self, line: Line) -> Edit {
   } else {
     drop_if(@names_removed_node(line, 0))
   }
+}
+
+fn Rewriter.edit_pipe(self, line: Line) -> Edit {
+  at = @link_at(line, 0) else panic("every pipe was read")
+  pipe = @joined.get(at) else return drop_if(@reduction.contraction.is_link_removed[at])
+  link = @model.network.links[at]
+  (from, to) = @reduction.contraction.ends(link)
+  nodes = @model.network.nodes
+  sizes = [pipe.length, pipe.diameter, pipe.roughness, pipe.minor_loss].map(size => "{size}")
+  :replace(
+    inp.format_line([link.id, nodes[from].id, nodes[to].id] + sizes + ["Open"], line.comment)
+  )
 }
 
 // A position, the label's text, and perhaps the node that it's anchored to.

@@ -91,3 +91,23 @@ test "a [DEMANDS] section is added before [END] if it's needed" {
     "[DEMANDS]", "a 1 day", "a 2 night", "", "[END]", "b",
   ]
 }
+
+test "a run becomes one pipe, and its demand goes to the nearer ends" {
+  more = "[DEMANDS]\nb 1\nc 2\nx 4\n[TAGS]\nLINK ab AC\nLINK bc uPVC"
+  expect changes("a-b/200/30 b-c/200/20 c-d/200/40 c-x", more) == [
+    "-b",
+    "-c",
+    "-x",
+    "-ab a b 30 200 140",
+    "-bc b c 20 200 140",
+    "-cd c d 40 200 140",
+    "-cx c x 10 50 140",
+    "-b 1",
+    "-c 2",
+    "-x 4",
+    "-LINK ab AC",
+    "+bc a d 90 200 140 0 Open",
+    "+a 1",
+    "+d 6",
+  ]
+}

@@ -2,19 +2,25 @@
 import ./dead_ends
 import ./demand_map
 import ./encoding
+import ./equivalent
+import ./formula { Formula }
 import ./model { Model }
+import ./network { Network, Pipe }
 import ./protect
 import ./reduction
 import ./rewrite
+import ./runs { Run }
 
 pub data Settings {
   max_diameter: F64? = none,
+  formula: Formula? = none,
   keep: List<Text> = [],  // the names of more nodes and links to keep
 }
 
 pub data Simplified { model: List<u8>, map: Text, summary: Text }
 
-pub type Refusal = no_junctions | nothing_to_keep(Text)
+// Each text is the name of a node or a link.
+pub type Refusal = no_junctions | nothing_to_keep(Text) | bad_resistance(Text) | no_diameter(Text)
 
 pub fn simplify(input: [u8], settings: Settings) -> Simplified {
   (text, style) = encoding.decode(input)
@@ -26,7 +32,10 @@ pub fn simplify(input: [u8], settings: Settings) -> Simplified {
 
   network = model.network
   max_diameter = settings.max_diameter else model.units.small_diameter
-  steps = dead_ends.find(network, max_diameter)
+  trimmed = dead_ends.find(network, max_diameter)
+  pipe_runs = runs.find(network, trimmed)
+  joined = join(network, pipe_runs, settings.formula else model.formula)
+  steps = trimmed + pipe_runs.flat_map(run => run.steps())
   reduced = reduction.reduce(network.nodes, network.links, model.demands.entries, steps)
 
   junctions = network.nodes.count(node => node.kind == :junction)
@@ -34,11 +43,31 @@ pub fn simplify(input: [u8], settings: Settings) -> Simplified {
   summary = """
     junctions: {junctions} -> {junctions - steps.size}
     pipes: {pipes} -> {pipes - steps.size}
-    dead-end pipes trimmed (up to {max_diameter} {model.units.diameter_unit}): {steps.size}
+    dead-end pipes trimmed (up to {max_diameter} {model.units.diameter_unit}): {trimmed.size}
+    runs joined: {pipe_runs.size}
     """
   Simplified {
-    model: style.encode(rewrite.reduced_lines(model, reduced)),
+    model: style.encode(rewrite.reduced_lines(model, reduced, joined)),
     map: demand_map.to_csv(model, reduced.contraction),
     summary,
   }
+}
+
+// Returns the new sizes of each run's surviving pipe.
+fn join(network: Network, pipe_runs: [Run], formula: Formula) -> Map<Size, Pipe> {
+  var joined = Map<Size, Pipe>()
+  for run in pipe_runs {
+    survivor = run.pipes[run.survivor]
+    joined[survivor] = equivalent.pipe_for(
+      run.pipes.map(link => network.pipe(link)),
+      formula,
+    ) catch e {
+      fail match e {
+        :bad_resistance(at) => Refusal.bad_resistance(network.links[run.pipes[at]].id)
+        :no_diameter => Refusal.no_diameter(network.links[survivor].id)
+      }
+    }
+  }
+
+  joined
 }
