@@ -1,15 +1,17 @@
 // Writes the reduced model by editing the original's lines, so that what isn't affected stays as
 // its author wrote it.
 import ./demands
+import ./drawing
 import ./inp { Line, Section }
 import ./model { Model }
 import ./network { Pipe }
 import ./reduction { Reduction }
+import ./runs { Run }
 
 type Edit = keep | drop | replace(Text)
 
 // Lines to add before the line at this index.
-data Addition { before: Size, lines: List<Text> }
+data Addition { before: Size, lines: List<Text>, is_new_section: Bool = false }
 
 type Rewriter {
   model: read Model,
@@ -19,7 +21,12 @@ type Rewriter {
 }
 
 // `joined` has the new sizes of each pipe that now stands for a run.
-pub fn reduced_lines(model: Model, reduction: Reduction, joined: Map<Size, Pipe>) -> List<Text> {
+pub fn reduced_lines(
+  model: Model,
+  reduction: Reduction,
+  pipe_runs: [Run],
+  joined: Map<Size, Pipe>,
+) -> List<Text> {
   var gains_demand = List.filled(model.network.nodes.size, false)
   for demand in model.demands.entries {
     home = reduction.contraction.home[demand.junction]
@@ -27,7 +34,13 @@ pub fn reduced_lines(model: Model, reduction: Reduction, joined: Map<Size, Pipe>
   }
 
   rewriter = Rewriter { model, reduction, joined, gains_demand }
-  additions = [add_to_section(model.lines, :demands, rewriter.demand_lines())]
+  var additions = [
+    add_to_section(model.lines, :demands, rewriter.demand_lines()),
+    add_to_section(model.lines, :vertices, drawing.vertex_lines(model, pipe_runs)),
+  ]
+
+  // The model's last section has to be finished before a new one begins.
+  additions.sort_by(addition => addition.is_new_section)
   var lines = List<Text>()
   for at in 0..=model.lines.size {
     for addition in additions {
@@ -56,7 +69,7 @@ fn add_to_section(old_lines: [Line], section: Section, take lines: List<Text>) -
     lines.push("")
   }
 
-  Addition { before, lines }
+  Addition { before, lines, is_new_section: true }
 }
 
 fn Rewriter.edit_for(self, line: Line) -> Edit {
@@ -64,7 +77,8 @@ fn Rewriter.edit_for(self, line: Line) -> Edit {
   match line.section {
     :junctions => @edit_junction(line)
     :pipes => @edit_pipe(line)
-    :leakage | :vertices => drop_if(@names_removed_link(line, 0))
+    :leakage => drop_if(@names_removed_link(line, 0))
+    :vertices => drop_if(@names_removed_link(line, 0) or @names_joined_pipe(line))
     :emitters | :coordinates => drop_if(@names_removed_node(line, 0))
     :demands => drop_if(
       demands.is_demand_line(line) and (@names_removed_node(line, 0) or @names_gainer(line))
@@ -109,6 +123,10 @@ fn Rewriter.names_removed_node(self, line: Line, at: Int) -> Bool {
 
 fn Rewriter.names_removed_link(self, line: Line, at: Int) -> Bool {
   @link_at(line, at) is some(link) and @reduction.contraction.is_link_removed[link]
+}
+
+fn Rewriter.names_joined_pipe(self, line: Line) -> Bool {
+  @link_at(line, 0) is some(link) and @joined.has(link)
 }
 
 fn Rewriter.names_gainer(self, line: Line) -> Bool {

@@ -111,3 +111,32 @@ test "a run becomes one pipe, and its demand goes to the nearer ends" {
     "+d 6",
   ]
 }
+
+// [VERTICES] is the last section here, and [DEMANDS] has to be added after it.
+test "a joined pipe is drawn along its run, whichever way the old pipes pointed" {
+  text = """
+    [JUNCTIONS]
+    a 0
+    b 0 1
+    c 0
+    d 0
+    [PIPES]
+    1 b a 5 200 140
+    2 b c 5 200 140
+    3 c d 5 200 140
+    [COORDINATES]
+    a 0 0
+    b 3 0
+    d 9 0
+    [VERTICES]
+    3 7 0
+    1 2 0
+    1 1 0
+    2 4 0
+    2 5 0
+    """
+  expect reduced(text)
+    .map(line => line.words().list().join(" "))
+    .join("|")
+    .ends_with("a 0 0|d 9 0|[VERTICES]|2 1 0|2 2 0|2 3 0|2 4 0|2 5 0|2 7 0|[DEMANDS]|a 1|")
+}

@@ -47,7 +47,7 @@ pub fn simplify(input: [u8], settings: Settings) -> Simplified {
     runs joined: {pipe_runs.size}
     """
   Simplified {
-    model: style.encode(rewrite.reduced_lines(model, reduced, joined)),
+    model: style.encode(rewrite.reduced_lines(model, reduced, pipe_runs, joined)),
     map: demand_map.to_csv(model, reduced.contraction),
     summary,
   }
