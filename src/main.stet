@@ -82,6 +82,7 @@ fn explain(refusal: Refusal, name: Str) -> Failure {
     :no_junctions => (:bad_model, "{name}: there are no junctions in it")
     :nothing_to_keep(id) => (:bad_usage, "--keep: there's no node or link {id}")
     :bad_resistance(id) => (:bad_model, "the formula doesn't give pipe {id} a positive resistance")
+    :invalid_output(reason) => (:bad_model, "the reduced model wouldn't be valid: {reason}")
     :no_diameter(id) =>
       (:bad_model, "no diameter gives one pipe the resistance of the run through pipe {id}")
   }

@@ -99,3 +99,12 @@ test "a supplied formula sizes the joined pipe" with scenarios {
       == refusal(1, "no diameter gives one pipe the resistance of the run through pipe bc")
   })
 }
+
+test "a model that couldn't be read back isn't saved" with scenarios {
+  with_model(sketch.model_text("R-a a-b", "[DEMANDS]\na 9e399\nb 9e399"), () => {
+    reason = "the demand has over 400 digits before or after its point"
+    expect run_command("in -o out -m map")
+      == refusal(1, "the reduced model wouldn't be valid: {reason}")
+    expect read_file("out") is none and read_file("map") is none
+  })
+}

@@ -1,4 +1,5 @@
 // Puts the stages together. It takes bytes and returns bytes.
+import ./audit
 import ./dead_ends
 import ./demand_map
 import ./encoding
@@ -19,10 +20,16 @@ pub data Settings {
 
 pub data Simplified { model: List<u8>, map: Text, summary: Text }
 
-// Each text is the name of a node or a link.
-pub type Refusal = no_junctions | nothing_to_keep(Text) | bad_resistance(Text) | no_diameter(Text)
+pub type Refusal =
+  | no_junctions
+  | nothing_to_keep(id: Text)
+  | bad_resistance(pipe: Text)
+  | no_diameter(pipe: Text)
+  | invalid_output(message: Text)  // as when demands add up to more digits than can be read
 
 pub fn simplify(input: [u8], settings: Settings) -> Simplified {
+  claim if succeeds { audit.is_faithful returned true }
+
   (text, style) = encoding.decode(input)
   var model = Model.parse(text)
   if not model.network.nodes.any(node => node.kind == :junction) { fail Refusal.no_junctions }
@@ -38,6 +45,13 @@ pub fn simplify(input: [u8], settings: Settings) -> Simplified {
   steps = trimmed + pipe_runs.flat_map(run => run.steps())
   reduced = reduction.reduce(network.nodes, network.links, model.demands.entries, steps)
 
+  lines = rewrite.reduced_lines(model, reduced, pipe_runs, joined)
+  output = lines.join("\n")
+  written = Model.parse(output) catch e { fail Refusal.invalid_output(e.message) }
+  if not audit.is_faithful(written, model, reduced, joined) {
+    panic("the reduced model wasn't written as it was planned")
+  }
+
   junctions = network.nodes.count(node => node.kind == :junction)
   pipes = network.links.count(link => link.kind is :pipe(_))
   summary = """
@@ -47,7 +61,7 @@ pub fn simplify(input: [u8], settings: Settings) -> Simplified {
     runs joined: {pipe_runs.size}
     """
   Simplified {
-    model: style.encode(rewrite.reduced_lines(model, reduced, pipe_runs, joined)),
+    model: style.encode(lines),
     map: demand_map.to_csv(model, reduced.contraction),
     summary,
   }

@@ -1,0 +1,66 @@
+// The proofs end at a Reduction, and don't cover the text that's written from it. So that text is
+// read back, and compared with the Reduction, before anything is saved.
+import big
+import ./demands { Demand }
+import ./model { Model }
+import ./network { LinkKind, Network, Pipe }
+import ./reduction { Reduction }
+
+pub fn is_faithful(
+  written: Model,
+  original: Model,
+  reduction: Reduction,
+  joined: Map<Size, Pipe>,
+) -> Bool {
+  has_same_nodes(written.network, original.network, reduction)
+    and has_same_links(written.network, original.network, reduction, joined)
+    and totals(written, written.demands.entries) == totals(original, reduction.demands)
+}
+
+fn has_same_nodes(written: Network, original: Network, reduction: Reduction) -> Bool {
+  var count = 0
+  for at, node in original.nodes {
+    if reduction.contraction.is_node_removed(at) { continue }
+    actual = written.nodes.get(count) else return false
+    if actual.id != node.id or actual.kind != node.kind { return false }
+    count += 1
+  }
+
+  count == written.nodes.size
+}
+
+fn has_same_links(
+  written: Network,
+  original: Network,
+  reduction: Reduction,
+  joined: Map<Size, Pipe>,
+) -> Bool {
+  var count = 0
+  for at, link in original.links {
+    if reduction.contraction.is_link_removed[at] { continue }
+    actual = written.links.get(count) else return false
+    (from, to) = reduction.contraction.ends(link)
+    kind: LinkKind = if joined.get(at) is some(pipe) { :pipe(pipe) } else { link.kind }
+    is_same = actual.id == link.id
+      and actual.kind == kind
+      and written.nodes[actual.from].id == original.nodes[from].id
+      and written.nodes[actual.to].id == original.nodes[to].id
+    if not is_same { return false }
+    count += 1
+  }
+
+  count == written.links.size
+}
+
+// The demand of each junction under each pattern. It's text, since two models may count in
+// different decimal places.
+fn totals(model: Model, entries: [Demand]) -> Map<(Text, Text), Text> {
+  var sums = Map<(Text, Text), big.Integer>()
+  for demand in entries {
+    key = (model.network.nodes[demand.junction].id, demand.pattern)
+    edit sum = sums.get_or_insert(key, big.Integer.from_int(0))
+    sum = sum.add(demand.amount)
+  }
+
+  Map.of_pairs(sums.map((key, sum) => (key, model.demands.format(sum))))
+}
