@@ -48,10 +48,12 @@ pub fn Demands.from_lines(lines: [Line], network: Network) -> Demands {
   Demands { entries, places }
 }
 
-// [DEMANDS] may also hold a multiplier for the whole model.
 pub fn is_demand_line(line: Line) -> Bool {
-  line.section == :demands and not line.fields.is_empty() and not line.has_keyword(0, "MULTIPLY")
+  line.section == :demands and not line.fields.is_empty() and not names_multiplier(line)
 }
+
+// [DEMANDS] may also hold a multiplier for the whole model.
+pub fn names_multiplier(line: Line) -> Bool { line.has_keyword(0, "MULTIPLY") }
 
 // The junction comes first, the amount is at `at`, and the pattern follows it.
 fn read_demand(line: Line, network: Network, at: Int) -> Written {

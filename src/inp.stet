@@ -45,7 +45,7 @@ pub data Line {
 // A mistake in the model.
 pub data Invalid { line: Int, message: Text }
 
-const blanks = ascii_set(" \t\r")
+const blanks = ascii_set_where(byte => byte.is_space())
 
 pub fn split_lines(text: Str) -> List<Line> {
   var lines = List<Line>(), section = Section.unknown
@@ -117,7 +117,8 @@ pub fn Line.has_any_keyword(self, at: Int, keywords: [Str]) -> Bool {
 pub fn format_line(fields: [Text], comment: Str = "") -> Text {
   var line = ""
   for field in fields {
-    needs_quotes = field.is_empty() or field.starts_with("[") or field.find_in(blanks) is not none
+    reads_as_heading = line.is_empty() and field.starts_with("[")
+    needs_quotes = reads_as_heading or field.is_empty() or field.find_in(blanks) is not none
     cell = if needs_quotes { "\"{field}\"" } else { field }
     line.add(" {cell.pad_end(15)}")
   }

@@ -22,11 +22,17 @@ pub fn mark_dependencies(edit network: Network, lines: [Line]) {
         keep_node(edit network, line, 2)
       }
 
+      // A line for this junction in [DEMANDS] would be read as the model's multiplier.
+      :junctions => if demands.names_multiplier(line) {
+        node = network.node_in(line, 0)
+        network.nodes[node].has_fixed_demand = true
+      }
+
       // There's no telling how to update such a section, so nothing that it might name is removed.
       :unknown => for word in line.fields { _ = keep_named(edit network, word) }
 
       // These lines can go along with what they describe.
-      :junctions | :pipes | :demands | :quality | :reactions => {}
+      :pipes | :demands | :quality | :reactions => {}
       :tags | :coordinates | :vertices | :labels => {}
 
       // These name nothing that could be removed.

@@ -140,3 +140,24 @@ test "a joined pipe is drawn along its run, whichever way the old pipes pointed"
     .join("|")
     .ends_with("a 0 0|d 9 0|[VERTICES]|2 1 0|2 2 0|2 3 0|2 4 0|2 5 0|2 7 0|[DEMANDS]|a 1|")
 }
+
+test "unusual names survive being written" {
+  name = each(`"Main Road"`, `"[1]"`, "a\"b", "\"\u{c}x\"", "x\u{b}y", `""`)
+  pattern = each("day", `[a"b`, `"week end"`)
+  text = """
+    [JUNCTIONS]
+    {name} 0 1
+    middle 0 2 {pattern}
+    far 0
+    [PIPES]
+    {name} {name} middle 9 200 140
+    2 middle far 1 200 140
+    """
+  expect not reduced(text).any(line => line.contains("middle"))
+  expect not reduced(text.replace("far 1 200", "far 99 200")).any(line => line.contains("middle"))
+}
+
+test "a junction whose name reads as the demand multiplier is given no demand" {
+  text = "[JUNCTIONS]\nMultiply1 0\nb 0 2\n[TANKS]\nT\n[PIPES]\n1 T Multiply1 9 50 140\n2 Multiply1 b 9 50 140"
+  expect reduced(text).join("\n") == text
+}
