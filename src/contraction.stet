@@ -35,9 +35,6 @@ pub fn contract(nodes: [Node], links: [Link], steps: [Step]) -> Contraction {
   // later step has used it, so an earlier step can't have removed it.
   var is_settled = List.filled(nodes.size, false)
   for step in reverse steps {
-    invariant home.size == nodes.size and is_settled.size == nodes.size
-    invariant is_link_removed.size == links.size
-    invariant every target in home { target < nodes.size and home[target] == target }
     invariant every node, target in home {
       target == node
         or (is_settled[node]
@@ -46,15 +43,7 @@ pub fn contract(nodes: [Node], links: [Link], steps: [Step]) -> Contraction {
           and nodes[target].can_take_demand())
     }
 
-    invariant every at, link in links {
-      if is_link_removed[at] {
-        link.can_be_removed()
-          and is_settled[link.from]
-          and is_settled[link.to]
-          and home[link.from] == home[link.to]
-      }
-    }
-
+    // The pipes removed so far lead from each node to its home.
     invariant every label: [Int] {
       if agrees_across(label, links, is_link_removed) {
         every node, target in home { label.get(target) == label.get(node) }

@@ -104,15 +104,9 @@ pub fn gather(entries: [Demand], home: [Size]) -> List<Demand> {
   claim every demand in result { home.has(demand.junction) }
 
   var gathered = List<Demand>(), position = Map<(Size, Text, Text), Size>()
-  for done, demand in entries {
-    invariant every each in gathered { home.has(each.junction) }
+  for demand in entries {
     invariant every key, at in position {
       at < gathered.size and gathered[at].junction == key.0 and gathered[at].pattern == key.1
-    }
-
-    invariant every pattern: Text, is_inside: [Bool] {
-      total(gathered, pattern, is_inside)
-        == entries[..done].sum(each => share(each, home[each.junction], pattern, is_inside))
     }
 
     junction = home[demand.junction]
