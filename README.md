@@ -40,7 +40,7 @@ It exits with 1 if the model is invalid or can't be reduced, 2 for a wrong optio
 - Lines that aren't affected are copied as they are. NOTES.md has the finer rules.
 
 ## How sure it is
-**Proved,** for the network and demands as they were read, and the reduction that's worked out from them (src/contraction.stet, src/reduction.stet, `gather` in src/demands.stet):
+**Proved,** for the network and demands as they were read, and the reduction that's worked out from them (src/reduction.stet and src/contraction.stet):
 - The total demand under each pattern is exactly the same, in the whole network and in each zone that pumps and valves cut off. None is left at a removed junction.
 - Each junction ends up with just its own demand and that of the junctions that were merged into it.
 - Two nodes that remain are connected exactly when they were before, whichever of the remaining links are shut.

@@ -19,6 +19,13 @@ pub fn reduce(nodes: [Node], links: [Link], before: [Demand], steps: [Step]) -> 
     }
   }
 
+  // Each demand goes to its junction's home, which is what the map reports.
+  claim every pattern: Text, is_inside: [Bool] {
+    demands.total(result.demands, pattern, is_inside) == before.sum(demand => {
+      demands.share(demand, result.contraction.home[demand.junction], pattern, is_inside)
+    })
+  }
+
   // No demand is left at a junction that's gone.
   claim every demand in result.demands {
     result.contraction.home.get(demand.junction) == demand.junction
