@@ -1,83 +1,6 @@
 // Checks the spec's rules on generated towns. The outputs are read here by splitting at blanks and
 // commas, and judged against the town itself, with none of the program's own code.
-
-type Position = Int where 0 <= it <= 11
-type Kind = thin | small | wide | main | pump | valve | check_valve | controlled
-
-data Connection { from: Position, to: Position, kind: Kind, metres: u8 }
-data Use { at: Position, pattern: Bool?, thousandths: u16 }
-
-// Each place hangs from one of the three before it, which makes long branches and runs. `loops`
-// adds more links, and a place with no link back starts an island.
-data Place { back: u8, kind: Kind, is_plain: Bool, metres: u8, is_reversed: Bool }
-
-data Town {
-  places: [Place; 12],
-  loops: [Connection?; 3],
-  tanks: [Position?; 2],
-  watched: Position?,
-  uses: List<Use>,
-}
-
-table diameter_of(kind: Kind) -> Int {
-  :thin => 50
-  :wide => 160
-  :main => 400
-  else  => 100
-}
-
-fn is_ordinary(kind: Kind) -> Bool { kind is :thin | :small | :wide | :main }
-
-fn Town.links(self) -> List<Connection> {
-  var links = List<Connection>()
-  for at, place in @places {
-    if at == 0 or place.back % 16 == 15 { continue }
-    parent = max(at - 1 - place.back % 3, 0)
-    (from, to) = if place.is_reversed { (at, parent) } else { (parent, at) }
-    kind: Kind = if place.is_plain { :thin } else { place.kind }
-    links.push(Connection { from, to, kind, metres: place.metres })
-  }
-
-  links + @loops.filter_map(link => link).filter(link => link.from != link.to)
-}
-
-fn Town.is_tank(self, at: Int) -> Bool { @tanks.any(tank => tank is some(place) and place == at) }
-
-fn pattern_name(pattern: Bool?) -> Str {
-  match pattern {
-    none => ""
-    some(is_day) => if is_day { "day" } else { "night" }
-  }
-}
-
-// A node's name is its position, and so is a link's.
-fn Town.text(self) -> Text {
-  var text = "[OPTIONS]\nUnits LPS\n"
-  for at in 0..12 {
-    text.add(if @is_tank(at) { "[TANKS]\n{at}\n" } else { "[JUNCTIONS]\n{at} 5\n" })
-  }
-
-  for id, link in @links() {
-    pipe = "[PIPES]\n{id} {link.from} {link.to} {Int(link.metres) + 1} {diameter_of(link.kind)} {100 + id}"
-    text.add(match link.kind {
-      :pump => "[PUMPS]\n{id} {link.from} {link.to} POWER 1\n"
-      :valve => "[VALVES]\n{id} {link.from} {link.to} 100 PRV 30\n"
-      :check_valve => "{pipe} 0 CV\n"
-      :controlled => "{pipe}\n[CONTROLS]\nLINK {id} CLOSED AT TIME 3\n"
-      else => "{pipe}\n"
-    })
-  }
-
-  if @watched is some(at) { text.add("[RULES]\nRULE 1\nIF NODE {at} HEAD > 2\n") }
-  text.add("[DEMANDS]\n")
-  for use in @uses {
-    if not @is_tank(use.at) {
-      text.add("{use.at} {use.thousandths}e-3 {pattern_name(use.pattern)}\n")
-    }
-  }
-
-  text
-}
+import ./towns { Town, is_ordinary, pattern_name }
 
 fn rows_in(model: Str, sections: [Str]) -> List<List<Text>> {
   var rows = List<List<Text>>(), is_inside = false
@@ -106,18 +29,18 @@ fn thousandths(text: Str) -> Int {
 
 data Outcome { model: Text, map: List<List<Text>>, remains: List<Bool>, home: List<Int> }
 
-fn Town.simplified(self) -> Outcome {
-  output = simplify(@text(), Settings {})
+fn outcome_for(town: Town) -> Outcome {
+  output = simplify(town.text(), Settings {})
   model = output.model.utf8_lossy()
   var remains = List.filled(12, false), home: List<Int> = List.filled_by(12, at => at)
-  for row in rows_in(model, ["JUNCTIONS", "TANKS"]) { remains[whole(row[0])] = true }
+  for row in rows_in(model, ["JUNCTIONS", "TANKS", "RESERVOIRS"]) { remains[whole(row[0])] = true }
   map = output.map.lines()[1..].map(line => line.split(',').map(cell => "{cell}"))
   for row in map { home[whole(row[0])] = whole(row[1]) }
   Outcome { model, map, remains, home }
 }
 
 test "each demand goes whole to where the map says, by ordinary pipes alone" (town: Town) {
-  outcome = town.simplified()
+  outcome = outcome_for(town)
   var zone: List<Int> = List.filled_by(12, at => at)
   for link in town.links() {
     (old_zone, new_zone) = (zone[link.from], zone[link.to])
@@ -128,11 +51,11 @@ test "each demand goes whole to where the map says, by ordinary pipes alone" (to
 
   for at, home in outcome.home {
     expect outcome.remains[at] == (home == at) and outcome.remains[home]
-    expect zone[home] == zone[at] and (home == at or not town.is_tank(home))
+    expect zone[home] == zone[at] and (home == at or town.is_junction(home))
   }
 
   written = rows_in(outcome.model, ["DEMANDS"])
-  uses = town.uses.filter(use => not town.is_tank(use.at))
+  uses = town.uses.filter(use => town.is_junction(use.at))
   for at in 0..12 {
     for pattern in ["", "day", "night"] {
       matching = uses.filter(use => pattern_name(use.pattern) == pattern)
@@ -149,9 +72,9 @@ test "each demand goes whole to where the map says, by ordinary pipes alone" (to
 }
 
 test "tanks, pumps, valves and whatever a control names are untouched" (town: Town) {
-  outcome = town.simplified()
+  outcome = outcome_for(town)
   text = town.text()
-  for section in ["TANKS", "PUMPS", "VALVES", "CONTROLS", "RULES"] {
+  for section in ["TANKS", "RESERVOIRS", "PUMPS", "VALVES", "STATUS", "CONTROLS", "RULES"] {
     expect rows_in(outcome.model, [section]) == rows_in(text, [section])
   }
 
@@ -164,11 +87,34 @@ test "tanks, pumps, valves and whatever a control names are untouched" (town: To
   }
 }
 
-data Route { from: Int, to: Int, length: F64, resistance: F64 }
+// The length is in thousandths. Both losses are in proportion to the head that's lost.
+data Route { from: Int, to: Int, length: Int = 0, resistance: F64 = 0.0, minor_loss: F64 = 0.0 }
 
-fn route_of(row: [Text]) -> Route {
-  resistance = real(row[3]) / real(row[5]).pow(1.852) / real(row[4]).pow(4.871)
-  Route { from: whole(row[1]), to: whole(row[2]), length: real(row[3]), resistance }
+fn route_of(town: Town, row: [Text]) -> Route {
+  (length, diameter, roughness) = (real(row[3]), real(row[4]), real(row[5]))
+  resistance = match town.head_loss {
+    :hazen_williams => length / roughness.pow(1.852) / diameter.pow(4.871)
+    :chezy_manning => length * roughness.powi(2) / diameter.pow(5.333)
+    :darcy_weisbach => {
+      // Swamee and Jain's friction factor, where 0.00018 is 5.74 / Re^0.9 to two digits.
+      relative = if town.is_metric {
+        roughness / diameter
+      } else {
+        (roughness / 1000.0) / (diameter / 12.0)
+      }
+
+      0.25 / (relative / 3.7 + 0.00018).log10().powi(2) * length / diameter.powi(5)
+    }
+  }
+
+  coefficient = if row.size == 6 or row[6] == "Closed" { 0.0 } else { real(row[6]) }
+  Route {
+    from: whole(row[1]),
+    to: whole(row[2]),
+    length: thousandths(row[3]),
+    resistance,
+    minor_loss: coefficient / diameter.powi(4),
+  }
 }
 
 // Extends a route through removed junctions in every way, up to the nodes that remain.
@@ -181,6 +127,7 @@ fn routes_onward(route: Route, unused: [Route], remains: [Bool]) -> List<Route> 
       to: if pipe.from == route.to { pipe.to } else { pipe.from },
       length: route.length + pipe.length,
       resistance: route.resistance + pipe.resistance,
+      minor_loss: route.minor_loss + pipe.minor_loss,
     }
 
     if remains[longer.to] {
@@ -193,9 +140,9 @@ fn routes_onward(route: Route, unused: [Route], remains: [Bool]) -> List<Route> 
   routes
 }
 
-fn direct_routes(model: Str, from: Int, remains: [Bool]) -> List<Route> {
-  pipes = rows_in(model, ["PIPES"]).map(row => route_of(row))
-  start = Route { from, to: from, length: 0.0, resistance: 0.0 }
+fn direct_routes(town: Town, model: Str, from: Int, remains: [Bool]) -> List<Route> {
+  pipes = rows_in(model, ["PIPES"]).map(row => route_of(town, row))
+  start = Route { from, to: from }
   routes_onward(start, pipes, remains)
     .sorted_by(route => (route.to, route.length, route.resistance))
 }
@@ -203,50 +150,57 @@ fn direct_routes(model: Str, from: Int, remains: [Bool]) -> List<Route> {
 test "the remaining nodes have the same routes between them, with the same resistance" (
   town: Town,
 ) {
-  outcome = town.simplified()
+  outcome = outcome_for(town)
   for at in 0..12 {
     if not outcome.remains[at] { continue }
-    before = direct_routes(town.text(), at, outcome.remains)
-    after = direct_routes(outcome.model, at, outcome.remains)
+    before = direct_routes(town, town.text(), at, outcome.remains)
+    after = direct_routes(town, outcome.model, at, outcome.remains)
     expect after.map(route => (route.to, route.length))
       == before.map(route => (route.to, route.length))
     for index, route in after {
       expect (route.resistance / before[index].resistance - 1.0).abs() <= 1.001e-5
+
+      // Parallel routes whose resistances nearly tie may have changed places.
+      expect before.any(other => {
+        (other.to, other.length) == (route.to, route.length)
+          and (route.resistance / other.resistance - 1.0).abs() <= 1.001e-5
+          and (route.minor_loss - other.minor_loss).abs() <= other.minor_loss * 1e-6
+      })
     }
   }
 }
 
 test "only small pipes are trimmed, and nothing is left that should have gone" (town: Town) {
-  outcome = town.simplified()
+  outcome = outcome_for(town)
   links = town.links()
   remaining = rows_in(outcome.model, ["PIPES", "PUMPS", "VALVES"])
 
   // A removed pipe is a dead end, and not part of a run, unless it leads two ways to what remains.
   pipes = rows_in(town.text(), ["PIPES"])
   for row in pipes {
-    if real(row[4]) <= 100.0 { continue }
-    others = pipes.filter(other => other != row).map(other => route_of(other))
+    if real(row[4]) <= town.widest_small_pipe() { continue }
+    others = pipes.filter(other => other != row).map(other => route_of(town, other))
     for end in [whole(row[1]), whole(row[2])] {
-      start = Route { from: end, to: end, length: 0.0, resistance: 0.0 }
+      start = Route { from: end, to: end }
       expect outcome.remains[end] or not routes_onward(start, others, outcome.remains).is_empty()
     }
   }
 
   for at in 0..12 {
-    if not outcome.remains[at] or town.is_tank(at) or town.watched == at { continue }
+    if not outcome.remains[at] or not town.is_junction(at) or town.watched == at { continue }
     attached = remaining.filter(row => row[1] == "{at}" or row[2] == "{at}")
     expect attached.is_empty() == not links.any(link => link.from == at or link.to == at)
     if not attached.all(row => is_ordinary(links[whole(row[0])].kind)) { continue }
 
     neighbours = attached.map(row => whole(row[1]) + whole(row[2]) - at)
     if neighbours is [one, other] {
-      expect one == other or (town.is_tank(one) and town.is_tank(other))
+      expect one == other or (not town.is_junction(one) and not town.is_junction(other))
     }
 
-    if neighbours is [only] and not town.is_tank(only) {
+    if neighbours is [only] and town.is_junction(only) {
       is_island = remaining.count(row => row[1] == "{only}" or row[2] == "{only}") == 1
       is_joined = not pipes.has(attached[0])
-      expect is_island or is_joined or real(attached[0][4]) > 100.0
+      expect is_island or is_joined or real(attached[0][4]) > town.widest_small_pipe()
     }
   }
 }
