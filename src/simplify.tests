@@ -1,6 +1,6 @@
 // Checks the spec's rules on generated towns. The outputs are read here by splitting at blanks and
 // commas, and judged against the town itself, with none of the program's own code.
-import ./towns { Town, is_ordinary, pattern_name }
+import ./towns { Demand, Town, is_ordinary }
 
 fn rows_in(model: Str, sections: [Str]) -> List<List<Text>> {
   var rows = List<List<Text>>(), is_inside = false
@@ -27,6 +27,34 @@ fn thousandths(text: Str) -> Int {
   }
 }
 
+// Reads an amount, and then perhaps a pattern, and a category after a semicolon.
+fn demand_from(at: Str, words: [Text]) -> Demand {
+  Demand {
+    at: whole(at),
+    pattern: words[1..].filter(word => not word.starts_with(";")).join(" "),
+    category: words.filter(word => word.starts_with(";")).join(" ").trim_prefix(";"),
+    thousandths: thousandths(words[0]),
+  }
+}
+
+fn demands_in(model: Str) -> List<Demand> {
+  listed = rows_in(model, ["DEMANDS"])
+  own = rows_in(model, ["JUNCTIONS"])
+    .filter(row => row.size > 2 and not listed.any(other => other[0] == row[0]))
+  listed.map(row => demand_from(row[0], row[1..])) + own.map(row => demand_from(row[0], row[2..]))
+}
+
+// Adds up the demands at each junction, by pattern and category.
+fn totals(demands: [Demand]) -> Map<(Int, Text, Text), Int> {
+  var sums = Map<(Int, Text, Text), Int>()
+  for demand in demands {
+    sums.get_or_insert((demand.at, demand.pattern, demand.category), 0) += demand.thousandths
+  }
+
+  sums.retain((_, sum) => sum != 0)
+  sums
+}
+
 data Outcome { model: Text, map: List<List<Text>>, remains: List<Bool>, home: List<Int> }
 
 fn outcome_for(town: Town) -> Outcome {
@@ -51,23 +79,32 @@ test "each demand goes whole to where the map says, by ordinary pipes alone" (to
 
   for at, home in outcome.home {
     expect outcome.remains[at] == (home == at) and outcome.remains[home]
-    expect zone[home] == zone[at] and (home == at or town.is_junction(home))
+    expect zone[home] == zone[at] and (home == at or town.can_take_demand(home))
+    expect home == at or town.can_take_demand(at)
   }
 
-  written = rows_in(outcome.model, ["DEMANDS"])
-  uses = town.uses.filter(use => town.is_junction(use.at))
-  for at in 0..12 {
-    for pattern in ["", "day", "night"] {
-      matching = uses.filter(use => pattern_name(use.pattern) == pattern)
-      here = written.filter(row => whole(row[0]) == at and (row.get(2) else "") == pattern)
-      expect here.sum(row => thousandths(row[1]))
-        == matching.filter(use => outcome.home[use.at] == at).sum(use => Int(use.thousandths))
+  demands = town.demands()
+  moved = demands.map(demand => Demand { ..demand, at: outcome.home[demand.at] })
+  expect totals(demands_in(outcome.model)) == totals(moved)
 
-      if outcome.remains[at] { continue }
-      mapped = outcome.map.filter(row => whole(row[0]) == at and row[3] == pattern)
-      expect mapped.sum(row => thousandths(row[2]))
-        == matching.filter(use => use.at == at).sum(use => Int(use.thousandths))
-    }
+  mapped = outcome.map.map(row => Demand {
+    at: whole(row[0]),
+    pattern: row[3],
+    category: row[4],
+    thousandths: thousandths(row[2]),
+  })
+
+  expect totals(mapped) == totals(demands.filter(demand => not outcome.remains[demand.at]))
+  expect outcome.map.all(row => whole(row[1]) == outcome.home[whole(row[0])])
+
+  // A program that adds a junction's own line to [DEMANDS] wouldn't count a moved demand twice.
+  for row in rows_in(outcome.model, ["JUNCTIONS"]) {
+    at = whole(row[0])
+    has_gained = demands.any(demand => {
+      demand.at != at and outcome.home[demand.at] == at and demand.thousandths != 0
+    })
+
+    if has_gained { expect row[1..] == ["5"] or row[1..] == ["5", "0"] }
   }
 }
 
@@ -187,17 +224,17 @@ test "only small pipes are trimmed, and nothing is left that should have gone" (
   }
 
   for at in 0..12 {
-    if not outcome.remains[at] or not town.is_junction(at) or town.watched == at { continue }
+    if not outcome.remains[at] or not town.can_take_demand(at) or town.watched == at { continue }
     attached = remaining.filter(row => row[1] == "{at}" or row[2] == "{at}")
     expect attached.is_empty() == not links.any(link => link.from == at or link.to == at)
     if not attached.all(row => is_ordinary(links[whole(row[0])].kind)) { continue }
 
     neighbours = attached.map(row => whole(row[1]) + whole(row[2]) - at)
     if neighbours is [one, other] {
-      expect one == other or (not town.is_junction(one) and not town.is_junction(other))
+      expect one == other or (not town.can_take_demand(one) and not town.can_take_demand(other))
     }
 
-    if neighbours is [only] and town.is_junction(only) {
+    if neighbours is [only] and town.can_take_demand(only) {
       is_island = remaining.count(row => row[1] == "{only}" or row[2] == "{only}") == 1
       is_joined = not pipes.has(attached[0])
       expect is_island or is_joined or real(attached[0][4]) > town.widest_small_pipe()

@@ -20,7 +20,10 @@ pub type HeadLoss = hazen_williams | darcy_weisbach | chezy_manning
 // A pipe is 1.1 times `span + 1` long, so that lengths often tie, but aren't exact as floats.
 pub data Connection { from: Position, to: Position, kind: Kind, span: u8, minor_loss: u8 }
 
-pub data Use { at: Position, pattern: Bool?, thousandths: u16 }
+pub data Use { at: Position, pattern: Bool?, thousandths: u16, is_school: Bool }
+
+// A demand as the model means it.
+pub data Demand { at: Int, pattern: Text, category: Text, thousandths: Int }
 
 // Each place hangs from one of the three before it, which makes long branches and runs. `loops`
 // adds more links, and a place with no link back starts an island.
@@ -32,7 +35,10 @@ pub data Town {
   tanks: [Position?; 2],
   has_reservoir: Bool,  // in place of the first tank
   watched: Position?,
-  uses: List<Use>,
+  metered: Position?,   // A rule reads its demand.
+  uses: List<Use>,      // in [DEMANDS]
+  supply: Use?,         // also there, with a minus sign
+  own_uses: List<Use>,  // on a junction's own line, which holds the first of them
   is_metric: Bool,
   head_loss: HeadLoss,
 }
@@ -70,7 +76,43 @@ pub fn Town.is_junction(self, at: Int) -> Bool {
   not @tanks.any(tank => tank is some(place) and place == at)
 }
 
-pub fn pattern_name(pattern: Bool?) -> Str {
+fn Town.listed_demands(self) -> List<Demand> {
+  var listed = @uses.map(use => use.demand())
+  if @supply is some(use) {
+    listed.push(Demand { ..use.demand(), thousandths: -Int(use.thousandths) })
+  }
+
+  listed.filter(demand => @is_junction(demand.at))
+}
+
+fn Town.own_demand(self, at: Int) -> Demand? {
+  use = try @own_uses.first_where(use => use.at == at and @is_junction(at))
+  Demand { ..use.demand(), category: "" }
+}
+
+// A junction's own line only counts if it has none in [DEMANDS].
+pub fn Town.demands(self) -> List<Demand> {
+  var demands = @listed_demands()
+  for at in 0..12 {
+    if demands.any(demand => demand.at == at) { continue }
+    if @own_demand(at) is some(demand) { demands.push(demand) }
+  }
+
+  demands
+}
+
+pub fn Town.can_take_demand(self, at: Int) -> Bool {
+  @is_junction(at)
+    and not (@metered is some(place) and place == at)
+    and not @demands().any(demand => demand.at == at and demand.thousandths < 0)
+}
+
+fn Use.demand(self) -> Demand {
+  category = if @is_school { "school" } else { "" }
+  Demand { at: @at, pattern: pattern_name(@pattern), category, thousandths: @thousandths }
+}
+
+fn pattern_name(pattern: Bool?) -> Str {
   match pattern {
     none => ""
     some(is_day) => if is_day { "day" } else { "night" }
@@ -90,17 +132,21 @@ pub fn Town.text(self) -> Text {
   for at in 0..12 { text.add(@node_text(at)) }
   for id, link in @links() { text.add(@link_text(id, link)) }
   if @watched is some(at) { text.add("[RULES]\nRULE 1\nIF NODE {at} HEAD > 2\n") }
+  if @metered is some(at) { text.add("[RULES]\nRULE 2\nIF NODE {at} DEMAND > 2\n") }
   text.add("[DEMANDS]\n")
-  for use in @uses {
-    if @is_junction(use.at) {
-      text.add("{use.at} {use.thousandths}e-3 {pattern_name(use.pattern)}\n")
-    }
+  for demand in @listed_demands() {
+    comment = if demand.category.is_empty() { "" } else { ";{demand.category}" }
+    text.add("{demand.at} {demand.thousandths}e-3 {demand.pattern} {comment}\n")
   }
 
   text
 }
 
 fn Town.node_text(self, at: Int) -> Text {
+  if @own_demand(at) is some(demand) {
+    return "[JUNCTIONS]\n{at} 5 {demand.thousandths}e-3 {demand.pattern}\n"
+  }
+
   if @is_junction(at) { return "[JUNCTIONS]\n{at} 5\n" }
   is_reservoir = @has_reservoir and @tanks[0] is some(first) and first == at
   if is_reservoir { "[RESERVOIRS]\n{at} 90\n" } else { "[TANKS]\n{at} 50 1 0 5 10 0\n" }
