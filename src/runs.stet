@@ -105,7 +105,11 @@ fn choose_survivor(network: Network, chain: Chain) -> Size {
   if not network.nodes[chain.nodes[last + 1]].can_take_demand() { return last }
 
   lengths = chain.pipes.map(link => network.pipe(link).length)
-  halfway = lengths.sum() / 2.0
+
+  // A tie goes to the end that's listed first. As floats, 1.1 + 2.2 is more than 3.3, so halfway is
+  // moved a hair toward the other end.
+  nudge = if chain.nodes[0] < chain.nodes[last + 1] { 1e-10 } else { -1e-10 }
+  halfway = lengths.sum() * (0.5 + nudge)
   var distance = 0.0
   for at in 0..last {
     distance += lengths[at]

@@ -19,6 +19,12 @@ test "each junction goes to the nearer end, and a tie to the end that's listed f
   expect runs_in("a-b b-c") == ["ab|c"]
 }
 
+test "a tie is seen although floats don't add up exactly" {
+  expect runs_in("a-b/50/1.1 b-c/50/2.2 c-d/50/3.3") == ["abc|d"]
+  expect runs_in("a-b/50/3.3 b-c/50/1.1 c-d/50/2.2") == ["ab|cd"]
+  expect runs_in("a-b/50/1.1 b-c/50/2.200001 c-d/50/3.3") == ["ab|cd"]
+}
+
 test "a run points the way its surviving pipe does" { expect runs_in("a-b c-b c-d") == ["dc|ba"] }
 
 test "a run stops at a branch, unless that's trimmed" {
@@ -39,7 +45,7 @@ test "no junction goes to a tank or a reservoir" {
 }
 
 test "a loop keeps a junction, and a ring keeps two" {
-  expect runs_in("R>a a-b b-c c-d d-a") == ["ab|c", "cd|a"]
-  expect runs_in("a-b b-c c-d d-a") == ["ab|c", "cd|a"]
+  expect runs_in("R>a a-b b-c c-d d-a") == ["ab|c", "c|da"]
+  expect runs_in("a-b b-c c-d d-a") == ["ab|c", "c|da"]
   expect runs_in("a-b b-a") == []
 }

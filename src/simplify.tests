@@ -207,6 +207,19 @@ test "the remaining nodes have the same routes between them, with the same resis
   }
 }
 
+// A dead end's routes all lead through the junction that it hung from, so this covers it too.
+test "a junction goes to the nearest end that can take demand, and a tie to the first" (
+  town: Town,
+) {
+  outcome = outcome_for(town)
+  for at in 0..12 {
+    if outcome.remains[at] { continue }
+    routes = direct_routes(town, town.text(), at, outcome.remains)
+      .filter(route => town.can_take_demand(route.to))
+    expect routes.min_by(route => (route.length, route.to))?.to == outcome.home[at]
+  }
+}
+
 test "only small pipes are trimmed, and nothing is left that should have gone" (town: Town) {
   outcome = outcome_for(town)
   links = town.links()
