@@ -111,7 +111,9 @@ test "each demand goes whole to where the map says, by ordinary pipes alone" (to
 test "tanks, pumps, valves and whatever a control names are untouched" (town: Town) {
   outcome = outcome_for(town)
   text = town.text()
-  for section in ["TANKS", "RESERVOIRS", "PUMPS", "VALVES", "STATUS", "CONTROLS", "RULES"] {
+  for section in [
+    "TANKS", "RESERVOIRS", "PUMPS", "VALVES", "CONTROLS", "RULES", "PATTERNS", "OPTIONS",
+  ] {
     expect rows_in(outcome.model, [section]) == rows_in(text, [section])
   }
 
@@ -121,6 +123,53 @@ test "tanks, pumps, valves and whatever a control names are untouched" (town: To
     if not is_ordinary(links[whole(row[0])].kind) {
       expect rows_in(outcome.model, ["PIPES"]).has(row)
     }
+  }
+}
+
+test "each section loses the lines of what was removed, and no others" (town: Town) {
+  outcome = outcome_for(town)
+  text = town.text()
+  links = rows_in(outcome.model, ["PIPES", "PUMPS", "VALVES"]).map(row => row[0])
+  for section in ["COORDINATES", "QUALITY", "EMITTERS", "STATUS", "LEAKAGE", "TAGS", "REACTIONS"] {
+    expect rows_in(outcome.model, [section]) == rows_in(text, [section]).filter(row => {
+      match (section, row[0][..]) {
+        ("COORDINATES" | "QUALITY" | "EMITTERS", id) => outcome.remains[whole(id)]
+        ("STATUS" | "LEAKAGE", _) => links.has(row[0])
+        (_, "NODE") => outcome.remains[whole(row[1])]
+        (_, "LINK" | "Bulk" | "Wall") => links.has(row[1])
+        else => true
+      }
+    })
+  }
+
+  expect rows_in(outcome.model, ["VERTICES"]).all(row => links.has(row[0]))
+
+  labels = rows_in(outcome.model, ["LABELS"]).map(row => row.join(" ").replace("\"", ""))
+  for at, home in outcome.home {
+    expect labels[2 * at] == "{at} 0 3 {home}" and labels[2 * at + 1] == "{at} 1 4"
+  }
+
+  expect labels.size == 24
+}
+
+test "each link is drawn through the bends and junctions of those that it replaces" (town: Town) {
+  outcome = outcome_for(town)
+  links = town.links()
+  vertices = rows_in(outcome.model, ["VERTICES"])
+  for row in rows_in(outcome.model, ["PIPES", "PUMPS", "VALVES"]) {
+    points = vertices.filter(vertex => vertex[0] == row[0]).map(vertex => vertex[1..].join(" "))
+    var node = whole(row[1]), expected = List<Text>(), followed = List<Int>()
+    for at in 0..points.size by 3 {
+      if at > 0 { expected.push("{node} 0") }
+      id = whole(points[at].cut(' ').0)
+      is_forward = links[id].from == node
+      expect is_forward or links[id].to == node
+      expected.append(if is_forward { ["{id} 1", "{id} 2"] } else { ["{id} 2", "{id} 1"] })
+      node = if is_forward { links[id].to } else { links[id].from }
+      followed.push(id)
+    }
+
+    expect points == expected and node == whole(row[2]) and followed.has(whole(row[0]))
   }
 }
 

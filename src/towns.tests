@@ -139,6 +139,25 @@ pub fn Town.text(self) -> Text {
     text.add("{demand.at} {demand.thousandths}e-3 {demand.pattern} {comment}\n")
   }
 
+  text + @details()
+}
+
+// Gives each node and each link a line in every section that only describes it. Node 3 is drawn at
+// (3, 0), and link 3 bends at (3, 1) and then (3, 2).
+fn Town.details(self) -> Text {
+  var text = "[REACTIONS]\nOrder Bulk 1\nGlobal Wall 2\n[PATTERNS]\nday 1 2\nnight 2 1\n"
+  for at in 0..12 {
+    text.add("[COORDINATES]\n{at} {at} 0\n[QUALITY]\n{at} 1\n[TAGS]\nNODE {at} 2\n")
+    text.add("[LABELS]\n{at} 0 \"3\" {at}\n{at} 1 \"4\"\n")
+    if @is_junction(at) { text.add("[EMITTERS]\n{at} 0\n") }
+  }
+
+  for id, link in @links() {
+    text.add("[VERTICES]\n{id} {id} 1\n{id} {id} 2\n[TAGS]\nLINK {id} 2\n")
+    if not is_ordinary(link.kind) { continue }
+    text.add("[REACTIONS]\nBulk {id} 1\nWall {id} 2\n[LEAKAGE]\n{id} 0 0\n[STATUS]\n{id} Open\n")
+  }
+
   text
 }
 
