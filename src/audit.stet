@@ -43,6 +43,7 @@ fn has_same_links(
     kind: LinkKind = if joined.get(at) is some(pipe) { :pipe(pipe) } else { link.kind }
     is_same = actual.id == link.id
       and actual.kind == kind
+      and actual.status == link.status
       and written.nodes[actual.from].id == original.nodes[from].id
       and written.nodes[actual.to].id == original.nodes[to].id
     if not is_same { return false }

@@ -20,11 +20,15 @@ pub data Pipe { length: F64, diameter: F64, roughness: F64, minor_loss: F64 = 0.
 
 pub type LinkKind = pipe(Pipe) | pump | valve
 
+// As a pipe's own line gives it. [STATUS] may say otherwise.
+pub type Status = open | closed | check_valve
+
 pub data Link {
   id: Text,
   from: Size,
   to: Size,
   kind: LinkKind,
+  status: Status = :open,
   is_kept: Bool = false,  // It has to stay exactly as it is.
 }
 
@@ -103,7 +107,7 @@ fn Network.add_node(edit self, line: Line, kind: NodeKind) {
   @nodes.push(Node { id, kind })
 }
 
-fn Network.add_link(edit self, line: Line, kind: LinkKind, is_kept: Bool = false) {
+fn Network.add_link(edit self, line: Line, kind: LinkKind, status: Status = :open) {
   id = line.fields[0]
   if @link_by_id.has(id) { fail line.invalid("there's already a link {id}") }
   from = @node_in(line, 1)
@@ -113,7 +117,9 @@ fn Network.add_link(edit self, line: Line, kind: LinkKind, is_kept: Bool = false
   }
 
   @link_by_id[id] = @links.size
-  @links.push(Link { id, from, to, kind, is_kept })
+
+  // A closed pipe is a shut valve, and a CV pipe holds a check valve.
+  @links.push(Link { id, from, to, kind, status, is_kept: status != :open })
 }
 
 // ID, two nodes, length, diameter and roughness, and then a minor loss, a status, or both.
@@ -121,7 +127,7 @@ fn Network.add_pipe(edit self, line: Line) {
   length = line.float(3, "length")
   diameter = line.float(4, "diameter")
   roughness = line.float(5, "roughness")
-  has_minor_loss = line.fields.size > 7 or (line.fields.size == 7 and not is_status(line, 6))
+  has_minor_loss = line.fields.size > 7 or (line.fields.size == 7 and status_in(line, 6) is none)
   minor_loss = if has_minor_loss { line.float(6, "minor loss") } else { 0.0 }
   if length <= 0.0 or diameter <= 0.0 {
     fail line.invalid("a pipe's length and diameter have to be above 0")
@@ -132,14 +138,18 @@ fn Network.add_pipe(edit self, line: Line) {
   }
 
   status_at = if has_minor_loss { 7 } else { 6 }
-  has_status = status_at < line.fields.size
-  if has_status and not is_status(line, status_at) {
-    fail line.invalid("a pipe's status has to be Open, Closed or CV")
+  status: Status = if status_at < line.fields.size {
+    status_in(line, status_at)
+      else fail line.invalid("a pipe's status has to be Open, Closed or CV")
+  } else {
+    :open
   }
 
-  // A closed pipe is a shut valve, and a CV pipe holds a check valve.
-  is_valve = has_status and not line.has_keyword(status_at, "OPEN")
-  @add_link(line, :pipe(Pipe { length, diameter, roughness, minor_loss }), is_kept: is_valve)
+  @add_link(line, :pipe(Pipe { length, diameter, roughness, minor_loss }), status)
 }
 
-fn is_status(line: Line, at: Int) -> Bool { line.has_any_keyword(at, ["OPEN", "CLOSED", "CV"]) }
+fn status_in(line: Line, at: Int) -> Status? {
+  if line.has_keyword(at, "OPEN") { return :open }
+  if line.has_keyword(at, "CLOSED") { return :closed }
+  if line.has_keyword(at, "CV") { :check_valve } else { none }
+}

@@ -15,17 +15,17 @@ test "sections may come in any order, and a node and a link may share a name" {
 }
 
 test "a pipe's minor loss and status are both optional" {
-  (ending, minor_loss, is_kept) = each(
-    ("", 0.0, false),
-    ("0.5", 0.5, false),
-    ("open", 0.0, false),
-    ("CV", 0.0, true),
-    ("2 Open", 2.0, false),
-    ("2 Closed", 2.0, true),
+  (ending, minor_loss, status, is_kept) = each(
+    ("", 0.0, Status.open, false),
+    ("0.5", 0.5, Status.open, false),
+    ("open", 0.0, Status.open, false),
+    ("CV", 0.0, Status.check_valve, true),
+    ("2 Open", 2.0, Status.open, false),
+    ("2 Closed", 2.0, Status.closed, true),
   )
   pipe = Pipe { length: 10.0, diameter: 75.0, roughness: 140.0, minor_loss }
   expect with_pipe("P A B 10 75 140 {ending}").links
-    == [Link { id: "P", from: 0, to: 1, kind: :pipe(pipe), is_kept }]
+    == [Link { id: "P", from: 0, to: 1, kind: :pipe(pipe), status, is_kept }]
 }
 
 test "a bad pipe is refused" {
