@@ -1,6 +1,7 @@
 // The proofs end at a Reduction, and don't cover the text that's written from it. So that text is
 // read back, and compared with the Reduction, before anything is saved.
 import big
+import ./audit_lines { Changes }
 import ./demands { Demand }
 import ./model { Model }
 import ./network { LinkKind, Network, Pipe }
@@ -12,9 +13,11 @@ pub fn is_faithful(
   reduction: Reduction,
   joined: Map<Size, Pipe>,
 ) -> Bool {
+  changes = Changes { network: original.network, contraction: reduction.contraction, joined }
   has_same_nodes(written.network, original.network, reduction)
     and has_same_links(written.network, original.network, reduction, joined)
     and totals(written, written.demands.entries) == totals(original, reduction.demands)
+    and audit_lines.are_carried_over(written.lines, original.lines, changes)
 }
 
 fn has_same_nodes(written: Network, original: Network, reduction: Reduction) -> Bool {

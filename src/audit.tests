@@ -36,3 +36,58 @@ test "a pipe whose status has changed is caught" {
   model = sketch.model_text("R-a", "[PIPES]\n1 a T 9 50 140 0")
   expect is_accepted("{model} {before}", "{model} {after}") == (before == after)
 }
+
+// The same for the other sections, where c and its pipe bc have been trimmed.
+fn accepts_lines(before: Str, after: Str) -> Bool {
+  is_accepted(sketch.model_text("R-a a>b b-c", before), sketch.model_text("R-a a>b", after))
+}
+
+test "a removed name that's left behind is caught" {
+  line = each(
+    "[COORDINATES]\nc 1 2",
+    "[VERTICES]\nbc 1 2",
+    "[TAGS]\nNODE c house",
+    "[TAGS]\nLINK bc uPVC",
+    "[QUALITY]\nc 0.1",
+    "[REACTIONS]\nBulk bc -1",
+    "[REACTIONS]\nWall bc -1",
+    "[EMITTERS]\nc 0",
+    "[LEAKAGE]\nbc 0 0",
+  )
+  expect accepts_lines(line, "") and not accepts_lines(line, line)
+}
+
+test "a label has to follow its junction" {
+  label = `5 6 "Old mill"`
+  ending = each("b", "c", "a", "")
+  expect accepts_lines("[LABELS]\n{label} c", "[LABELS]\n{label} {ending}") == (ending == "b")
+}
+
+test "any other line that's lost, added or changed is caught" {
+  line = each(
+    "[CONTROLS]\nLINK ab OPEN AT TIME 1",
+    "[RULES]\nIF NODE a HEAD > 1",
+    "[STATUS]\nRa Closed",
+    "[DEMANDS]\nMULTIPLY 1",
+    "[PATTERNS]\nc 1",
+    "[COORDINATES]\nb 1 2",
+    "[VERTICES]\nRa 1 2",
+    "[TAGS]\nLINK c stray",
+    "[QUALITY]\nc z 0.1",
+    "[REACTIONS]\nWall bc z -1",
+    "[LABELS]\n5 6 c b",
+    "[METERS]\nM7 a",
+  )
+  expect accepts_lines(line, line)
+  expect not accepts_lines(line, "") and not accepts_lines("", line)
+  expect not accepts_lines(line, "{line}0")
+}
+
+test "a junction whose elevation has changed is caught" {
+  model = sketch.model_text("R-a", "[JUNCTIONS]\nb 12")
+  expect is_accepted(model, model) and not is_accepted(model, "{model}0")
+}
+
+test "a line in the wrong section is caught" {
+  expect not accepts_lines("[PATTERNS]\nday 1 2", "[CURVES]\nday 1 2")
+}
