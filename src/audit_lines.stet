@@ -39,9 +39,9 @@ fn Changes.is_compared(self, line: Line) -> Bool {
 fn Changes.describes_removed(self, line: Line) -> Bool {
   match (line.section, line.fields[..]) {
     (:junctions | :coordinates | :emitters, [node, ..]) => @is_node_removed(node)
-    (:quality, [node, _]) => @is_node_removed(node)
+    (:quality, [node] | [node, _]) => @is_node_removed(node)
     (:vertices | :leakage, [link, ..]) | (:status, [link, _]) => @is_link_removed(link)
-    (:reactions, [_, link, _]) =>
+    (:reactions, [_, link] | [_, link, _]) =>
       line.has_any_keyword(0, ["BULK", "WALL"]) and @is_link_removed(link)
     (:tags, [_, node, ..]) if line.has_keyword(0, "NODE") => @is_node_removed(node)
     (:tags, [_, link, ..]) if line.has_keyword(0, "LINK") => @is_link_removed(link)

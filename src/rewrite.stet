@@ -91,9 +91,9 @@ fn Rewriter.edit_for(self, line: Line) -> Edit {
 
     // With one more field, these give a range of names, whose bounds don't have to exist.
     :status => drop_if(line.fields.size < 3 and @names_removed_link(line, 0))
-    :quality => drop_if(line.fields.size == 2 and @names_removed_node(line, 0))
+    :quality => drop_if(line.fields.size < 3 and @names_removed_node(line, 0))
     :reactions => drop_if(
-      line.fields.size == 3
+      line.fields.size < 4
         and line.has_any_keyword(0, ["BULK", "WALL"])
         and @names_removed_link(line, 1)
     )

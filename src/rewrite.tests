@@ -64,6 +64,13 @@ test "every section forgets a trimmed junction and its pipe" {
   ]
 }
 
+test "a line that lacks its value goes too, and a range stays" {
+  more = "[QUALITY]\nb\nb z 1\n[REACTIONS]\nBulk ab\nBulk ab z 1"
+  expect reduced(sketch.model_text("R-a a-b", more))
+    .join("|")
+    .ends_with("[QUALITY]|b z 1|[REACTIONS]|Bulk ab z 1")
+}
+
 test "demands are added exactly, and those of other junctions are left as written" {
   more = "[DEMANDS]\nMULTIPLY 2\nb 0.2 day\na 0.1 day\nb 3 day ;school\nb 1e-3\nc 1.50"
   expect changes("R-a a-b T-c", more) == [
