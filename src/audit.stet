@@ -3,20 +3,25 @@
 import big
 import ./audit_lines { Changes }
 import ./demands { Demand }
+import ./encoding { Encoding }
 import ./model { Model }
 import ./network { LinkKind, Network, Pipe }
 import ./reduction { Reduction }
 
+// Fails if the bytes aren't a valid model.
 pub fn is_faithful(
-  written: Model,
+  bytes: [u8],
+  encoding: Encoding,
   original: Model,
   reduction: Reduction,
   joined: Map<Size, Pipe>,
 ) -> Bool {
+  text = encoding.text_of(bytes) else return false
+  written = Model.parse(text)
   changes = Changes { network: original.network, contraction: reduction.contraction, joined }
   has_same_nodes(written.network, original.network, reduction)
     and has_same_links(written.network, original.network, reduction, joined)
-    and totals(written, written.demands.entries) == totals(original, reduction.demands)
+    and has_same_demands(written, original, reduction)
     and audit_lines.are_carried_over(written.lines, original.lines, changes)
 }
 
@@ -56,15 +61,27 @@ fn has_same_links(
   count == written.links.size
 }
 
-// The demand of each junction under each pattern. It's text, since two models may count in
-// different decimal places.
-fn totals(model: Model, entries: [Demand]) -> Map<(Text, Text), Text> {
-  var sums = Map<(Text, Text), big.Integer>()
+// This works on numbers and not on their text, so that a digit that's lost in writing shows. The
+// two models may count in different decimal places, but adding never makes more of them.
+fn has_same_demands(written: Model, original: Model, reduction: Reduction) -> Bool {
+  lost_places = Size.of(original.demands.places - written.demands.places) else return false
+  scale = big.Integer.from_int(10).pow(lost_places)
+  totals(written.network, written.demands.entries, scale)
+    == totals(original.network, reduction.demands, big.Integer.from_int(1))
+}
+
+// The demand of each junction, by pattern and category.
+fn totals(
+  network: Network,
+  entries: [Demand],
+  scale: big.Integer,
+) -> Map<(Text, Text, Text), big.Integer> {
+  var sums = Map<(Text, Text, Text), big.Integer>()
   for demand in entries {
-    key = (model.network.nodes[demand.junction].id, demand.pattern)
+    key = (network.nodes[demand.junction].id, demand.pattern, demand.category)
     edit sum = sums.get_or_insert(key, big.Integer.from_int(0))
-    sum = sum.add(demand.amount)
+    sum = sum.add(demand.amount.mul(scale))
   }
 
-  Map.of_pairs(sums.map((key, sum) => (key, model.demands.format(sum))))
+  sums
 }

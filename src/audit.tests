@@ -1,4 +1,5 @@
 import ./dead_ends
+import ./encoding as encodings
 import ./reduction as reducing
 import ./sketch
 
@@ -8,7 +9,7 @@ fn is_accepted(original_text: Str, written: Str) -> Bool {
   network = original.network
   steps = dead_ends.find(network, 100.0)
   reduced = reducing.reduce(network.nodes, network.links, original.demands.entries, steps)
-  is_faithful(Model.parse(written), original, reduced, Map())
+  is_faithful(written, encodings.decode(original_text).1, original, reduced, Map())
 }
 
 // Audits a text that's meant to be R-a, a pump to b, and b-c, once c has been trimmed.
@@ -22,7 +23,16 @@ fn accepts(links: Str, demands: Str) -> Bool {
 test "the right text passes" { expect accepts("R-a a>b", "b 1 day") }
 
 test "a wrong demand is caught" {
-  wrong = each("", "b 1", "a 1 day", "b 1.00000000000000000001 day", "b 1 day\nb 1 night")
+  wrong = each(
+    "",
+    "b 1",
+    "a 1 day",
+    "b 1.00000000000000000001 day",
+    "b 1 day\nb 1 night",
+    "b 0.1 day",
+    "b 100 day",
+    "b 1 day ;school",
+  )
   expect not accepts("R-a a>b", wrong)
 }
 

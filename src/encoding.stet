@@ -36,10 +36,18 @@ pub fn Encoding.encode(self, lines: [Text]) -> List<u8> {
   bytes
 }
 
+// Reads back what `encode` wrote. `decode` won't do, since a Latin-1 file that has lost some lines
+// may have become valid UTF-8.
+pub fn Encoding.text_of(self, bytes: [u8]) -> Text? {
+  body = if @has_byte_order_mark { try bytes.strip_prefix(byte_order_mark) } else { bytes }
+  if @is_utf8 { "{try body.utf8()}" } else { Text.from_latin1(body) }
+}
+
 test "a file is written back as it was" {
   name: List<u8> = each(copy "Vo\u{eb}lklip".bytes, [0x56, 0xeb, 0x92])
   ending = each("\n", "\r\n")
   bytes = concat([each("", byte_order_mark), "[TITLE]", ending, name, ending])
   (text, encoding) = decode(bytes)
   expect encoding.encode(text.lines().map(line => "{line}")) == bytes
+  expect encoding.text_of(bytes) == text
 }

@@ -28,7 +28,7 @@ pub type Refusal =
   | invalid_output(message: Text)  // as when demands add up to more digits than can be read
 
 pub fn simplify(input: [u8], settings: Settings) -> Simplified {
-  claim if succeeds { audit.is_faithful returned true }
+  claim if succeeds { audit.is_faithful(bytes: result.model) returned true }
 
   (text, style) = encoding.decode(input)
   var model = Model.parse(text)
@@ -45,12 +45,12 @@ pub fn simplify(input: [u8], settings: Settings) -> Simplified {
   steps = trimmed + pipe_runs.flat_map(run => run.steps())
   reduced = reduction.reduce(network.nodes, network.links, model.demands.entries, steps)
 
-  lines = rewrite.reduced_lines(model, reduced, pipe_runs, joined)
-  output = lines.join("\n")
-  written = Model.parse(output) catch e { fail Refusal.invalid_output(e.message) }
-  if not audit.is_faithful(written, model, reduced, joined) {
-    panic("the reduced model wasn't written as it was planned")
+  output = style.encode(rewrite.reduced_lines(model, reduced, pipe_runs, joined))
+  is_faithful = audit.is_faithful(output, style, model, reduced, joined) catch e {
+    fail Refusal.invalid_output(e.message)
   }
+
+  if not is_faithful { panic("the reduced model wasn't written as it was planned") }
 
   junctions = network.nodes.count(node => node.kind == :junction)
   pipes = network.links.count(link => link.kind is :pipe(_))
@@ -60,11 +60,7 @@ pub fn simplify(input: [u8], settings: Settings) -> Simplified {
     dead-end pipes trimmed (up to {max_diameter} {model.units.diameter_unit}): {trimmed.size}
     runs joined: {pipe_runs.size}
     """
-  Simplified {
-    model: style.encode(lines),
-    map: demand_map.to_csv(model, reduced.contraction),
-    summary,
-  }
+  Simplified { model: output, map: demand_map.to_csv(model, reduced.contraction), summary }
 }
 
 // Returns the new sizes of each run's surviving pipe.

@@ -304,6 +304,12 @@ test "only small pipes are trimmed, and nothing is left that should have gone" (
   }
 }
 
+test "a Latin-1 model that becomes valid UTF-8 is read back as Latin-1" {
+  kept = "[JUNCTIONS]\nVo\u{eb}l\n[TANKS]\nT\n[PIPES]\n1 T Vo\u{eb}l 9 2 140\n"
+  input = concat([kept, "2 Vo\u{eb}l tip 9 2 140\n[JUNCTIONS]\ntip ;", [u8(0xeb)]])
+  expect simplify(input, Settings {}).model == concat([kept, "[JUNCTIONS]\n"])
+}
+
 const example: [u8] = embed "../examples/village.inp"
 
 test "a damaged model is simplified or refused" (damage: [(u16, u8?); 3]) {
