@@ -1,5 +1,5 @@
-import ./dead_ends
 import ./encoding as encodings
+import ./plan { Plan }
 import ./reduction as reducing
 import ./sketch
 
@@ -7,8 +7,7 @@ import ./sketch
 fn is_accepted(original_text: Str, written: Str) -> Bool {
   original = Model.parse(original_text)
   network = original.network
-  steps = dead_ends.find(network, 100.0)
-  reduced = reducing.reduce(network.nodes, network.links, original.demands.entries, steps)
+  reduced = reducing.reduce(network, original.demands.entries, Plan.find(network, 100.0))
   is_faithful(written, encodings.decode(original_text).1, original, reduced, Map())
 }
 

@@ -79,6 +79,14 @@ pub fn Network.pipe(self, link: Size) -> Pipe {
 
 // Lists the links that meet at each node.
 pub fn Network.links_at_nodes(self) -> List<List<Size>> {
+  claim result.size == @nodes.size
+  claim every at, link in @links {
+    link.from < @nodes.size
+      and link.to < @nodes.size
+      and result[link.from].has(at)
+      and result[link.to].has(at)
+  }
+
   var links_at = List.filled(@nodes.size, List<Size>())
   for at, link in @links {
     links_at[link.from].push(at)

@@ -1,20 +1,23 @@
-// What a list of steps does to a model's connections and demands.
-import ./contraction { Contraction, Step }
+// What a plan does to a model's connections and demands.
+import ./contraction { Contraction }
 import ./demands { Demand }
-import ./network { Link, Node }
+import ./network { Link, Network, Node }
+import ./plan { Plan, trims_small_dead_ends }
 
 pub type Reduction { pub readonly contraction: Contraction, pub readonly demands: List<Demand> }
 
-pub fn reduce(nodes: [Node], links: [Link], before: [Demand], steps: [Step]) -> Reduction {
-  require every demand in before { demand.junction < nodes.size }
+// Panics if the plan isn't sound, since only a bug in a search could propose it.
+pub fn reduce(network: Network, before: [Demand], plan: Plan) -> Reduction {
+  require every demand in before { demand.junction < network.nodes.size }
 
-  claim contraction.spares_protected(result.contraction, nodes, links)
-  claim contraction.only_closes_gaps(result.contraction, links)
+  claim trims_small_dead_ends(plan, network.links)
+  claim contraction.spares_protected(result.contraction, network.nodes, network.links)
+  claim contraction.only_closes_gaps(result.contraction, network.links)
 
   // Each pattern's total is unchanged in the whole network, and in each part of it that pumps,
   // valves and protected pipes cut off.
   claim every pattern: Text, is_inside: [Bool] {
-    if is_zone(is_inside, nodes, links) {
+    if is_zone(is_inside, network.nodes, network.links) {
       demands.total(result.demands, pattern, is_inside) == demands.total(before, pattern, is_inside)
     }
   }
@@ -31,7 +34,10 @@ pub fn reduce(nodes: [Node], links: [Link], before: [Demand], steps: [Step]) -> 
     result.contraction.home.get(demand.junction) == demand.junction
   }
 
-  after = contraction.contract(nodes, links, steps)
+  if not plan.is_sound(network) { panic("a search proposed a plan that isn't sound") }
+  nodes = network.nodes
+  links = network.links
+  after = contraction.contract(nodes, links, plan.steps())
   prove every is_inside: [Bool] {
     if is_zone(is_inside, nodes, links) {
       every node, target in after.home { is_inside[target] == is_inside[node] }

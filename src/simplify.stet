@@ -1,12 +1,12 @@
 // Puts the stages together. It takes bytes and returns bytes.
 import ./audit
-import ./dead_ends
 import ./demand_map
 import ./encoding
 import ./equivalent
 import ./formula { Formula }
 import ./model { Model }
 import ./network { Network, Pipe }
+import ./plan { Plan }
 import ./protect
 import ./reduction
 import ./rewrite
@@ -39,13 +39,11 @@ pub fn simplify(input: [u8], settings: Settings) -> Simplified {
 
   network = model.network
   max_diameter = settings.max_diameter else model.units.small_diameter
-  trimmed = dead_ends.find(network, max_diameter)
-  pipe_runs = runs.find(network, trimmed)
-  joined = join(network, pipe_runs, settings.formula else model.formula)
-  steps = trimmed + pipe_runs.flat_map(run => run.steps())
-  reduced = reduction.reduce(network.nodes, network.links, model.demands.entries, steps)
+  plan = Plan.find(network, max_diameter)
+  joined = join(network, plan.runs, settings.formula else model.formula)
+  reduced = reduction.reduce(network, model.demands.entries, plan)
 
-  output = style.encode(rewrite.reduced_lines(model, reduced, pipe_runs, joined))
+  output = style.encode(rewrite.reduced_lines(model, reduced, plan.runs, joined))
   is_faithful = audit.is_faithful(output, style, model, reduced, joined) catch e {
     fail Refusal.invalid_output(e.message)
   }
@@ -54,11 +52,12 @@ pub fn simplify(input: [u8], settings: Settings) -> Simplified {
 
   junctions = network.nodes.count(node => node.kind == :junction)
   pipes = network.links.count(link => link.kind is :pipe(_))
+  removed = reduced.contraction.is_link_removed.count(is_removed => is_removed)
   summary = """
-    junctions: {junctions} -> {junctions - steps.size}
-    pipes: {pipes} -> {pipes - steps.size}
-    dead-end pipes trimmed (up to {max_diameter} {model.units.diameter_unit}): {trimmed.size}
-    runs joined: {pipe_runs.size}
+    junctions: {junctions} -> {junctions - removed}
+    pipes: {pipes} -> {pipes - removed}
+    dead-end pipes trimmed (up to {max_diameter} {model.units.diameter_unit}): {plan.trimmed.size}
+    runs joined: {plan.runs.size}
     """
   Simplified { model: output, map: demand_map.to_csv(model, reduced.contraction), summary }
 }
