@@ -15,23 +15,74 @@ pub fn Plan.find(network: Network, max_diameter: F64) -> Plan {
 pub fn Plan.steps(self) -> List<Step> { @trimmed + @runs.flat_map(run => run.steps()) }
 
 pub fn Plan.is_sound(self, network: Network) -> Bool {
-  claim if result { trims_small_dead_ends(self, network.links) }
+  claim if result {
+    trims_small_dead_ends(self, network.links) and joins_unbranched_runs(self, network.links)
+  }
 
+  links = network.links
   links_at = network.links_at_nodes()
-  var is_trimmed = List.filled(network.links.size, false)
+  var is_trimmed = List.filled(links.size, false)
   for turn, step in @trimmed {
-    invariant is_trimmed.size == network.links.size
+    invariant is_trimmed.size == links.size
     invariant every at, is_gone in is_trimmed { is_gone == takes(@trimmed[..turn], at) }
-    invariant every earlier in 0..turn { is_small_dead_end(self, earlier, network.links) }
+    invariant every earlier in 0..turn { is_small_dead_end(self, earlier, links) }
 
-    link = network.links[step.pipe]
+    link = links[step.pipe]
     if not (link.kind is :pipe(pipe) and pipe.diameter <= @max_diameter) { return false }
     if link.from != step.junction and link.to != step.junction { return false }
     is_trimmed[step.pipe] = true
     if not links_at[step.junction].all(at => is_trimmed[at]) { return false }
   }
 
+  for done, run in @runs {
+    invariant every earlier in @runs[..done] { is_unbranched(earlier, @trimmed, links) }
+
+    for at in 0..run.pipes.size {
+      invariant every earlier in 0..at { continues_run(run, earlier, @trimmed, links) }
+
+      if not is_in_series(run, at, links, links_at[run.nodes[at]], is_trimmed) { return false }
+    }
+  }
+
+  use_each_pipe_once(@runs, links.size)
+}
+
+// `at_start` lists the links at the node where the run's pipe at this place begins.
+fn is_in_series(run: Run, at: Size, links: [Link], at_start: [Size], is_trimmed: [Bool]) -> Bool {
+  pipe = run.pipes[at]
+  link = links[pipe]
+  (start, end) = (run.nodes[at], run.nodes[at + 1])
+  is_forward = link.from == start and link.to == end
+  is_backward = link.from == end and link.to == start and at != run.survivor
+  if not (is_forward or is_backward) or start == end { return false }
+  if is_trimmed[pipe] or not link.can_be_removed() { return false }
+  at == 0 or at_start.all(other => is_trimmed[other] or other == pipe or other == run.pipes[at - 1])
+}
+
+fn use_each_pipe_once(pipe_runs: [Run], link_count: Size) -> Bool {
+  claim if result { share_no_pipe(pipe_runs) }
+
+  var place = List.filled(link_count, (0, 0))
+  for index, run in pipe_runs {
+    for at, pipe in run.pipes { place[pipe] = (index, at) }
+  }
+
+  // If a pipe is used twice, its second place has overwritten its first.
+  for index, run in pipe_runs {
+    invariant every earlier in 0..index { is_placed(pipe_runs[earlier], earlier, place) }
+
+    for at, pipe in run.pipes {
+      if place[pipe] != (index, at) { return false }
+    }
+  }
+
   true
+}
+
+spec fn is_placed(run: Run, index: Int, place: [(Int, Int)]) -> Bool {
+  every at, pipe in run.pipes {
+    place.get(pipe) is some(held) and held.0 == index and held.1 == at
+  }
 }
 
 pub spec fn trims_small_dead_ends(plan: Plan, links: [Link]) -> Bool {
@@ -47,6 +98,43 @@ pub spec fn is_small_dead_end(plan: Plan, turn: Int, links: [Link]) -> Bool {
     and every at, other in links {
       if touches(other, step.junction) { takes(plan.trimmed[..turn + 1], at) }
     }
+}
+
+pub spec fn joins_unbranched_runs(plan: Plan, links: [Link]) -> Bool {
+  (every run in plan.runs { is_unbranched(run, plan.trimmed, links) }) and share_no_pipe(plan.runs)
+}
+
+// Once the dead ends are gone, the run's pipes are in series, so their resistances add up.
+pub spec fn is_unbranched(run: Run, trimmed: [Step], links: [Link]) -> Bool {
+  every at in 0..run.pipes.size { continues_run(run, at, trimmed, links) }
+}
+
+// The pipe at this place is an ordinary one that leads to the run's next node, and nothing else
+// meets it and the one before it.
+pub spec fn continues_run(run: Run, at: Int, trimmed: [Step], links: [Link]) -> Bool {
+  run.pipes.get(at) is some(pipe)
+    and links.get(pipe) is some(link)
+    and link.kind is :pipe(_)
+    and not link.is_kept
+    and not takes(trimmed, pipe)
+    and run.nodes[at] != run.nodes[at + 1]
+    and touches(link, run.nodes[at])
+    and touches(link, run.nodes[at + 1])
+    and (at != run.survivor or link.from == run.nodes[at])
+    and every other, branch in links {
+      if at > 0 and touches(branch, run.nodes[at]) {
+        takes(trimmed, other) or other == pipe or other == run.pipes[at - 1]
+      }
+    }
+}
+
+// No pipe's resistance is counted twice.
+pub spec fn share_no_pipe(pipe_runs: [Run]) -> Bool {
+  every index, run in pipe_runs, other_index, other in pipe_runs {
+    every at, pipe in run.pipes, other_at, other_pipe in other.pipes {
+      if pipe == other_pipe { index == other_index and at == other_at }
+    }
+  }
 }
 
 pub spec fn touches(link: Link, node: Int) -> Bool { link.from == node or link.to == node }

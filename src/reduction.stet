@@ -2,7 +2,7 @@
 import ./contraction { Contraction }
 import ./demands { Demand }
 import ./network { Link, Network, Node }
-import ./plan { Plan, trims_small_dead_ends }
+import ./plan { Plan, joins_unbranched_runs, trims_small_dead_ends }
 
 pub type Reduction { pub readonly contraction: Contraction, pub readonly demands: List<Demand> }
 
@@ -11,6 +11,7 @@ pub fn reduce(network: Network, before: [Demand], plan: Plan) -> Reduction {
   require every demand in before { demand.junction < network.nodes.size }
 
   claim trims_small_dead_ends(plan, network.links)
+  claim joins_unbranched_runs(plan, network.links)
   claim contraction.spares_protected(result.contraction, network.nodes, network.links)
   claim contraction.only_closes_gaps(result.contraction, network.links)
 
