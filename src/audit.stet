@@ -5,22 +5,16 @@ import ./audit_lines { Changes }
 import ./demands { Demand }
 import ./encoding { Encoding }
 import ./model { Model }
-import ./network { LinkKind, Network, Pipe }
+import ./network { LinkKind, Network }
 import ./reduction { Reduction }
 
 // Fails if the bytes aren't a valid model.
-pub fn is_faithful(
-  bytes: [u8],
-  encoding: Encoding,
-  original: Model,
-  reduction: Reduction,
-  joined: Map<Size, Pipe>,
-) -> Bool {
+pub fn is_faithful(bytes: [u8], encoding: Encoding, original: Model, reduction: Reduction) -> Bool {
   text = encoding.text_of(bytes) else return false
   written = Model.parse(text)
-  changes = Changes { network: original.network, contraction: reduction.contraction, joined }
+  changes = Changes { network: original.network, reduction }
   has_same_nodes(written.network, original.network, reduction)
-    and has_same_links(written.network, original.network, reduction, joined)
+    and has_same_links(written.network, original.network, reduction)
     and has_same_demands(written, original, reduction)
     and audit_lines.are_carried_over(written.lines, original.lines, changes)
 }
@@ -37,18 +31,13 @@ fn has_same_nodes(written: Network, original: Network, reduction: Reduction) -> 
   count == written.nodes.size
 }
 
-fn has_same_links(
-  written: Network,
-  original: Network,
-  reduction: Reduction,
-  joined: Map<Size, Pipe>,
-) -> Bool {
+fn has_same_links(written: Network, original: Network, reduction: Reduction) -> Bool {
   var count = 0
   for at, link in original.links {
     if reduction.contraction.is_link_removed[at] { continue }
     actual = written.links.get(count) else return false
     (from, to) = reduction.contraction.ends(link)
-    kind: LinkKind = if joined.get(at) is some(pipe) { :pipe(pipe) } else { link.kind }
+    kind: LinkKind = if reduction.joined.get(at) is some(pipe) { :pipe(pipe) } else { link.kind }
     is_same = actual.id == link.id
       and actual.kind == kind
       and actual.status == link.status

@@ -3,12 +3,13 @@ import ./plan { Plan }
 import ./reduction as reducing
 import ./sketch
 
-// Audits a text that's meant to be the original without its dead ends.
+// Audits a text that's meant to be the original once it has been reduced.
 fn is_accepted(original_text: Str, written: Str) -> Bool {
   original = Model.parse(original_text)
   network = original.network
-  reduced = reducing.reduce(network, original.demands.entries, Plan.find(network, 100.0))
-  is_faithful(written, encodings.decode(original_text).1, original, reduced, Map())
+  plan = Plan.find(network, 100.0)
+  reduced = reducing.reduce(network, original.demands.entries, plan, original.formula)
+  is_faithful(written, encodings.decode(original_text).1, original, reduced)
 }
 
 // Audits a text that's meant to be R-a, a pump to b, and b-c, once c has been trimmed.
@@ -38,6 +39,15 @@ test "a wrong demand is caught" {
 test "a wrong node or link is caught" {
   wrong = each("R-a a>b b-c", "R-a a-b", "R-a/75 a>b", "R-a b>a", "T-a a>b", "a>b")
   expect not accepts(wrong, "b 1 day")
+}
+
+test "a joined pipe with the wrong sizes, ends or status is caught" {
+  original =
+    sketch.model_text("", "[JUNCTIONS]\na\nb\nc\n[PIPES]\n1 a b 9 200 140\n2 b c 1 200 140")
+  written = sketch.model_text("", "[JUNCTIONS]\na\nc\n[PIPES]\n1")
+  expect is_accepted(original, "{written} a c 10 200 140")
+  wrong = each("a c 9 200 140", "a c 10 201 140", "c a 10 200 140", "a c 10 200 140 0 CV")
+  expect not is_accepted(original, "{written} {wrong}")
 }
 
 test "a pipe whose status has changed is caught" {

@@ -1,15 +1,11 @@
 // The part of the audit that covers the lines which a Reduction doesn't describe. It shares nothing
 // with rewrite.stet on purpose, so that a slip in either one shows.
-import ./contraction { Contraction }
 import ./demands
 import ./inp { Line }
-import ./network { Network, Pipe }
+import ./network { Network }
+import ./reduction { Reduction }
 
-pub data Changes {
-  network: read Network,
-  contraction: read Contraction,
-  joined: read Map<Size, Pipe>,
-}
+pub data Changes { network: read Network, reduction: read Reduction }
 
 // The written lines are the original's, in order, without those that describe what was removed.
 pub fn are_carried_over(written: [Line], original: [Line], changes: Changes) -> Bool {
@@ -30,7 +26,7 @@ fn Changes.is_compared(self, line: Line) -> Bool {
   match line.section {
     :pipes => false
     :demands => demands.names_multiplier(line)
-    :vertices => not (@network.link_by_id.get(name) is some(link) and @joined.has(link))
+    :vertices => not (@network.link_by_id.get(name) is some(link) and @reduction.joined.has(link))
     else => true
   }
 }
@@ -54,7 +50,8 @@ fn Changes.is_copy(self, written: Line, original: Line) -> Bool {
   match (original.section, original.fields[..]) {
     (:junctions, _) => written.fields.first_items(2) == original.fields.first_items(2)
     (:labels, [x, y, label, anchor, ..]) if @is_node_removed(anchor) => {
-      home = @contraction.home[@network.node_by_id.get(anchor) else panic("it was removed")]
+      home =
+        @reduction.contraction.home[@network.node_by_id.get(anchor) else panic("it was removed")]
       written.fields == [x, y, label, @network.nodes[home].id[..]]
     }
     else => written.fields == original.fields
@@ -62,9 +59,9 @@ fn Changes.is_copy(self, written: Line, original: Line) -> Bool {
 }
 
 fn Changes.is_node_removed(self, id: Str) -> Bool {
-  @network.node_by_id.get(id) is some(node) and @contraction.is_node_removed(node)
+  @network.node_by_id.get(id) is some(node) and @reduction.contraction.is_node_removed(node)
 }
 
 fn Changes.is_link_removed(self, id: Str) -> Bool {
-  @network.link_by_id.get(id) is some(link) and @contraction.is_link_removed[link]
+  @network.link_by_id.get(id) is some(link) and @reduction.contraction.is_link_removed[link]
 }

@@ -1,18 +1,72 @@
 // Sizes the one pipe that stands in for a run of them.
 import ./formula { Formula }
-import ./network { Pipe }
+import ./network { Link, Network, Pipe }
+import ./plan { share_no_pipe }
+import ./runs { Run }
 
 // The formula doesn't give this pipe a positive resistance, or no diameter gives the run's.
 pub type Unsolvable = bad_resistance(Size) | no_diameter
+
+// The same, with the name of the pipe that's at fault, or of the run's survivor.
+pub type Unjoinable = bad_resistance(pipe: Text) | no_diameter(pipe: Text)
+
+// Returns the new sizes of each run's surviving pipe.
+pub fn join(network: Network, pipe_runs: [Run], formula: Formula) -> Map<Size, Pipe> {
+  proved require share_no_pipe(pipe_runs)
+
+  claim if succeeds { has_joined_sizes(result, pipe_runs, network.links, formula) }
+
+  var joined = Map<Size, Pipe>()
+  for done, run in pipe_runs {
+    invariant has_joined_sizes(joined, pipe_runs[..done], network.links, formula)
+
+    survivor = run.pipes[run.survivor]
+    pipes = run.pipes.map(link => network.pipe(link))
+    prove identical(pipes, run.pipes.map(link => sizes_of(network.links, link)))
+    joined[survivor] = pipe_for(pipes, formula) catch e {
+      fail match e {
+        :bad_resistance(at) => Unjoinable.bad_resistance(network.links[run.pipes[at]].id)
+        :no_diameter => Unjoinable.no_diameter(network.links[survivor].id)
+      }
+    }
+  }
+
+  joined
+}
+
+// Each run's survivor has the resistance of all of the run's pipes, and no other link is resized.
+pub spec fn has_joined_sizes(
+  joined: Map<Size, Pipe>,
+  pipe_runs: [Run],
+  links: [Link],
+  formula: Formula,
+) -> Bool {
+  (every run in pipe_runs {
+    joined.get(run.pipes[run.survivor]) is some(pipe)
+      and stands_for(pipe, run.pipes.map(link => sizes_of(links, link)), formula)
+  })
+    and every link, _ in joined {
+      any run in pipe_runs { run.pipes[run.survivor] == link }
+    }
+}
+
+// To within 0.001%.
+spec fn stands_for(joined: Pipe, run: [Pipe], formula: Formula) -> Bool {
+  (formula.resistance(joined) / run.sum(pipe => formula.resistance(pipe)) - 1.0).abs() <= 1e-5
+}
+
+// A sound plan's runs hold only pipes.
+spec fn sizes_of(links: [Link], at: Int) -> Pipe {
+  if links.get(at) is some(link) and link.kind is :pipe(pipe) { return pipe }
+  Pipe { length: 0.0, diameter: 0.0, roughness: 0.0 }
+}
 
 // The new pipe has the run's length and its longest pipe's roughness, and whatever diameter gives
 // it the run's resistance.
 pub fn pipe_for(run: [Pipe], formula: Formula) -> Pipe {
   require not run.is_empty()
 
-  claim if succeeds {
-    is_close(formula.resistance(result), resistance_of(run, formula))
-  }
+  claim if succeeds { stands_for(result, run, formula) }
 
   if run.find_where(pipe => not is_positive(formula.resistance(pipe))) is some(at) {
     fail Unsolvable.bad_resistance(at)

@@ -1,38 +1,54 @@
-// What a plan does to a model's connections and demands.
+// What a plan does to a model's connections, pipes and demands.
 import ./contraction { Contraction }
 import ./demands { Demand }
-import ./network { Link, Network, Node }
+import ./equivalent
+import ./formula { Formula }
+import ./network { Link, Network, Node, Pipe }
 import ./plan { Plan, joins_unbranched_runs, trims_small_dead_ends }
 
-pub type Reduction { pub readonly contraction: Contraction, pub readonly demands: List<Demand> }
+pub type Reduction {
+  pub readonly contraction: Contraction,
+  pub readonly joined: Map<Size, Pipe>,  // the new sizes of each pipe that now stands for a run
+  pub readonly demands: List<Demand>,
+}
 
 // Panics if the plan isn't sound, since only a bug in a search could propose it.
-pub fn reduce(network: Network, before: [Demand], plan: Plan) -> Reduction {
+pub fn reduce(network: Network, before: [Demand], plan: Plan, formula: Formula) -> Reduction {
   require every demand in before { demand.junction < network.nodes.size }
 
-  claim trims_small_dead_ends(plan, network.links)
-  claim joins_unbranched_runs(plan, network.links)
-  claim contraction.spares_protected(result.contraction, network.nodes, network.links)
-  claim contraction.only_closes_gaps(result.contraction, network.links)
+  // Only small dead ends are trimmed, and each run's resistance goes whole into one pipe.
+  claim trims_small_dead_ends(plan, network.links), joins_unbranched_runs(plan, network.links)
+  claim if succeeds {
+    equivalent.has_joined_sizes(result.joined, plan.runs, network.links, formula)
+  }
+
+  claim if succeeds {
+    contraction.spares_protected(result.contraction, network.nodes, network.links)
+      and contraction.only_closes_gaps(result.contraction, network.links)
+  }
 
   // Each pattern's total is unchanged in the whole network, and in each part of it that pumps,
   // valves and protected pipes cut off.
   claim every pattern: Text, is_inside: [Bool] {
-    if is_zone(is_inside, network.nodes, network.links) {
+    if succeeds and is_zone(is_inside, network.nodes, network.links) {
       demands.total(result.demands, pattern, is_inside) == demands.total(before, pattern, is_inside)
     }
   }
 
   // Each demand goes to its junction's home, which is what the map reports.
-  claim every pattern: Text, is_inside: [Bool] {
-    demands.total(result.demands, pattern, is_inside) == before.sum(demand => {
-      demands.share(demand, result.contraction.home[demand.junction], pattern, is_inside)
-    })
+  claim if succeeds {
+    every pattern: Text, is_inside: [Bool] {
+      demands.total(result.demands, pattern, is_inside) == before.sum(demand => {
+        demands.share(demand, result.contraction.home[demand.junction], pattern, is_inside)
+      })
+    }
   }
 
   // No demand is left at a junction that's gone.
-  claim every demand in result.demands {
-    result.contraction.home.get(demand.junction) == demand.junction
+  claim if succeeds {
+    every demand in result.demands {
+      result.contraction.home.get(demand.junction) == demand.junction
+    }
   }
 
   if not plan.is_sound(network) { panic("a search proposed a plan that isn't sound") }
@@ -47,7 +63,8 @@ pub fn reduce(network: Network, before: [Demand], plan: Plan) -> Reduction {
     stays_in_zone(nodes, links, after, is_inside)
   }
 
-  Reduction { contraction: after, demands: demands.gather(before, after.home) }
+  joined = equivalent.join(network, plan.runs, formula)
+  Reduction { contraction: after, joined, demands: demands.gather(before, after.home) }
 }
 
 // A set of nodes that no ordinary pipe leads out of.

@@ -4,7 +4,6 @@ import ./demands
 import ./drawing
 import ./inp { Line, Section }
 import ./model { Model }
-import ./network { Pipe }
 import ./reduction { Reduction }
 import ./runs { Run }
 
@@ -16,24 +15,17 @@ data Addition { before: Size, lines: List<Text>, is_new_section: Bool = false }
 type Rewriter {
   model: read Model,
   reduction: read Reduction,
-  joined: read Map<Size, Pipe>,
   gains_demand: List<Bool>,  // Such a junction gets all of its demands listed anew in [DEMANDS].
 }
 
-// `joined` has the new sizes of each pipe that now stands for a run.
-pub fn reduced_lines(
-  model: Model,
-  reduction: Reduction,
-  pipe_runs: [Run],
-  joined: Map<Size, Pipe>,
-) -> List<Text> {
+pub fn reduced_lines(model: Model, reduction: Reduction, pipe_runs: [Run]) -> List<Text> {
   var gains_demand = List.filled(model.network.nodes.size, false)
   for demand in model.demands.entries {
     home = reduction.contraction.home[demand.junction]
     if home != demand.junction { gains_demand[home] = true }
   }
 
-  rewriter = Rewriter { model, reduction, joined, gains_demand }
+  rewriter = Rewriter { model, reduction, gains_demand }
   var additions = [
     add_to_section(model.lines, :demands, rewriter.demand_lines()),
     add_to_section(model.lines, :vertices, drawing.vertex_lines(model, pipe_runs)),
@@ -126,7 +118,7 @@ fn Rewriter.names_removed_link(self, line: Line, at: Int) -> Bool {
 }
 
 fn Rewriter.names_joined_pipe(self, line: Line) -> Bool {
-  @link_at(line, 0) is some(link) and @joined.has(link)
+  @link_at(line, 0) is some(link) and @reduction.joined.has(link)
 }
 
 fn Rewriter.names_gainer(self, line: Line) -> Bool {
@@ -149,7 +141,7 @@ fn Rewriter.edit_junction(self, line: Line) -> Edit {
 
 fn Rewriter.edit_pipe(self, line: Line) -> Edit {
   at = @link_at(line, 0) else panic("every pipe was read")
-  pipe = @joined.get(at) else return drop_if(@reduction.contraction.is_link_removed[at])
+  pipe = @reduction.joined.get(at) else return drop_if(@reduction.contraction.is_link_removed[at])
   link = @model.network.links[at]
   (from, to) = @reduction.contraction.ends(link)
   nodes = @model.network.nodes

@@ -2,15 +2,12 @@
 import ./audit
 import ./demand_map
 import ./encoding
-import ./equivalent
 import ./formula { Formula }
 import ./model { Model }
-import ./network { Network, Pipe }
 import ./plan { Plan }
 import ./protect
 import ./reduction
 import ./rewrite
-import ./runs { Run }
 
 pub data Settings {
   max_diameter: F64? = none,
@@ -40,11 +37,16 @@ pub fn simplify(input: [u8], settings: Settings) -> Simplified {
   network = model.network
   max_diameter = settings.max_diameter else model.units.small_diameter
   plan = Plan.find(network, max_diameter)
-  joined = join(network, plan.runs, settings.formula else model.formula)
-  reduced = reduction.reduce(network, model.demands.entries, plan)
+  formula = settings.formula else model.formula
+  reduced = reduction.reduce(network, model.demands.entries, plan, formula) catch e {
+    fail match e {
+      :bad_resistance(pipe) => Refusal.bad_resistance(pipe)
+      :no_diameter(pipe) => Refusal.no_diameter(pipe)
+    }
+  }
 
-  output = style.encode(rewrite.reduced_lines(model, reduced, plan.runs, joined))
-  is_faithful = audit.is_faithful(output, style, model, reduced, joined) catch e {
+  output = style.encode(rewrite.reduced_lines(model, reduced, plan.runs))
+  is_faithful = audit.is_faithful(output, style, model, reduced) catch e {
     fail Refusal.invalid_output(e.message)
   }
 
@@ -60,23 +62,4 @@ pub fn simplify(input: [u8], settings: Settings) -> Simplified {
     runs joined: {plan.runs.size}
     """
   Simplified { model: output, map: demand_map.to_csv(model, reduced.contraction), summary }
-}
-
-// Returns the new sizes of each run's surviving pipe.
-fn join(network: Network, pipe_runs: [Run], formula: Formula) -> Map<Size, Pipe> {
-  var joined = Map<Size, Pipe>()
-  for run in pipe_runs {
-    survivor = run.pipes[run.survivor]
-    joined[survivor] = equivalent.pipe_for(
-      run.pipes.map(link => network.pipe(link)),
-      formula,
-    ) catch e {
-      fail match e {
-        :bad_resistance(at) => Refusal.bad_resistance(network.links[run.pipes[at]].id)
-        :no_diameter => Refusal.no_diameter(network.links[survivor].id)
-      }
-    }
-  }
-
-  joined
 }
