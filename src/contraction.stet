@@ -28,13 +28,28 @@ pub fn contract(nodes: [Node], links: [Link], steps: [Step]) -> Contraction {
   claim spares_protected(result, nodes, links)
   claim only_closes_gaps(result, links)
 
+  // Just what the steps name is removed.
+  claim every at, is_removed in result.is_link_removed { is_removed == takes(steps, at) }
+  claim every node, target in result.home {
+    if target != node {
+      any step in steps { step.junction == node }
+    }
+  }
+
   var home: List<Size> = List.filled_by(nodes.size, node => node)
   var is_link_removed = List.filled(links.size, false)
 
   // Going backward, a junction's neighbour already has its final home. A node is settled once a
   // later step has used it, so an earlier step can't have removed it.
   var is_settled = List.filled(nodes.size, false)
-  for step in reverse steps {
+  for turn, step in reverse steps {
+    invariant every at, is_removed in is_link_removed { is_removed == takes(steps[turn..], at) }
+    invariant every node, target in home {
+      if target != node {
+        any later in steps { later.junction == node }
+      }
+    }
+
     invariant every node, target in home {
       target == node
         or (is_settled[node]
@@ -66,6 +81,10 @@ pub fn contract(nodes: [Node], links: [Link], steps: [Step]) -> Contraction {
   }
 
   Contraction { home, is_link_removed }
+}
+
+pub spec fn takes(steps: [Step], link: Int) -> Bool {
+  any step in steps { step.pipe == link }
 }
 
 // Every node's home is a node that remains.

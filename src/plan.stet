@@ -1,6 +1,6 @@
 // What the searches propose, and the check that it only removes pipes that may go. A merge alone
 // could shrink any ordinary pipe to nothing, even a main in a loop.
-import ./contraction { Step }
+import ./contraction { Step, takes }
 import ./dead_ends
 import ./network { Link, Network }
 import ./runs { Run }
@@ -12,7 +12,30 @@ pub fn Plan.find(network: Network, max_diameter: F64) -> Plan {
   Plan { trimmed, max_diameter, runs: runs.find(network, trimmed) }
 }
 
-pub fn Plan.steps(self) -> List<Step> { @trimmed + @runs.flat_map(run => run.steps()) }
+pub fn Plan.steps(self) -> List<Step> {
+  claim lists_steps_of(result, @trimmed, @runs)
+
+  var steps = copy @trimmed
+  for done, run in @runs {
+    invariant lists_steps_of(steps, @trimmed, @runs[..done])
+
+    steps.append(run.steps())
+  }
+
+  steps
+}
+
+pub spec fn lists_steps_of(steps: [Step], trimmed: [Step], pipe_runs: [Run]) -> Bool {
+  (every step in steps {
+    trimmed.has(step) or any run in pipe_runs {
+      any at in 0..run.pipes.size { runs.is_step_at(run, at, step) }
+    }
+  })
+    and (every step in trimmed { takes(steps, step.pipe) })
+    and every run in pipe_runs {
+      every at, pipe in run.pipes { at == run.survivor or takes(steps, pipe) }
+    }
+}
 
 pub fn Plan.is_sound(self, network: Network) -> Bool {
   claim if result {
@@ -138,10 +161,6 @@ pub spec fn share_no_pipe(pipe_runs: [Run]) -> Bool {
 }
 
 pub spec fn touches(link: Link, node: Int) -> Bool { link.from == node or link.to == node }
-
-pub spec fn takes(steps: [Step], link: Int) -> Bool {
-  any step in steps { step.pipe == link }
-}
 
 // No trimmed pipe is in a loop, or on any route between two nodes that weren't trimmed. The links
 // of a loop or such a route never meet a trimmed junction just once, and that's all that's assumed.

@@ -1,5 +1,5 @@
 // What a plan does to a model's connections, pipes and demands.
-import ./contraction { Contraction }
+import ./contraction { Contraction, takes }
 import ./demands { Demand }
 import ./equivalent
 import ./formula { Formula }
@@ -22,6 +22,7 @@ pub fn reduce(network: Network, before: [Demand], plan: Plan, formula: Formula) 
     equivalent.has_joined_sizes(result.joined, plan.runs, network.links, formula)
   }
 
+  claim if succeeds { removes_just_the_plan(result.contraction, plan) }
   claim if succeeds {
     contraction.spares_protected(result.contraction, network.nodes, network.links)
       and contraction.only_closes_gaps(result.contraction, network.links)
@@ -65,6 +66,16 @@ pub fn reduce(network: Network, before: [Demand], plan: Plan, formula: Formula) 
 
   joined = equivalent.join(network, plan.runs, formula)
   Reduction { contraction: after, joined, demands: demands.gather(before, after.home) }
+}
+
+// A link is removed exactly when it's trimmed, or is in a run and isn't the survivor.
+spec fn removes_just_the_plan(after: Contraction, plan: Plan) -> Bool {
+  every link, is_removed in after.is_link_removed {
+    is_removed
+      == (takes(plan.trimmed, link) or any run in plan.runs {
+        any at, pipe in run.pipes { pipe == link and at != run.survivor }
+      })
+  }
 }
 
 // A set of nodes that no ordinary pipe leads out of.

@@ -1,5 +1,5 @@
 // Finds the runs of pipes that have no branch along them.
-import ./contraction { Step }
+import ./contraction { Step, takes }
 import ./network { Network }
 
 // `pipes[i]` lies between `nodes[i]` and `nodes[i + 1]`. The pipe at `survivor` points along the
@@ -10,16 +10,41 @@ pub data Run { nodes: List<Size>, pipes: List<Size>, survivor: Size }
 data Chain { nodes: List<Size>, pipes: List<Size> }
 
 pub fn Run.steps(self) -> List<Step> {
+  claim every step in result {
+    any at in 0..@pipes.size { is_step_at(self, at, step) }
+  }
+
+  claim every at, pipe in @pipes { at == @survivor or takes(result, pipe) }
+
   var steps = List<Step>()
   for at in reverse 0..@survivor {
+    invariant every step in steps {
+      any done in 0..@pipes.size { is_step_at(self, done, step) }
+    }
+
+    invariant every done in at..@survivor { takes(steps, @pipes[done]) }
+
     steps.push(Step { junction: @nodes[at + 1], pipe: @pipes[at] })
   }
 
   for at in @survivor + 1..@pipes.size {
+    invariant every step in steps {
+      any done in 0..@pipes.size { is_step_at(self, done, step) }
+    }
+
+    invariant every done in 0..at { done == @survivor or takes(steps, @pipes[done]) }
+
     steps.push(Step { junction: @nodes[at], pipe: @pipes[at] })
   }
 
   steps
+}
+
+// The step removes the run's pipe at this place, and its end that's nearer to the survivor.
+pub spec fn is_step_at(run: Run, at: Int, step: Step) -> Bool {
+  run.pipes.get(at) == step.pipe
+    and at != run.survivor
+    and run.nodes.get(if at < run.survivor { at + 1 } else { at }) == step.junction
 }
 
 // Looks at the network as it is after the steps in `trimmed`.
