@@ -3,6 +3,7 @@ import ./contraction { Contraction, takes }
 import ./demands { Demand }
 import ./equivalent
 import ./formula { Formula }
+import ./link_ends
 import ./network { Link, Network, Node, Pipe }
 import ./plan { Plan, joins_unbranched_runs, trims_small_dead_ends }
 
@@ -23,6 +24,10 @@ pub fn reduce(network: Network, before: [Demand], plan: Plan, formula: Formula) 
   }
 
   claim if succeeds { removes_just_the_plan(result.contraction, plan) }
+  claim if succeeds {
+    link_ends.are_as_planned(result.contraction, plan, network.links)
+  }
+
   claim if succeeds {
     contraction.spares_protected(result.contraction, network.nodes, network.links)
       and contraction.only_closes_gaps(result.contraction, network.links)
@@ -55,7 +60,9 @@ pub fn reduce(network: Network, before: [Demand], plan: Plan, formula: Formula) 
   if not plan.is_sound(network) { panic("a search proposed a plan that isn't sound") }
   nodes = network.nodes
   links = network.links
-  after = contraction.contract(nodes, links, plan.steps())
+  steps = plan.steps()
+  after = contraction.contract(nodes, links, steps)
+  proof link_ends.follow_the_plan(after, plan, steps, nodes, links)
   prove every is_inside: [Bool] {
     if is_zone(is_inside, nodes, links) {
       every node, target in after.home { is_inside[target] == is_inside[node] }
