@@ -1,5 +1,6 @@
 // What a plan does to a model's connections, pipes and demands.
 import ./contraction { Contraction, takes }
+import ./demand_map { Move }
 import ./demands { Demand }
 import ./equivalent
 import ./formula { Formula }
@@ -11,6 +12,7 @@ pub type Reduction {
   pub readonly contraction: Contraction,
   pub readonly joined: Map<Size, Pipe>,  // the new sizes of each pipe that now stands for a run
   pub readonly demands: List<Demand>,
+  pub readonly moves: List<Move>,  // the rows of the map
 }
 
 // Panics if the plan isn't sound, since only a bug in a search could propose it.
@@ -41,7 +43,7 @@ pub fn reduce(network: Network, before: [Demand], plan: Plan, formula: Formula) 
     }
   }
 
-  // Each demand goes to its junction's home, which is what the map reports.
+  // Each demand goes to its junction's home.
   claim if succeeds {
     every pattern: Text, is_inside: [Bool] {
       demands.total(result.demands, pattern, is_inside) == before.sum(demand => {
@@ -54,6 +56,21 @@ pub fn reduce(network: Network, before: [Demand], plan: Plan, formula: Formula) 
   claim if succeeds {
     every demand in result.demands {
       result.contraction.home.get(demand.junction) == demand.junction
+    }
+  }
+
+  // The map lists just the removed junctions, and explains the whole change in demand at any set of
+  // junctions.
+  claim if succeeds {
+    demand_map.lists_removed_junctions(result.moves, result.contraction.home)
+  }
+
+  claim if succeeds {
+    every pattern: Text, is_inside: [Bool] {
+      demands.total(result.demands, pattern, is_inside)
+        == demands.total(before, pattern, is_inside)
+          - demand_map.taken_from(result.moves, pattern, is_inside)
+          + demand_map.brought_to(result.moves, pattern, is_inside)
     }
   }
 
@@ -72,7 +89,12 @@ pub fn reduce(network: Network, before: [Demand], plan: Plan, formula: Formula) 
   }
 
   joined = equivalent.join(network, plan.runs, formula)
-  Reduction { contraction: after, joined, demands: demands.gather(before, after.home) }
+  Reduction {
+    contraction: after,
+    joined,
+    demands: demands.gather(before, after.home),
+    moves: demand_map.list_moves(before, after.home),
+  }
 }
 
 // A link is removed exactly when it's trimmed, or is in a run and isn't the survivor.

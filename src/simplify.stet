@@ -61,5 +61,5 @@ pub fn simplify(input: [u8], settings: Settings) -> Simplified {
     dead-end pipes trimmed (up to {max_diameter} {model.units.diameter_unit}): {plan.trimmed.size}
     runs joined: {plan.runs.size}
     """
-  Simplified { model: output, map: demand_map.to_csv(model, reduced.contraction), summary }
+  Simplified { model: output, map: demand_map.to_csv(model, reduced.moves), summary }
 }
