@@ -1,6 +1,7 @@
-// The proofs end at a Reduction, and don't cover the text that's written from it. So that text is
+// The proofs end at a Reduction, and don't cover the files that are written from it. So they're
 // read back, and compared with the Reduction, before anything is saved.
 import big
+import csv
 import ./audit_lines { Changes }
 import ./demands { Demand }
 import ./encoding { Encoding }
@@ -17,6 +18,32 @@ pub fn is_faithful(bytes: [u8], encoding: Encoding, original: Model, reduction: 
     and has_same_links(written.network, original.network, reduction)
     and has_same_demands(written, original, reduction)
     and audit_lines.are_carried_over(written.lines, original.lines, changes)
+}
+
+// Under its heading, the map has a row for each of the reduction's moves, and no other.
+pub fn is_true_map(text: Str, original: Model, reduction: Reduction) -> Bool {
+  nodes = original.network.nodes
+  {
+    var sheet = csv.named_reader(text, ',')
+    if sheet.names != ["removed_junction", "moved_to", "demand", "pattern", "category"] {
+      return false
+    }
+
+    for move in reduction.moves {
+      if not sheet.next() { return false }
+      [junction, to, amount, pattern, category] = sheet.row else return false
+      is_same = csv.unescape_formula(junction) == nodes[move.demand.junction].id
+        and csv.unescape_formula(to) == nodes[move.to].id
+        and original.demands.parse_amount(amount) == move.demand.amount
+        and csv.unescape_formula(pattern) == move.demand.pattern
+        and csv.unescape_formula(category) == move.demand.category
+      if not is_same { return false }
+    }
+
+    not sheet.next()
+  } catch csv.ParseError(_) {
+    false
+  }
 }
 
 fn has_same_nodes(written: Network, original: Network, reduction: Reduction) -> Bool {

@@ -3,13 +3,15 @@ import ./plan { Plan }
 import ./reduction as reducing
 import ./sketch
 
+fn reduction_of(model: Model) -> Reduction {
+  plan = Plan.find(model.network, 100.0)
+  reducing.reduce(model.network, model.demands.entries, plan, model.formula)
+}
+
 // Audits a text that's meant to be the original once it has been reduced.
 fn is_accepted(original_text: Str, written: Str) -> Bool {
   original = Model.parse(original_text)
-  network = original.network
-  plan = Plan.find(network, 100.0)
-  reduced = reducing.reduce(network, original.demands.entries, plan, original.formula)
-  is_faithful(written, encodings.decode(original_text).1, original, reduced)
+  is_faithful(written, encodings.decode(original_text).1, original, reduction_of(original))
 }
 
 // Audits a text that's meant to be R-a, a pump to b, and b-c, once c has been trimmed.
@@ -109,4 +111,39 @@ test "a junction whose elevation has changed is caught" {
 
 test "a line in the wrong section is caught" {
   expect not accepts_lines("[PATTERNS]\nday 1 2", "[CURVES]\nday 1 2")
+}
+
+const true_map = """
+  removed_junction,moved_to,demand,pattern,category
+  b,a,0,,
+  c,a,0.25,day,'=school
+
+  """
+
+fn accepts_map(map: Str) -> Bool {
+  text = sketch.model_text("R-a a-b b-c", "[DEMANDS]\na 1\nc 0.25 day ;=school")
+  original = Model.parse(text)
+  is_true_map(map, original, reduction_of(original))
+}
+
+test "the right map passes" { expect accepts_map(true_map) }
+
+test "a wrong map is caught" {
+  (right, wrong) = each(
+    ("b,a,0,,\n", ""),
+    ("c,a,0.25,day,'=school\n", ""),
+    ("school\n", "school\na,a,1,,\n"),
+    ("b,a", "R,a"),
+    ("c,a", "c,b"),
+    ("0.25", "0.2"),
+    ("0.25", "0.251"),
+    ("0.25", "1e999999999"),
+    ("0.25", ""),
+    ("day", "night"),
+    ("school", "clinic"),
+    ("day,", ""),
+    ("day", "\"day"),
+    ("removed_junction,moved_to", "moved_to,removed_junction"),
+  )
+  expect not accepts_map(true_map.replace(right, wrong))
 }

@@ -136,6 +136,13 @@ pub spec fn share(demand: Demand, junction: Int, pattern: Str, is_inside: [Bool]
   }
 }
 
+// Reads an amount that has no more decimal places than the model's demands.
+pub fn Demands.parse_amount(self, text: Str) -> big.Integer? {
+  number = try decimal.Unbounded.read(text)
+  (whole_digits, places) = number.size()
+  if whole_digits > max_digits or places > @places { none } else { in_units(number, @places) }
+}
+
 // Writes an amount in full, with no exponent and no zeros at the end of its fraction.
 pub fn Demands.format(self, amount: big.Integer) -> Text {
   digits = amount.abs().decimal().pad_start(@places + 1, '0')

@@ -26,6 +26,7 @@ pub type Refusal =
 
 pub fn simplify(input: [u8], settings: Settings) -> Simplified {
   claim if succeeds { audit.is_faithful(bytes: result.model) returned true }
+  claim if succeeds { audit.is_true_map(text: result.map) returned true }
 
   (text, style) = encoding.decode(input)
   var model = Model.parse(text)
@@ -52,6 +53,11 @@ pub fn simplify(input: [u8], settings: Settings) -> Simplified {
 
   if not is_faithful { panic("the reduced model wasn't written as it was planned") }
 
+  map = demand_map.to_csv(model, reduced.moves)
+  if not audit.is_true_map(map, model, reduced) {
+    panic("the map wasn't written as it was planned")
+  }
+
   junctions = network.nodes.count(node => node.kind == :junction)
   pipes = network.links.count(link => link.kind is :pipe(_))
   removed = reduced.contraction.is_link_removed.count(is_removed => is_removed)
@@ -61,5 +67,5 @@ pub fn simplify(input: [u8], settings: Settings) -> Simplified {
     dead-end pipes trimmed (up to {max_diameter} {model.units.diameter_unit}): {plan.trimmed.size}
     runs joined: {plan.runs.size}
     """
-  Simplified { model: output, map: demand_map.to_csv(model, reduced.moves), summary }
+  Simplified { model: output, map, summary }
 }

@@ -310,6 +310,42 @@ test "a Latin-1 model that becomes valid UTF-8 is read back as Latin-1" {
   expect simplify(input, Settings {}).model == concat([kept, "[JUNCTIONS]\n"])
 }
 
+// Each of these means something to a model, to CSV or to a spreadsheet.
+const signs: List<Text> = [
+  "'",
+  "=",
+  "+",
+  "-",
+  "@",
+  ",",
+  "\t",
+  "\r",
+  " ",
+  "[",
+  "1",
+  "\u{eb}",
+  "\u{feff}",
+]
+
+fn odd_name(picks: [u8]) -> Text { picks.map(pick => signs[pick % signs.size]).join("") }
+
+test "any name, pattern or category survives both read-backs" (picks: [List<u8>; 4]) {
+  (tip, home) = (odd_name(picks[0]), odd_name(picks[1]) + "x")
+  text = """
+    [JUNCTIONS]
+    "{tip}"
+    "{home}"
+    [TANKS]
+    T
+    [PIPES]
+    1 T "{home}" 9 2 140
+    2 "{home}" "{tip}" 9 2 140
+    [DEMANDS]
+    "{tip}" 1.5 "{odd_name(picks[2])}" ;{odd_name(picks[3])}
+    """
+  expect simplify(text, Settings {}).summary.starts_with("junctions: 2 -> 1")
+}
+
 const example: [u8] = embed "../examples/village.inp"
 
 test "a damaged model is simplified or refused" (damage: [(u16, u8?); 3]) {
