@@ -37,7 +37,27 @@ data Failure { trouble: Trouble, message: Text }
 
 const same_outputs = "--out and --map are the same file"
 
+// Nothing is saved to a file until it's known not to be the one that was read.
+claim before save(output, _) {
+  any io.read(original, _) returned _ { io.is_same_file(original, output) returned false }
+}
+
+// Nothing but `save` changes a file.
+claim never uses files except [files.read, save]
+
 fn run(options: Options) {
+  // Only the checked outputs are saved, each to its own file, and a run that succeeds saves both.
+  claim before save(path, bytes) {
+    any simplify.simplify(_, _) returned outputs {
+      (identical(path, options.map.path()) and bytes == outputs.map.bytes)
+        or (identical(path, options.out.path()) and bytes == outputs.model)
+    }
+  }
+
+  claim if succeeds {
+    save(options.map.path(), _) returned _ and save(options.out.path(), _) returned _
+  }
+
   name = options.model.text()
   input = io.read(options.model.path()) catch e {
     fail Failure { trouble: :bad_usage, message: "{e}" }
@@ -99,6 +119,9 @@ fn require_different(first: Path, second: Path, message: Str) {
 }
 
 fn save(path: Path, bytes: [u8]) {
+  claim before io.save_or_print(out, _) { out is some(target) and identical(target, path) }
+  claim never uses files except [io.save_or_print]
+
   io.save_or_print(path, add => add(bytes)) catch e {
     fail Failure { trouble: :not_written, message: "{e}" }
   }
