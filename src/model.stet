@@ -15,6 +15,10 @@ pub data Model {
 }
 
 pub fn Model.parse(text: Str) -> Model {
+  claim if succeeds {
+    protect.keeps_what_is_controlled(result.network, result.lines)
+  }
+
   lines = inp.split_lines(text)
   var network = Network.from_lines(lines)
   demands = Demands.from_lines(lines, network)

@@ -4,46 +4,59 @@ import ./inp { Line }
 import ./network { Network }
 
 pub fn mark_dependencies(edit network: Network, lines: [Line]) {
-  for line in lines {
-    if line.fields.is_empty() { continue }
-    match line.section {
-      :controls => mark_control(edit network, line)
-      :rules => mark_rule_clause(edit network, line)
-      :status => mark_status(edit network, line)
-      :sources => keep_node(edit network, line, 0)
-      :emitters => if line.float(1, "emitter coefficient") != 0.0 {
-        keep_node(edit network, line, 0)
-      }
-      :leakage => if line.float(1, "leak area") != 0.0 or line.float(2, "leak expansion") != 0.0 {
-        keep_link(edit network, line, 0)
-      }
-      :report => mark_report(edit network, line)
-      :options => if line.has_keyword(0, "QUAL") and line.has_keyword(1, "TRACE") {
-        keep_node(edit network, line, 2)
-      }
+  claim if succeeds { keeps_what_is_controlled(network, lines) }
 
-      // A line for this junction in [DEMANDS] would be read as the model's multiplier.
-      :junctions => if demands.names_multiplier(line) {
-        node = network.node_in(line, 0)
-        network.nodes[node].has_fixed_demand = true
-      }
+  for done, line in lines {
+    invariant keeps_what_is_controlled(network, lines[..done])
 
-      // There's no telling how to update such a section, so nothing that it might name is removed.
-      :unknown => for word in line.fields { _ = keep_named(edit network, word) }
+    spec before = network
+    mark_line(edit network, line)
+    proof marks_last(before, network, lines[..done])
+  }
+}
 
-      // These lines can go along with what they describe.
-      :pipes | :demands | :quality | :reactions => {}
-      :tags | :coordinates | :vertices | :labels => {}
+fn mark_line(edit network: Network, line: Line) {
+  claim only_gains_marks(old network, network)
+  claim if succeeds { keeps_subjects(network, line) }
 
-      // These name nothing that could be removed.
-      :reservoirs | :tanks | :pumps | :valves | :energy | :mixing => {}
-      :title | :patterns | :curves | :times | :backdrop | :end => {}
+  if line.fields.is_empty() { return }
+  match line.section {
+    :controls => mark_control(edit network, line)
+    :rules => mark_rule_clause(edit network, line)
+    :status => mark_status(edit network, line)
+    :sources => keep_node(edit network, line, 0)
+    :emitters => if line.float(1, "emitter coefficient") != 0.0 { keep_node(edit network, line, 0) }
+    :leakage => if line.float(1, "leak area") != 0.0 or line.float(2, "leak expansion") != 0.0 {
+      keep_link(edit network, line, 0)
     }
+    :report => mark_report(edit network, line)
+    :options => if line.has_keyword(0, "QUAL") and line.has_keyword(1, "TRACE") {
+      keep_node(edit network, line, 2)
+    }
+
+    // A line for this junction in [DEMANDS] would be read as the model's multiplier.
+    :junctions => if demands.names_multiplier(line) {
+      node = network.node_in(line, 0)
+      network.nodes[node].has_fixed_demand = true
+    }
+
+    // There's no telling how to update such a section, so nothing that it might name is removed.
+    :unknown => for word in line.fields { _ = keep_named(edit network, word) }
+
+    // These lines can go along with what they describe.
+    :pipes | :demands | :quality | :reactions => {}
+    :tags | :coordinates | :vertices | :labels => {}
+
+    // These name nothing that could be removed.
+    :reservoirs | :tanks | :pumps | :valves | :energy | :mixing => {}
+    :title | :patterns | :curves | :times | :backdrop | :end => {}
   }
 }
 
 // A negative demand is a supply, such as a borehole, and shouldn't be moved or mixed with use.
 pub fn mark_inflows(edit network: Network, entries: [Demand]) {
+  claim only_gains_marks(old network, network)
+
   for demand in entries {
     if demand.amount.negative { network.nodes[demand.junction].has_fixed_demand = true }
   }
@@ -51,6 +64,8 @@ pub fn mark_inflows(edit network: Network, entries: [Demand]) {
 
 // Keeps the node and the link with this name, and returns whether there is either.
 pub fn keep_named(edit network: Network, id: Str) -> Bool {
+  claim only_gains_marks(old network, network)
+
   if network.node_by_id.get(id) is some(node) { network.nodes[node].is_kept = true }
   if network.link_by_id.get(id) is some(link) { network.links[link].is_kept = true }
   network.node_by_id.has(id) or network.link_by_id.has(id)
@@ -94,6 +109,8 @@ fn mark_rule_clause(edit network: Network, line: Line) {
 
 // A link and its status, or the first and last of a range of links and their status.
 fn mark_status(edit network: Network, line: Line) {
+  claim only_gains_marks(old network, network)
+
   if line.fields.size < 3 {
     link = network.link_in(line, 0)
     if not line.has_keyword(1, "OPEN") { network.links[link].is_kept = true }
@@ -123,6 +140,8 @@ fn leading_number(id: Str) -> Int? {
 
 // NODES or LINKS, and then ALL, NONE or a list of names.
 fn mark_report(edit network: Network, line: Line) {
+  claim only_gains_marks(old network, network)
+
   for id in line.fields[1..] {
     if line.has_keyword(0, "NODE") and network.node_by_id.get(id) is some(node) {
       network.nodes[node].is_kept = true
@@ -131,5 +150,59 @@ fn mark_report(edit network: Network, line: Line) {
     if line.has_keyword(0, "LINK") and network.link_by_id.get(id) is some(link) {
       network.links[link].is_kept = true
     }
+  }
+}
+
+// Every node and link that a control or a rule names is marked to be kept.
+pub spec fn keeps_what_is_controlled(network: Network, lines: [Line]) -> Bool {
+  every line in lines { keeps_subjects(network, line) }
+}
+
+spec fn keeps_subjects(network: Network, line: Line) -> Bool {
+  if line.fields.is_empty() { return true }
+  if line.section == :controls {
+    return is_link_kept(network, line, 1)
+      and (line.has_any_keyword(4, ["TIME", "CLOCKTIME"]) or is_node_kept(network, line, 5))
+  }
+
+  if line.section != :rules
+      or line.has_any_keyword(0, ["RULE", "PRIORITY", "DISABLED", "ENABLED"]) {
+    return true
+  }
+
+  if line.has_any_keyword(1, ["NODE", "JUNC", "RESER", "TANK"]) {
+    return is_node_kept(network, line, 2)
+  }
+
+  line.has_keyword(1, "SYST") or is_link_kept(network, line, 2)
+}
+
+spec fn is_node_kept(network: Network, line: Line, at: Int) -> Bool {
+  line.fields.get(at) is some(id)
+    and network.node_by_id.get(id) is some(node)
+    and network.nodes.get(node) is some(found)
+    and found.is_kept
+}
+
+spec fn is_link_kept(network: Network, line: Line, at: Int) -> Bool {
+  line.fields.get(at) is some(id)
+    and network.link_by_id.get(id) is some(link)
+    and network.links.get(link) is some(found)
+    and found.is_kept
+}
+
+// No mark is ever taken back.
+pub spec fn only_gains_marks(before: Network, after: Network) -> Bool {
+  identical(after.node_by_id, before.node_by_id)
+    and identical(after.link_by_id, before.link_by_id)
+    and after.nodes.size == before.nodes.size
+    and after.links.size == before.links.size
+    and (every at, node in before.nodes { not node.is_kept or after.nodes[at].is_kept })
+    and every at, link in before.links { not link.is_kept or after.links[at].is_kept }
+}
+
+pub proof fn marks_last(before: Network, after: Network, lines: [Line]) {
+  claim if keeps_what_is_controlled(before, lines) and only_gains_marks(before, after) {
+    keeps_what_is_controlled(after, lines)
   }
 }

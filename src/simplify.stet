@@ -27,6 +27,9 @@ pub type Refusal =
 pub fn simplify(input: [u8], settings: Settings) -> Simplified {
   claim if succeeds { audit.is_faithful(bytes: result.model) returned true }
   claim if succeeds { audit.is_true_map(text: result.map) returned true }
+  claim before reduction.reduce(marked, _, _, _) {
+    any Model.parse(_) returned parsed { protect.keeps_what_is_controlled(marked, parsed.lines) }
+  }
 
   (text, style) = encoding.decode(input)
   var model = Model.parse(text)
