@@ -1,7 +1,7 @@
 // The one way in which a network gets smaller: a pipe shrinks to nothing, and the junction at one
 // end of it merges into the junction at the other. Trimming a dead end does that to each of its
 // pipes, and joining a run does it to all but one. The rules are proved here for any such steps, so
-// the searches that propose them need no proofs.
+// the searches that propose them need no proofs. Which pipes may go is checked in plan.stet.
 //
 // The claims speak of paths by way of labels. Two nodes are connected by some links exactly when
 // every labelling that agrees across each of those links gives the two the same label.
@@ -42,14 +42,7 @@ pub fn contract(nodes: [Node], links: [Link], steps: [Step]) -> Contraction {
   // Going backward, a junction's neighbour already has its final home. A node is settled once a
   // later step has used it, so an earlier step can't have removed it.
   var is_settled = List.filled(nodes.size, false)
-  for turn, step in reverse steps {
-    invariant every at, is_removed in is_link_removed { is_removed == takes(steps[turn..], at) }
-    invariant every node, target in home {
-      if target != node {
-        any later in steps { later.junction == node }
-      }
-    }
-
+  for step in reverse steps {
     invariant every node, target in home {
       target == node
         or (is_settled[node]
@@ -83,6 +76,7 @@ pub fn contract(nodes: [Node], links: [Link], steps: [Step]) -> Contraction {
   Contraction { home, is_link_removed }
 }
 
+// One of the steps removes this link.
 pub spec fn takes(steps: [Step], link: Int) -> Bool {
   any step in steps { step.pipe == link }
 }

@@ -1,10 +1,7 @@
 // Proves where the links that remain start and end. Nothing here is built into the program.
 import ./contraction { Contraction, Step, fits, only_closes_gaps, takes }
 import ./network { Link, Node }
-import ./plan {
-  Plan, continues_run, is_small_dead_end, is_unbranched, joins_unbranched_runs, lists_steps_of,
-  touches, trims_small_dead_ends,
-}
+import ./plan { Plan, is_unbranched, joins_unbranched_runs, lists_steps_of, trims_small_dead_ends }
 import ./runs { Run }
 
 // A run's survivor stretches from one end of the run to the other, and no other link moves.
@@ -47,24 +44,14 @@ pub proof fn follow_the_plan(
 
   prove every index, run in plan.runs { spans(after, run, links) } by {
     ends_remain(plan, links, index)
-    prove every at, pipe in run.pipes {
-      at == run.survivor or after.is_link_removed.get(pipe) == true
-    }
-
     merges_into_start(after, plan, links, run, run.survivor)
     merges_into_end(after, plan, links, run, run.survivor + 1)
-    prove continues_run(run, run.survivor, plan.trimmed, links)
-    prove continues_run(run, 0, plan.trimmed, links)
-    prove continues_run(run, run.pipes.size - 1, plan.trimmed, links)
   }
 
   prove every at, link in links {
     if not takes(plan.trimmed, at) and not any run in plan.runs { run.pipes.has(at) } {
       not is_planned(plan, link.from) and not is_planned(plan, link.to)
     }
-  } by {
-    only_meets_its_run(plan, links, at, link.from)
-    only_meets_its_run(plan, links, at, link.to)
   }
 }
 
@@ -75,41 +62,16 @@ spec fn is_planned(plan: Plan, node: Int) -> Bool {
   }
 }
 
-// If a link that isn't trimmed meets a node that's removed, both are in the same run.
-proof fn only_meets_its_run(plan: Plan, links: [Link], link: Int, node: Int) {
-  require trims_small_dead_ends(plan, links), joins_unbranched_runs(plan, links)
-  require 0 <= link < links.size, touches(links[link], node), not takes(plan.trimmed, link)
-
-  claim every step in plan.trimmed { step.junction != node }
-  claim every run in plan.runs {
-    every at in 1..run.pipes.size {
-      if run.nodes[at] == node { link == run.pipes[at - 1] or link == run.pipes[at] }
-    }
-  }
-
-  prove every turn, step in plan.trimmed { step.junction != node } by {
-    prove is_small_dead_end(plan, turn, links)
-  }
-
-  prove every run in plan.runs {
-    every at in 1..run.pipes.size { continues_run(run, at, plan.trimmed, links) }
-  }
-}
-
+// Neither end of a run is trimmed, or inside any run.
 proof fn ends_remain(plan: Plan, links: [Link], index: Int) {
   require trims_small_dead_ends(plan, links), joins_unbranched_runs(plan, links)
   require 0 <= index < plan.runs.size
 
   claim not is_planned(plan, plan.runs[index].nodes[0])
   claim not is_planned(plan, plan.runs[index].nodes[plan.runs[index].pipes.size])
-
-  spec run = plan.runs[index]
-  spec last = run.pipes.size - 1
-  prove continues_run(run, 0, plan.trimmed, links), continues_run(run, last, plan.trimmed, links)
-  only_meets_its_run(plan, links, run.pipes[0], run.nodes[0])
-  only_meets_its_run(plan, links, run.pipes[last], run.nodes[last + 1])
 }
 
+// The nodes before the survivor all share a home with the run's first.
 proof fn merges_into_start(after: Contraction, plan: Plan, links: [Link], run: Run, at: Int) {
   require only_closes_gaps(after, links), is_unbranched(run, plan.trimmed, links)
   require every place, pipe in run.pipes {
@@ -121,12 +83,10 @@ proof fn merges_into_start(after: Contraction, plan: Plan, links: [Link], run: R
   claim after.home.get(run.nodes[at]) == after.home.get(run.nodes[0])
   decreases at
 
-  if at > 0 {
-    merges_into_start(after, plan, links, run, at - 1)
-    prove continues_run(run, at - 1, plan.trimmed, links)
-  }
+  if at > 0 { merges_into_start(after, plan, links, run, at - 1) }
 }
 
+// Those after it share one with its last.
 proof fn merges_into_end(after: Contraction, plan: Plan, links: [Link], run: Run, at: Int) {
   require only_closes_gaps(after, links), is_unbranched(run, plan.trimmed, links)
   require every place, pipe in run.pipes {
@@ -138,8 +98,5 @@ proof fn merges_into_end(after: Contraction, plan: Plan, links: [Link], run: Run
   claim after.home.get(run.nodes[at]) == after.home.get(run.nodes[run.pipes.size])
   decreases run.pipes.size - at
 
-  if at < run.pipes.size {
-    merges_into_end(after, plan, links, run, at + 1)
-    prove continues_run(run, at, plan.trimmed, links)
-  }
+  if at < run.pipes.size { merges_into_end(after, plan, links, run, at + 1) }
 }

@@ -16,15 +16,12 @@ pub fn Plan.steps(self) -> List<Step> {
   claim lists_steps_of(result, @trimmed, @runs)
 
   var steps = copy @trimmed
-  for done, run in @runs {
-    invariant lists_steps_of(steps, @trimmed, @runs[..done])
-
-    steps.append(run.steps())
-  }
+  for run in @runs { steps.append(run.steps()) }
 
   steps
 }
 
+// The steps remove every pipe of the plan but the survivors, and do nothing else.
 pub spec fn lists_steps_of(steps: [Step], trimmed: [Step], pipe_runs: [Run]) -> Bool {
   (every step in steps {
     trimmed.has(step) or any run in pipe_runs {
@@ -46,7 +43,6 @@ pub fn Plan.is_sound(self, network: Network) -> Bool {
   links_at = network.links_at_nodes()
   var is_trimmed = List.filled(links.size, false)
   for turn, step in @trimmed {
-    invariant is_trimmed.size == links.size
     invariant every at, is_gone in is_trimmed { is_gone == takes(@trimmed[..turn], at) }
     invariant every earlier in 0..turn { is_small_dead_end(self, earlier, links) }
 
@@ -61,8 +57,6 @@ pub fn Plan.is_sound(self, network: Network) -> Bool {
     invariant every earlier in @runs[..done] { is_unbranched(earlier, @trimmed, links) }
 
     for at in 0..run.pipes.size {
-      invariant every earlier in 0..at { continues_run(run, earlier, @trimmed, links) }
-
       if not is_in_series(run, at, links, links_at[run.nodes[at]], is_trimmed) { return false }
     }
   }
@@ -113,7 +107,7 @@ pub spec fn trims_small_dead_ends(plan: Plan, links: [Link]) -> Bool {
 }
 
 // By its turn, the step's pipe is the only link that its junction has left.
-pub spec fn is_small_dead_end(plan: Plan, turn: Int, links: [Link]) -> Bool {
+spec fn is_small_dead_end(plan: Plan, turn: Int, links: [Link]) -> Bool {
   plan.trimmed.get(turn) is some(step)
     and links.get(step.pipe) is some(link)
     and (link.kind is :pipe(pipe) and pipe.diameter <= plan.max_diameter)
@@ -134,7 +128,7 @@ pub spec fn is_unbranched(run: Run, trimmed: [Step], links: [Link]) -> Bool {
 
 // The pipe at this place is an ordinary one that leads to the run's next node, and nothing else
 // meets it and the one before it.
-pub spec fn continues_run(run: Run, at: Int, trimmed: [Step], links: [Link]) -> Bool {
+spec fn continues_run(run: Run, at: Int, trimmed: [Step], links: [Link]) -> Bool {
   run.pipes.get(at) is some(pipe)
     and links.get(pipe) is some(link)
     and link.kind is :pipe(_)
@@ -160,7 +154,7 @@ pub spec fn share_no_pipe(pipe_runs: [Run]) -> Bool {
   }
 }
 
-pub spec fn touches(link: Link, node: Int) -> Bool { link.from == node or link.to == node }
+spec fn touches(link: Link, node: Int) -> Bool { link.from == node or link.to == node }
 
 // No trimmed pipe is in a loop, or on any route between two nodes that weren't trimmed. The links
 // of a loop or such a route never meet a trimmed junction just once, and that's all that's assumed.
@@ -180,6 +174,4 @@ pub proof fn no_route_is_cut(plan: Plan, links: [Link], is_on_route: [Bool], tur
   prove every earlier in 0..turn { is_on_route.get(plan.trimmed[earlier].pipe) != true } by {
     no_route_is_cut(plan, links, is_on_route, earlier)
   }
-
-  prove is_small_dead_end(plan, turn, links)
 }

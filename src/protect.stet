@@ -6,13 +6,7 @@ import ./network { Network }
 pub fn mark_dependencies(edit network: Network, lines: [Line]) {
   claim if succeeds { keeps_what_is_controlled(network, lines) }
 
-  for done, line in lines {
-    invariant keeps_what_is_controlled(network, lines[..done])
-
-    spec before = network
-    mark_line(edit network, line)
-    proof marks_last(before, network, lines[..done])
-  }
+  for line in lines { mark_line(edit network, line) }
 }
 
 fn mark_line(edit network: Network, line: Line) {
@@ -192,17 +186,11 @@ spec fn is_link_kept(network: Network, line: Line, at: Int) -> Bool {
 }
 
 // No mark is ever taken back.
-pub spec fn only_gains_marks(before: Network, after: Network) -> Bool {
+spec fn only_gains_marks(before: Network, after: Network) -> Bool {
   identical(after.node_by_id, before.node_by_id)
     and identical(after.link_by_id, before.link_by_id)
     and after.nodes.size == before.nodes.size
     and after.links.size == before.links.size
     and (every at, node in before.nodes { not node.is_kept or after.nodes[at].is_kept })
     and every at, link in before.links { not link.is_kept or after.links[at].is_kept }
-}
-
-pub proof fn marks_last(before: Network, after: Network, lines: [Line]) {
-  claim if keeps_what_is_controlled(before, lines) and only_gains_marks(before, after) {
-    keeps_what_is_controlled(after, lines)
-  }
 }

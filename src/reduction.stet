@@ -25,6 +25,7 @@ pub fn reduce(network: Network, before: [Demand], plan: Plan, formula: Formula) 
     equivalent.has_joined_sizes(result.joined, plan.runs, network.links, formula)
   }
 
+  // No other link is removed, or has an end moved.
   claim if succeeds { removes_just_the_plan(result.contraction, plan) }
   claim if succeeds {
     link_ends.are_as_planned(result.contraction, plan, network.links)

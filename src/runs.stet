@@ -18,22 +18,10 @@ pub fn Run.steps(self) -> List<Step> {
 
   var steps = List<Step>()
   for at in reverse 0..@survivor {
-    invariant every step in steps {
-      any done in 0..@pipes.size { is_step_at(self, done, step) }
-    }
-
-    invariant every done in at..@survivor { takes(steps, @pipes[done]) }
-
     steps.push(Step { junction: @nodes[at + 1], pipe: @pipes[at] })
   }
 
   for at in @survivor + 1..@pipes.size {
-    invariant every step in steps {
-      any done in 0..@pipes.size { is_step_at(self, done, step) }
-    }
-
-    invariant every done in 0..at { done == @survivor or takes(steps, @pipes[done]) }
-
     steps.push(Step { junction: @nodes[at], pipe: @pipes[at] })
   }
 
