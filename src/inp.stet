@@ -50,7 +50,8 @@ const blanks = ascii_set_where(byte => byte.is_space())
 pub fn split_lines(text: Str) -> List<Line> {
   var lines = List<Line>(), section = Section.unknown
   for index, line in text.lines() {
-    (content, comment) = line.cut(';')
+    // A stray CR belongs to the line's ending, even after a quote that isn't closed.
+    (content, comment) = line.trim_end_chars("\r").cut(';')
     fields = split_fields(content)
     is_heading = section != :end and content.trim_start().starts_with("[")
     if is_heading { section = section_named(fields[0]) }

@@ -6,6 +6,11 @@ test "a line is split into fields and a comment" {
   expect lines[1].comment == "laid 1974; relined"
 }
 
+test "a stray CR at the end of a line isn't part of its last field" {
+  text = "a \"b c" + each("\r", "\r\r\n")
+  expect split_lines(text)[0].fields == ["a", "b c"]
+}
+
 test "each line belongs to the heading above it, and nothing after [END] counts" {
   lines = split_lines("note\n[TANKS]\nT\n[METERS]\nM\n[END]\n[PIPES]\nP")
   expect lines.map(line => line.section)

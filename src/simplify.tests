@@ -1,5 +1,7 @@
 // Checks the spec's rules on generated towns. The outputs are read here by splitting at blanks and
 // commas, and judged against the town itself, with none of the program's own code.
+import ./inp { Section }
+import ./sketch
 import ./towns { Demand, Town, is_ordinary }
 
 fn rows_in(model: Str, sections: [Str]) -> List<List<Text>> {
@@ -344,6 +346,28 @@ test "any name, pattern or category survives both read-backs" (picks: [List<u8>;
     "{tip}" 1.5 "{odd_name(picks[2])}" ;{odd_name(picks[3])}
     """
   expect simplify(text, Settings {}).summary.starts_with("junctions: 2 -> 1")
+}
+
+const scraps: List<Text> = [
+  "a ", "b ", "x ", "ab ", "bc ", "bx ", "1 ", "0 ", "NODE ", "LINK ", "Bulk ", "Open ",
+  "MULTIPLY ", "\"", "\r", "\n", ";", "[", "b",
+]
+
+// The run a-b-c is joined, and x is trimmed.
+test "no line in any section makes a read-back fail" (more: [(Section, List<u8>); 2]) {
+  var text = sketch.model_text("a-b/200 b-c/200 b-x")
+  for (section, picks) in more {
+    text.add("\n[{section.name}]\n{picks.map(pick => scraps[pick % scraps.size]).join("")}")
+  }
+
+  _ = simplify(text, Settings {}) catch e {
+    expect e is not Refusal(:invalid_output(_))
+    return
+  }
+}
+
+test "an unclosed quote before a last CR doesn't stop the run" {
+  expect simplify(sketch.model_text("R-a a-b", "[BACKDROP]\n\"\r"), Settings {}) succeeds
 }
 
 const example: [u8] = embed "../examples/village.inp"
