@@ -11,7 +11,7 @@
 2. No demand moves across a pump or a valve.
 3. Tanks, and everything that a control or a rule names, are still there.
 4. The junctions that remain are connected just as they were.
-5. A joined pipe has the resistance of the run that it replaces.
+5. A pipe is only removed if it's a small dead end, or part of a run. A joined pipe has the resistance of the run that it replaces.
 6. The map lists every removed junction, and the junction that really has its demand now.
 7. The reduced model never names something that was removed, and the original is never overwritten.
 
@@ -20,9 +20,10 @@
 - A junction that gains demand has all of its demands listed in `[DEMANDS]`, and 0 on its own line. Demands are added up only if they share a pattern and a category. No pattern is kept apart from every named one, even the default.
 - Demand never moves to a tank or a reservoir, to a junction with a negative demand (a supply), to one whose demand a rule reads, or to one whose name begins with `MULTIPLY`, which EPANET would misread. These all stay. A run with one at an end sends its demand to the other end.
 - Also kept: a junction with an emitter or a quality source, a pipe with leakage or in a range in `[STATUS]`, the traced node, and what `[REPORT]` lists by name.
+- A line of `[STATUS]`, `[QUALITY]` or `[REACTIONS]` that gives a range is copied. Its bounds aren't names, and needn't exist, so one may match something that was removed.
 - A section that isn't known is copied, and any node or link that has the name of one of its words is kept.
 - A loop keeps its middle junction, and so does a run where neither end can take demand. An island keeps at least one pipe. Parallel pipes aren't merged.
-- A junction exactly halfway along a run goes to the end that's listed first in the model.
+- A junction exactly halfway along a run goes to the end that's listed first in the model. That allows for rounding, by a ten-billionth of the run's length.
 - A joined pipe takes its name, direction, tag and reaction coefficients from the pipe at the run's halfway point, or the one beside an end that can't take demand. Water quality and age aren't preserved.
 - Trimming comes first, and goes by the original diameters. So a second pass may trim a pipe that the first one joined.
 - Darcy-Weisbach resistance depends on the flow, and is matched at a Reynolds number of 100,000.

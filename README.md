@@ -40,16 +40,34 @@ It exits with 1 if the model is invalid or can't be reduced, 2 for a wrong optio
 - Lines that aren't affected are copied as they are. NOTES.md has the finer rules.
 
 ## How sure it is
-**Proved,** for the network and demands as they were read, and the reduction that's worked out from them (src/reduction.stet and src/contraction.stet):
+**Proved** of the reduction that's worked out from the network and demands as they were read (src/reduction.stet):
 - The total demand under each pattern is exactly the same, in the whole network and in each zone that pumps and valves cut off. None is left at a removed junction.
 - Each junction ends up with just its own demand and that of the junctions that were merged into it.
 - Two nodes that remain are connected exactly when they were before, whichever of the remaining links are shut.
-- No tank, reservoir, pump or valve is removed, and nor is anything that was marked to be kept. Finding what the controls and rules name is only tested.
+- No tank, reservoir, pump or valve is removed, and nor is anything that was marked to be kept.
+- Each removed pipe is either a small dead end, or part of a run whose resistance is counted, once, in one joined pipe. No trimmed pipe was in a loop, or on a route between two nodes that remain.
+- A joined pipe goes from one end of its run to the other. Every other link that remains keeps its ends and its sizes.
+- The map's rows list every removed junction and no other, each with the junction that it was merged into. Moving the demands as the rows say turns the original's demand into the reduced model's, at every junction and under every pattern.
 
-These rest on a check, on every run, that each merge is along an ordinary pipe and removes an unprotected junction. The program stops if one isn't.
-
-**Checked on every run,** before anything is saved:
+The searches for dead ends and runs, and the solver for a diameter, aren't proved. So those proofs rest on these **checks on every run,** and nothing is saved if one fails:
+- Each merge is along an ordinary pipe, and removes an unprotected junction.
+- Each trimmed pipe is small, and is the last link at its junction. Each run has no branch left, and shares no pipe with another.
 - Each joined pipe's resistance is within 0.001% of its run's, by the formula.
-- The reduced model is read back, and has the nodes, links and demands of that reduction.
 
-**Only tested:** reading the file, the formulas, finding every dead end and run, the other sections, and the map. The tests include generated networks, whose outputs are judged by separate code, and damaged files. No output has been run through EPANET itself.
+**Also proved:**
+- Each node and link that a control or a rule names is marked to be kept (src/protect.stet). The claim takes for granted which fields of those lines are names.
+- Nothing is saved to a file until the system has said that it isn't the original. Only the model and the map that passed the checks below are saved, each to its own path, and no other file is changed (src/main.stet).
+
+The proofs stop before the reduction is written as text. So both files are read back, and **checked on every run** before either is saved (src/audit.stet):
+- The model has the reduction's nodes and links, with each pipe's sizes and status, and exactly its demands by junction, pattern and category.
+- Each junction keeps its elevation. The lines of the other sections keep their fields and their order, apart from a joined pipe's vertices. But those that describe a removed node or link are gone, and a label is anchored to its junction's new home.
+- The map has exactly the reduction's rows.
+
+**Only tested:**
+- Reading the file and the options. The read-back uses the same reader, so it would repeat that reader's mistakes.
+- The formulas, and a joined pipe's length, minor loss and route.
+- That every dead end and run is found, that demand goes to the nearer end, and that a valid model isn't refused.
+- Marking the other things that stay, such as closed pipes, supplies and emitters.
+- That each output is saved whole or not at all.
+
+The tests include damaged files, and generated towns whose outputs are judged by separate code. The towns use metric and US units, all three formulas, every kind of node, link and demand, and each section that loses lines. No output has been run through EPANET itself.
