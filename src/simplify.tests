@@ -1,5 +1,6 @@
 // Checks the spec's rules on generated towns. The outputs are read here by splitting at blanks and
 // commas, and judged against the town itself, with none of the program's own code.
+import math { pi }
 import ./inp { Section }
 import ./sketch
 import ./towns { Demand, Town, is_ordinary }
@@ -175,6 +176,14 @@ test "each link is drawn through the bends and junctions of those that it replac
   }
 }
 
+// The textbook's head loss with Swamee and Jain's friction factor, in metres and seconds.
+fn darcy_weisbach_loss(length: F64, diameter: F64, roughness: F64, flow: F64) -> F64 {
+  velocity = flow / (pi * diameter * diameter / 4.0)
+  reynolds = velocity * diameter / 1.022e-6
+  friction = 0.25 / (roughness / (3.7 * diameter) + 5.74 / reynolds.pow(0.9)).log10().powi(2)
+  friction * length / diameter * velocity * velocity / (2.0 * 9.81)
+}
+
 // The length is in thousandths. Both losses are in proportion to the head that's lost.
 data Route { from: Int, to: Int, length: Int = 0, resistance: F64 = 0.0, minor_loss: F64 = 0.0 }
 
@@ -256,6 +265,17 @@ test "the remaining nodes have the same routes between them, with the same resis
       })
     }
   }
+}
+
+test "a main with a short narrow part loses the same head once it's joined" {
+  pipes = "1 a b 1000 315 0.0015\n2 b c 20 110 0.0015"
+  text = "[JUNCTIONS]\na\nb\nc\n[PIPES]\n{pipes}\n[OPTIONS]\nUnits LPS\nHeadloss D-W"
+  joined = rows_in(simplify(text, Settings {}).model.utf8_lossy(), ["PIPES"])[0]
+  flow = each(0.005, 0.01, 0.02)
+  before =
+    darcy_weisbach_loss(1000.0, 0.315, 1.5e-6, flow) + darcy_weisbach_loss(20.0, 0.11, 1.5e-6, flow)
+  after = darcy_weisbach_loss(real(joined[3]), real(joined[4]) / 1000.0, 1.5e-6, flow)
+  expect (after / before - 1.0).abs() <= 0.02
 }
 
 // A dead end's routes all lead through the junction that it hung from, so this covers it too.
