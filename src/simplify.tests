@@ -184,24 +184,19 @@ fn darcy_weisbach_loss(length: F64, diameter: F64, roughness: F64, flow: F64) ->
   friction * length / diameter * velocity * velocity / (2.0 * 9.81)
 }
 
-// The length is in thousandths. Both losses are in proportion to the head that's lost.
-data Route { from: Int, to: Int, length: Int = 0, resistance: F64 = 0.0, minor_loss: F64 = 0.0 }
+// In metres, apart from a roughness that has no unit.
+data Stretch { length: F64, diameter: F64, roughness: F64 }
+
+// The length is in thousandths. The minor loss is in proportion to the head that's lost.
+data Route { from: Int, to: Int, length: Int = 0, pipes: List<Stretch> = [], minor_loss: F64 = 0.0 }
 
 fn route_of(town: Town, row: [Text]) -> Route {
-  (length, diameter, roughness) = (real(row[3]), real(row[4]), real(row[5]))
-  resistance = match town.head_loss {
-    :hazen_williams => length / roughness.pow(1.852) / diameter.pow(4.871)
-    :chezy_manning => length * roughness.powi(2) / diameter.pow(5.333)
-    :darcy_weisbach => {
-      // Swamee and Jain's friction factor, where 0.00018 is 5.74 / Re^0.9 to two digits.
-      relative = if town.is_metric {
-        roughness / diameter
-      } else {
-        (roughness / 1000.0) / (diameter / 12.0)
-      }
-
-      0.25 / (relative / 3.7 + 0.00018).log10().powi(2) * length / diameter.powi(5)
-    }
+  (length_unit, diameter_unit) = if town.is_metric { (1.0, 0.001) } else { (0.3048, 0.0254) }
+  roughness_unit = if town.head_loss == :darcy_weisbach { length_unit / 1000.0 } else { 1.0 }
+  pipe = Stretch {
+    length: real(row[3]) * length_unit,
+    diameter: real(row[4]) * diameter_unit,
+    roughness: real(row[5]) * roughness_unit,
   }
 
   coefficient = if row.size == 6 or row[6] == "Closed" { 0.0 } else { real(row[6]) }
@@ -209,9 +204,21 @@ fn route_of(town: Town, row: [Text]) -> Route {
     from: whole(row[1]),
     to: whole(row[2]),
     length: thousandths(row[3]),
-    resistance,
-    minor_loss: coefficient / diameter.powi(4),
+    pipes: [pipe],
+    minor_loss: coefficient / pipe.diameter.powi(4),
   }
+}
+
+// The head that friction takes when the same flow passes through each of a route's pipes.
+fn head_loss(town: Town, route: Route, flow: F64) -> F64 {
+  route.pipes.sum(pipe => {
+    (length, diameter, roughness) = (pipe.length, pipe.diameter, pipe.roughness)
+    match town.head_loss {
+      :hazen_williams => 10.67 * length * (flow / roughness).pow(1.852) / diameter.pow(4.871)
+      :chezy_manning => 10.29 * length * (flow * roughness).powi(2) / diameter.pow(5.333)
+      :darcy_weisbach => darcy_weisbach_loss(length, diameter, roughness, flow)
+    }
+  })
 }
 
 // Extends a route through removed junctions in every way, up to the nodes that remain.
@@ -223,7 +230,7 @@ fn routes_onward(route: Route, unused: [Route], remains: [Bool]) -> List<Route> 
       from: route.from,
       to: if pipe.from == route.to { pipe.to } else { pipe.from },
       length: route.length + pipe.length,
-      resistance: route.resistance + pipe.resistance,
+      pipes: route.pipes + pipe.pipes,
       minor_loss: route.minor_loss + pipe.minor_loss,
     }
 
@@ -239,31 +246,33 @@ fn routes_onward(route: Route, unused: [Route], remains: [Bool]) -> List<Route> 
 
 fn direct_routes(town: Town, model: Str, from: Int, remains: [Bool]) -> List<Route> {
   pipes = rows_in(model, ["PIPES"]).map(row => route_of(town, row))
-  start = Route { from, to: from }
-  routes_onward(start, pipes, remains)
-    .sorted_by(route => (route.to, route.length, route.resistance))
+  routes_onward(Route { from, to: from }, pipes, remains)
 }
 
-test "the remaining nodes have the same routes between them, with the same resistance" (
+test "the remaining nodes have the same routes between them, which lose the same head" (
   town: Town,
 ) {
   outcome = outcome_for(town)
   for at in 0..12 {
     if not outcome.remains[at] { continue }
-    before = direct_routes(town, town.text(), at, outcome.remains)
-    after = direct_routes(town, outcome.model, at, outcome.remains)
-    expect after.map(route => (route.to, route.length))
-      == before.map(route => (route.to, route.length))
-    for index, route in after {
-      expect (route.resistance / before[index].resistance - 1.0).abs() <= 1.001e-5
-
-      // Parallel routes whose resistances nearly tie may have changed places.
-      expect before.any(other => {
-        (other.to, other.length) == (route.to, route.length)
-          and (route.resistance / other.resistance - 1.0).abs() <= 1.001e-5
-          and (route.minor_loss - other.minor_loss).abs() <= other.minor_loss * 1e-6
+    var unmatched = direct_routes(town, outcome.model, at, outcome.remains)
+    for before in direct_routes(town, town.text(), at, outcome.remains) {
+      // The water moves at 1 m/s in the narrowest pipe.
+      narrowest = before.pipes.map(pipe => pipe.diameter).min() else panic("a route has a pipe")
+      flow = pi * narrowest * narrowest / 4.0
+      loss = head_loss(town, before, flow)
+      errors = unmatched.map(after => {
+        is_alike = (after.to, after.length) == (before.to, before.length)
+          and (after.minor_loss - before.minor_loss).abs() <= before.minor_loss * 1e-6
+        if is_alike { (head_loss(town, after, flow) / loss - 1.0).abs() } else { F64.infinity() }
       })
+
+      best = errors.find_min_by(error => error) else panic("a route has been lost")
+      expect errors[best] <= 1.001e-5
+      _ = unmatched.remove(best)
     }
+
+    expect unmatched.is_empty()
   }
 }
 
