@@ -26,7 +26,7 @@
 - A junction exactly halfway along a run goes to the end that's listed first in the model. That allows for rounding, by a ten-billionth of the run's length.
 - A joined pipe takes its name, direction, tag and reaction coefficients from the pipe at the run's halfway point, or the one beside an end that can't take demand. Water quality and age aren't preserved.
 - Trimming comes first, and goes by the original diameters. So a second pass may trim a pipe that the first one joined.
-- Darcy-Weisbach resistance depends on the flow, and is matched at a Reynolds number of 100,000.
+- Darcy-Weisbach resistance depends on the flow. It's matched at the flow that moves water at 1 m/s in the run's narrowest pipe.
 - A label that was anchored to a removed junction is anchored to where that junction's demand went.
 - The reduced model keeps the original's encoding, and ends every line as the original's first. A file that isn't UTF-8 is read as Latin-1. The map is UTF-8, and a cell that a spreadsheet would run as a formula gets a `'` in front.
 - A demand may have up to 400 digits on each side of its point.

@@ -52,7 +52,9 @@ pub spec fn has_joined_sizes(
 
 // To within 0.001%.
 spec fn stands_for(joined: Pipe, run: [Pipe], formula: Formula) -> Bool {
-  (formula.resistance(joined) / run.sum(pipe => formula.resistance(pipe)) - 1.0).abs() <= 1e-5
+  narrowest = narrowest_of(run)
+  total = run.sum(pipe => formula.resistance(pipe, narrowest))
+  (formula.resistance(joined, narrowest) / total - 1.0).abs() <= 1e-5
 }
 
 // A sound plan's runs hold only pipes.
@@ -68,15 +70,17 @@ pub fn pipe_for(run: [Pipe], formula: Formula) -> Pipe {
 
   claim if succeeds { stands_for(result, run, formula) }
 
-  if run.find_where(pipe => not is_positive(formula.resistance(pipe))) is some(at) {
+  narrowest = narrowest_of(run)
+  if run.find_where(pipe => not is_positive(formula.resistance(pipe, narrowest))) is some(at) {
     fail Unsolvable.bad_resistance(at)
   }
 
-  target = resistance_of(run, formula)
+  // Resistances in series add up.
+  target = run.sum(pipe => formula.resistance(pipe, narrowest))
   longest = run.max_by(pipe => pipe.length) else panic("the run isn't empty")
   var joined = Pipe { ..longest, length: rounded(run.sum(pipe => pipe.length), digits: 12) }
-  if not is_close(formula.resistance(joined), target) {
-    joined.diameter = rounded(solve_diameter(joined, formula, target), digits: 7)
+  if not is_close(formula.resistance(joined, narrowest), target) {
+    joined.diameter = rounded(solve_diameter(joined, formula, narrowest, target), digits: 7)
   }
 
   // A minor loss goes with the square of the velocity, so with the diameter to the power of -4.
@@ -84,15 +88,18 @@ pub fn pipe_for(run: [Pipe], formula: Formula) -> Pipe {
   joined.minor_loss = rounded(minor_loss, digits: 7)
 
   is_writable = joined.length.is_finite() and joined.minor_loss.is_finite()
-  if not is_writable or not is_close(formula.resistance(joined), target) {
+  if not is_writable or not is_close(formula.resistance(joined, narrowest), target) {
     fail Unsolvable.no_diameter
   }
 
   joined
 }
 
-// Resistances in series add up.
-fn resistance_of(run: [Pipe], formula: Formula) -> F64 { run.sum(pipe => formula.resistance(pipe)) }
+fn narrowest_of(run: [Pipe]) -> F64 {
+  var narrowest = F64.infinity()
+  for pipe in run { narrowest = min(narrowest, pipe.diameter) }
+  narrowest
+}
 
 // To within 0.001%.
 fn is_close(resistance: F64, target: F64) -> Bool { (resistance / target - 1.0).abs() <= 1e-5 }
@@ -100,21 +107,22 @@ fn is_close(resistance: F64, target: F64) -> Bool { (resistance / target - 1.0).
 fn is_positive(x: F64) -> Bool { x > 0.0 and x.is_finite() }
 
 // This assumes that a wider pipe has less resistance. If that's not so, the caller's check fails.
-fn solve_diameter(pipe: Pipe, formula: Formula, target: F64) -> F64 {
+fn solve_diameter(pipe: Pipe, formula: Formula, narrowest: F64, target: F64) -> F64 {
   var low = pipe.diameter, high = pipe.diameter
-  while low > 0.0 and formula.resistance(Pipe { ..pipe, diameter: low }) < target {
+  while low > 0.0 and formula.resistance(Pipe { ..pipe, diameter: low }, narrowest) < target {
     high = low
     low /= 2.0
   }
 
-  while is_positive(high) and formula.resistance(Pipe { ..pipe, diameter: high }) > target {
+  while is_positive(high)
+      and formula.resistance(Pipe { ..pipe, diameter: high }, narrowest) > target {
     low = high
     high *= 2.0
   }
 
   for _ in 0..40 {
     middle = (low + high) / 2.0
-    if formula.resistance(Pipe { ..pipe, diameter: middle }) > target {
+    if formula.resistance(Pipe { ..pipe, diameter: middle }, narrowest) > target {
       low = middle
     } else {
       high = middle

@@ -12,6 +12,7 @@ pub type Formula =
   | negative(Formula)
   | call(Function, Formula)
   | binary(Operator, Formula, Formula)
+  | darcy_weisbach(Units)
 
 pub type Function = sqrt | ln | log10
 pub type Operator = add | subtract | multiply | divide | power
@@ -20,20 +21,13 @@ pub type Operator = add | subtract | multiply | divide | power
 const hazen_williams = "L / (C^1.852 * D^4.871)"
 const chezy_manning = "L * C^2 / D^5.333"
 
-// This friction factor depends on the flow. It's Swamee and Jain's, at a Reynolds number of
-// 100,000. A US model gives roughness in thousandths of a foot, which are 0.012 inches.
-table darcy_weisbach(units: Units) -> Str {
-  :metric => "L / (D^5 * log10(C / (3.7 * D) + 0.00018)^2)"
-  :us     => "L / (D^5 * log10(0.012 * C / (3.7 * D) + 0.00018)^2)"
-}
-
 // Returns the formula that the model's options name. EPANET's default is Hazen-Williams.
 pub fn Formula.from_lines(lines: [Line], units: Units) -> Formula {
   line = lines.last_where(line => line.section == :options and line.has_keyword(0, "HEADL"))
     else return built_in(hazen_williams)
   if line.has_keyword(1, "H-W") { return built_in(hazen_williams) }
   if line.has_keyword(1, "C-M") { return built_in(chezy_manning) }
-  if line.has_keyword(1, "D-W") { return built_in(darcy_weisbach(units)) }
+  if line.has_keyword(1, "D-W") { return :darcy_weisbach(units) }
   fail line.invalid("the head-loss formula has to be H-W, D-W or C-M")
 }
 
@@ -41,16 +35,39 @@ fn built_in(text: Str) -> Formula {
   Formula.parse(text) catch _ { panic("a built-in formula is valid") }
 }
 
-pub fn Formula.resistance(self, pipe: Pipe) -> F64 {
+// `narrowest` is the smallest diameter in the run that the pipe is part of, or stands for.
+pub fn Formula.resistance(self, pipe: Pipe, narrowest: F64) -> F64 {
   match self {
     :number(value) => value
     :length => pipe.length
     :diameter => pipe.diameter
     :roughness => pipe.roughness
-    :negative(operand) => -operand.resistance(pipe)
-    :call(function, argument) => function.apply(argument.resistance(pipe))
-    :binary(operator, left, right) => operator.apply(left.resistance(pipe), right.resistance(pipe))
+    :negative(operand) => -operand.resistance(pipe, narrowest)
+    :call(function, argument) => function.apply(argument.resistance(pipe, narrowest))
+    :binary(operator, left, right) =>
+      operator.apply(left.resistance(pipe, narrowest), right.resistance(pipe, narrowest))
+    :darcy_weisbach(units) => darcy_weisbach(pipe, narrowest, units)
   }
+}
+
+const viscosity = 1.022e-6  // of water at 20 degrees, in square metres a second
+const velocity = 1.0        // in metres a second, which is usual for a main
+
+// The units of diameter and of roughness. A US model's are inches, and thousandths of a foot.
+table in_metres(units: Units) -> (F64, F64) {
+  :metric => (0.001, 0.001)
+  :us     => (0.0254, 0.0003048)
+}
+
+// Swamee and Jain's friction factor depends on the flow, and pipes in series all carry the same
+// one. It's taken to be what gives the narrowest of them the usual velocity.
+fn darcy_weisbach(pipe: Pipe, narrowest: F64, units: Units) -> F64 {
+  (diameter_unit, roughness_unit) = in_metres(units)
+  diameter = pipe.diameter * diameter_unit
+  reynolds = velocity * (narrowest / pipe.diameter).powi(2) * diameter / viscosity
+  relative_roughness = pipe.roughness * roughness_unit / diameter
+  friction = 0.25 / (relative_roughness / 3.7 + 5.74 / reynolds.pow(0.9)).log10().powi(2)
+  friction * pipe.length / diameter.powi(5)
 }
 
 fn Function.apply(self, x: F64) -> F64 {

@@ -1,5 +1,6 @@
 fn value_of(text: Str) -> F64 {
-  Formula.parse(text).resistance(Pipe { length: 100.0, diameter: 4.0, roughness: 2.0 })
+  Formula.parse(text)
+    .resistance(Pipe { length: 100.0, diameter: 4.0, roughness: 2.0 }, narrowest: 1.0)
 }
 
 test "operators bind as they do on paper" {
@@ -33,9 +34,9 @@ fn growth(options: Str, diameter: F64, roughness: F64) -> Text {
   lines = inp.split_lines(text)
   formula = Formula.from_lines(lines, Units.from_lines(lines))
   narrow = Pipe { length: 1.0, diameter: diameter / 2.0, roughness: roughness * 2.0 }
-  (
-    formula.resistance(narrow) / formula.resistance(Pipe { length: 1.0, diameter, roughness })
-  ).to_fixed(1)
+  wide = Pipe { length: 1.0, diameter, roughness }
+  ratio = formula.resistance(narrow, narrow.diameter) / formula.resistance(wide, narrow.diameter)
+  ratio.to_fixed(1)
 }
 
 test "the model's options choose the formula" {
@@ -43,8 +44,8 @@ test "the model's options choose the formula" {
   expect growth("Headloss H-W", 100.0, 70.0) == "8.1"
   expect growth("Headloss c-m", 100.0, 0.01) == "161.2"  // 2^5.333 * 2^2
 
-  // The same pipe in both units. Its friction factor goes from 0.02234 to 0.02975.
-  expect growth("Headloss D-W\nUnits LPS", 304.8, 0.3048) == "42.6"
-  expect growth("Headloss D-W\nUnits GPM", 12.0, 1.0) == "42.6"
+  // The same pipe in both units. Its friction factor goes from 0.02302 to 0.02936.
+  expect growth("Headloss D-W\nUnits LPS", 304.8, 0.3048) == "40.8"
+  expect growth("Headloss D-W\nUnits GPM", 12.0, 1.0) == "40.8"
   expect growth("Headloss X", 1.0, 1.0) fails inp.Invalid { line: 2, .. }
 }
