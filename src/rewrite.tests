@@ -168,3 +168,42 @@ test "a junction whose name reads as the demand multiplier is given no demand" {
   text = "[JUNCTIONS]\nMultiply1 0\nb 0 2\n[TANKS]\nT\n[PIPES]\n1 T Multiply1 9 50 140\n2 Multiply1 b 9 50 140"
   expect reduced(text).join("\n") == text
 }
+
+// EPANET refuses a line that names a node or a link which is only defined further down.
+test "in a model that was put together from two zones, a junction comes before its new uses" {
+  text = """
+    [TITLE]
+    Two zones
+    [JUNCTIONS]
+    a 0
+    b 0 2
+    [PIPES]
+    1 a b 50 200 140
+    [DEMANDS]
+    a 3
+    [LABELS]
+    5 6 Mill b
+    [JUNCTIONS]
+    c 0
+    [PIPES]
+    2 b c 9 200 140
+    [END]
+    """
+  expect reduced(text).map(line => line.words().list().join(" ")) == [
+    "[TITLE]",
+    "Two zones",
+    "[JUNCTIONS]",
+    "a 0",
+    "[JUNCTIONS]",
+    "c 0",
+    "[PIPES]",
+    "1 a c 59 200 140 0 Open",
+    "[PIPES]",
+    "[DEMANDS]",
+    "a 3",
+    "c 2",
+    "[LABELS]",
+    "5 6 Mill c",
+    "[END]",
+  ]
+}
