@@ -1,6 +1,7 @@
 // Checks the spec's rules on generated towns. The outputs are read here by splitting at blanks and
 // commas, and judged against the town itself, with none of the program's own code.
 import math { pi }
+import random
 import ./inp { Section }
 import ./sketch
 import ./towns { Demand, Town, is_ordinary }
@@ -332,6 +333,71 @@ test "only small pipes are trimmed, and nothing is left that should have gone" (
       is_joined = not pipes.has(attached[0])
       expect is_island or is_joined or real(attached[0][4]) > town.widest_small_pipe()
     }
+  }
+}
+
+data Row { heading: Text, words: List<Text> }
+
+fn rows_of(model: Str) -> List<Row> {
+  var rows = List<Row>(), heading = ""
+  for line in model.lines() {
+    if line.starts_with("[") {
+      heading = line
+    } else if not line.is_blank() {
+      rows.push(Row { heading, words: line.words().map(word => "{word}") })
+    }
+  }
+
+  rows
+}
+
+fn Row.defines(self) -> Text? {
+  match @heading[..] {
+    "[JUNCTIONS]" | "[TANKS]" | "[RESERVOIRS]" => "node {@words[0]}"
+    "[PIPES]" | "[PUMPS]" | "[VALVES]" => "link {@words[0]}"
+    else => none
+  }
+}
+
+fn Row.names(self) -> List<Text> {
+  words = @words.map(word => word[..])
+  match (@heading[..], words[..]) {
+    ("[PIPES]" | "[PUMPS]" | "[VALVES]", [_, from, to, ..]) => ["node {from}", "node {to}"]
+    ("[DEMANDS]" | "[COORDINATES]" | "[QUALITY]" | "[EMITTERS]", [id, ..]) => ["node {id}"]
+    ("[VERTICES]" | "[STATUS]" | "[LEAKAGE]", [id, ..]) => ["link {id}"]
+    ("[LABELS]", [_, _, _, id]) => ["node {id}"]
+    (_, ["NODE", id, ..] | [_, "NODE", id, ..]) => ["node {id}"]
+    (_, ["LINK" | "Bulk" | "Wall", id, ..] | [_, "PIPE", id, ..]) => ["link {id}"]
+    else => []
+  }
+}
+
+// Shuffles a model's rows, but keeps each one below the definitions of what it names.
+fn shuffled(model: Str, seed: u64) -> Text {
+  var rng = random.new(seed), defined_at = Map<Text, Int>(), placed = List<(Int, Row)>()
+  for row in rows_of(model) {
+    var place: Int = rng.below(100)
+    for name in row.names() {
+      place = max(place, defined_at.get(name) else panic("no {name}"))
+    }
+
+    if row.defines() is some(name) { defined_at[name] = place }
+    placed.push((place, row))
+  }
+
+  placed.sort_by(entry => entry.0)
+  placed.map(((_, row)) => "{row.heading}\n{row.words.join(" ")}\n").join("")
+}
+
+test "in any order that EPANET accepts, nothing is named before it's defined" (
+  town: Town,
+  seed: u64,
+) {
+  output = simplify(shuffled(town.text(), seed), Settings {}).model.utf8_lossy()
+  var defined = Set<Text>()
+  for row in rows_of(output) {
+    for name in row.names() { expect defined.has(name) }
+    if row.defines() is some(name) { _ = defined.add(name) }
   }
 }
 
