@@ -28,6 +28,7 @@
 - Trimming comes first, and goes by the original diameters. So a second pass may trim a pipe that the first one joined.
 - Darcy-Weisbach resistance depends on the flow. It's matched at the flow that moves water at 1 m/s in the run's narrowest pipe.
 - A label that was anchored to a removed junction is anchored to where that junction's demand went.
+- EPANET needs a name to be defined before it's used. So unless a model has all of its nodes, then all of its links, and then its demands, vertices and labels, its node sections are moved up, followed by its link sections.
 - The reduced model keeps the original's encoding, and ends every line as the original's first. A file that isn't UTF-8 is read as Latin-1. The map is UTF-8, and a cell that a spreadsheet would run as a formula gets a `'` in front.
 - A demand may have up to 400 digits on each side of its point.
 - Each output is saved whole or not at all, and the map is saved first. So after exit code 3, the map may be newer than the model beside it.

@@ -91,6 +91,22 @@ fn split_fields(content: Str) -> List<Str> {
   fields
 }
 
+// Nodes, then links, and then the sections in which a reduced model may name them anew.
+table rank(section: Section) -> Int? {
+  :junctions or :reservoirs or :tanks => 0
+  :pipes or :pumps or :valves         => 1
+  :demands or :vertices or :labels    => 2
+  _                                   => none
+}
+
+// EPANET only lets a line name a node or a link that's defined above it, and a reduction can make a
+// line name one from anywhere in the model. Sections that are already in order aren't moved.
+pub fn put_definitions_first(edit lines: List<Line>) {
+  if lines.filter_map(line => rank(line.section)).is_sorted() { return }
+  first = lines.find_where(line => rank(line.section) is not none) else panic("two are unsorted")
+  lines[first..].sort_by_int(line => rank(line.section) else 2)
+}
+
 pub fn Line.invalid(self, take message: Text) -> Invalid { Invalid { line: @number, message } }
 
 // Returns a field that has to be there. `what` names it in the failure.

@@ -3,6 +3,7 @@ import ./audit
 import ./demand_map
 import ./encoding
 import ./formula { Formula }
+import ./inp
 import ./model { Model }
 import ./plan { Plan }
 import ./protect
@@ -38,6 +39,7 @@ pub fn simplify(input: [u8], settings: Settings) -> Simplified {
     if not protect.keep_named(edit model.network, id) { fail Refusal.nothing_to_keep(id) }
   }
 
+  inp.put_definitions_first(edit model.lines)
   network = model.network
   max_diameter = settings.max_diameter else model.units.small_diameter
   plan = Plan.find(network, max_diameter)

@@ -402,9 +402,10 @@ test "in any order that EPANET accepts, nothing is named before it's defined" (
 }
 
 test "a Latin-1 model that becomes valid UTF-8 is read back as Latin-1" {
-  kept = "[JUNCTIONS]\nVo\u{eb}l\n[TANKS]\nT\n[PIPES]\n1 T Vo\u{eb}l 9 2 140\n"
-  input = concat([kept, "2 Vo\u{eb}l tip 9 2 140\n[JUNCTIONS]\ntip ;", [u8(0xeb)]])
-  expect simplify(input, Settings {}).model == concat([kept, "[JUNCTIONS]\n"])
+  nodes = "[JUNCTIONS]\nVo\u{eb}l\n[TANKS]\nT\n"
+  pipes = "[PIPES]\n1 T Vo\u{eb}l 9 2 140\n"
+  input = concat([nodes, pipes, "2 Vo\u{eb}l tip 9 2 140\n[JUNCTIONS]\ntip ;", [u8(0xeb)]])
+  expect simplify(input, Settings {}).model == concat([nodes, "[JUNCTIONS]\n", pipes])
 }
 
 // Each of these means something to a model, to CSV or to a spreadsheet.
