@@ -207,3 +207,12 @@ test "in a model that was put together from two zones, a junction comes before i
     "[END]",
   ]
 }
+
+test "what a control or a rule names later on its line stays too" {
+  more = each(
+    "[RULES]\nRULE 1\nIF NODE a HEAD > 1 THEN PIPE ab STATUS IS CLOSED",
+    "[RULES]\nRULE 1 IF JUNCTION b HEAD > 1\nTHEN PIPE Ra STATUS IS CLOSED",
+    "[CONTROLS]\nLINK Ra CLOSED IF NODE a ABOVE 1 AND NODE b BELOW 3",
+  )
+  expect changes("R-a a-b", more) == []
+}
