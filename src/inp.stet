@@ -130,6 +130,11 @@ pub fn Line.has_any_keyword(self, at: Int, keywords: [Str]) -> Bool {
   keywords.any(keyword => @has_keyword(at, keyword))
 }
 
+// This ignores case too, but the field has to be the whole word.
+pub fn Line.has_any_word(self, at: Int, words: [Str]) -> Bool {
+  @fields.get(at) is some(field) and words.any(word => field.equals_no_case_ascii(word))
+}
+
 // Lays out a line that `split_lines` reads back as these fields and this comment.
 pub fn format_line(fields: [Text], comment: Str = "") -> Text {
   var line = ""

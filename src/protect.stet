@@ -11,7 +11,9 @@ pub fn mark_dependencies(edit network: Network, lines: [Line]) {
 
 fn mark_line(edit network: Network, line: Line) {
   claim only_gains_marks(old network, network)
-  claim if succeeds { keeps_subjects(network, line) }
+  claim if succeeds {
+    keeps_subjects(network, line) and keeps_all_named(network, line)
+  }
 
   if line.fields.is_empty() { return }
   match line.section {
@@ -149,7 +151,25 @@ fn mark_report(edit network: Network, line: Line) {
 
 // Every node and link that a control or a rule names is marked to be kept.
 pub spec fn keeps_what_is_controlled(network: Network, lines: [Line]) -> Bool {
-  every line in lines { keeps_subjects(network, line) }
+  every line in lines {
+    keeps_subjects(network, line) and keeps_all_named(network, line)
+  }
+}
+
+// Wherever it is on the line, a name that follows a word such as JUNCTION or PIPE counts.
+spec fn keeps_all_named(network: Network, line: Line) -> Bool {
+  line.section is not (:controls | :rules)
+    or every at in 1..line.fields.size { keeps_named_at(network, line, at) }
+}
+
+spec fn keeps_named_at(network: Network, line: Line, at: Int) -> Bool {
+  some(id) = line.fields.get(at) else return true
+  names_node = line.has_any_word(at - 1, ["NODE", "JUNCTION", "RESERVOIR", "TANK"])
+    and network.node_by_id.has(id)
+  names_link =
+    line.has_any_word(at - 1, ["LINK", "PIPE", "PUMP", "VALVE"]) and network.link_by_id.has(id)
+  (not names_node or is_node_kept(network, line, at))
+    and (not names_link or is_link_kept(network, line, at))
 }
 
 spec fn keeps_subjects(network: Network, line: Line) -> Bool {
