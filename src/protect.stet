@@ -17,8 +17,14 @@ fn mark_line(edit network: Network, line: Line) {
 
   if line.fields.is_empty() { return }
   match line.section {
-    :controls => mark_control(edit network, line)
-    :rules => mark_rule_clause(edit network, line)
+    :controls => {
+      mark_control(edit network, line)
+      mark_other_clauses(edit network, line)
+    }
+    :rules => {
+      mark_rule_clause(edit network, line)
+      mark_other_clauses(edit network, line)
+    }
     :status => mark_status(edit network, line)
     :sources => keep_node(edit network, line, 0)
     :emitters => if line.float(1, "emitter coefficient") != 0.0 { keep_node(edit network, line, 0) }
@@ -91,16 +97,41 @@ fn mark_rule_clause(edit network: Network, line: Line) {
   }
 
   if line.has_any_keyword(1, ["NODE", "JUNC", "RESER", "TANK"]) {
-    node = network.node_in(line, 2)
-    network.nodes[node].is_kept = true
-
-    // With a neighbour's demand added, the rule would fire at different times.
-    if line.has_keyword(3, "DEMA") { network.nodes[node].has_fixed_demand = true }
+    keep_watched_node(edit network, line, 2)
   } else if line.has_any_keyword(1, ["LINK", "PIPE", "PUMP", "VALVE"]) {
     keep_link(edit network, line, 2)
   } else if not line.has_keyword(1, "SYST") {
     fail line.invalid("a rule's clause has to be about a node, a link or the system")
   }
+}
+
+// EPANET has one clause to a line, but a person may write more, and what those name stays too. Only
+// a whole word counts here, so that the setting of a valve called Valve3 isn't taken for a name.
+fn mark_other_clauses(edit network: Network, line: Line) {
+  claim only_gains_marks(old network, network)
+  claim if succeeds { keeps_all_named(network, line) }
+
+  for at, id in line.fields {
+    invariant every earlier in 1..at { keeps_named_at(network, line, earlier) }
+
+    if line.has_any_word(at - 1, ["NODE", "JUNCTION", "RESERVOIR", "TANK"])
+        and network.node_by_id.has(id) {
+      keep_watched_node(edit network, line, at)
+    }
+
+    if line.has_any_word(at - 1, ["LINK", "PIPE", "PUMP", "VALVE"]) and network.link_by_id.has(id) {
+      keep_link(edit network, line, at)
+    }
+  }
+}
+
+// The field after the node's name says what's read from it.
+fn keep_watched_node(edit network: Network, line: Line, at: Int) {
+  node = network.node_in(line, at)
+  network.nodes[node].is_kept = true
+
+  // With a neighbour's demand added, the rule would fire at different times.
+  if line.has_keyword(at + 1, "DEMA") { network.nodes[node].has_fixed_demand = true }
 }
 
 // A link and its status, or the first and last of a range of links and their status.

@@ -40,8 +40,12 @@ test "every clause of a rule keeps what it names" {
   expect not marked(rule).nodes.any(node => node.has_fixed_demand)
 }
 
+test "a name that begins like a keyword doesn't make the next field a name" {
+  expect kept("[VALVES]\nValve3 1 2\n[CONTROLS]\nLINK Valve3 10 AT TIME 2") == "link Valve3"
+}
+
 test "a rule that reads a junction's demand fixes it" {
-  network = marked("[RULES]\nRULE A\nIF JUNCTION 2 DEMAND > 5")
+  network = marked("[RULES]\nRULE A" + each("\n", " ") + "IF JUNCTION 2 DEMAND > 5")
   expect network.nodes.map(node => node.has_fixed_demand) == [false, true, false]
 }
 
