@@ -216,3 +216,8 @@ test "what a control or a rule names later on its line stays too" {
   )
   expect changes("R-a a-b", more) == []
 }
+
+test "demands under the heading [DEMAND] count" {
+  more = "[JUNCTIONS]\nb 0 2\n[PIPES]\nab a b 10 50 140\n[DEMAND]\na 7"
+  expect changes("R-a", more) == ["-b 0 2", "-ab a b 10 50 140", "-a 7", "+a 9"]
+}
