@@ -401,6 +401,23 @@ test "in any order that EPANET accepts, nothing is named before it's defined" (
   }
 }
 
+type Letters = Int where 4 <= it <= 11
+
+test "shortening every heading changes nothing else" (town: Town, letters: Letters) {
+  short = town.text().lines().map(line => {
+    if line.starts_with("[") {
+      line.trim_suffix("]").first_bytes(1 + letters) + "]"
+    } else {
+      "{line}"
+    }
+  })
+
+  (expected, actual) = (simplify(town.text(), Settings {}), simplify(short.join("\n"), Settings {}))
+  expect actual.map == expected.map
+  expect rows_of(actual.model.utf8_lossy()).map(row => row.words)
+    == rows_of(expected.model.utf8_lossy()).map(row => row.words)
+}
+
 test "a Latin-1 model that becomes valid UTF-8 is read back as Latin-1" {
   nodes = "[JUNCTIONS]\nVo\u{eb}l\n[TANKS]\nT\n"
   pipes = "[PIPES]\n1 T Vo\u{eb}l 9 2 140\n"
