@@ -22,7 +22,7 @@
 - A control or a rule also keeps any name that follows a word such as `JUNCTION` or `PIPE` later on its line, though EPANET expects one clause to a line.
 - Also kept: a junction with an emitter or a quality source, a pipe with leakage or in a range in `[STATUS]`, the traced node, and what `[REPORT]` lists by name.
 - A line of `[STATUS]`, `[QUALITY]` or `[REACTIONS]` that gives a range is copied. Its bounds aren't names, and needn't exist, so one may match something that was removed.
-- A section that isn't known is copied, and any node or link that has the name of one of its words is kept.
+- A heading may be cut to four letters or more, as in `[DEMAND]`. A section that isn't known is copied, and any node or link that has the name of one of its words is kept.
 - A loop keeps its middle junction, and so does a run where neither end can take demand. An island keeps at least one pipe. Parallel pipes aren't merged.
 - A junction exactly halfway along a run goes to the end that's listed first in the model. That allows for rounding, by a ten-billionth of the run's length.
 - A joined pipe takes its name, direction, tag and reaction coefficients from the pipe at the run's halfway point, or the one beside an end that can't take demand. Water quality and age aren't preserved.

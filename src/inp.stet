@@ -68,9 +68,12 @@ pub fn split_lines(text: Str) -> List<Line> {
   lines
 }
 
+// A name may be cut short, as in [DEMAND]. No two begin with the same four letters.
 fn section_named(heading: Str) -> Section {
-  (name, _) = heading.trim_prefix("[").cut(']')
-  Section.from_name(name.lower_ascii()) else :unknown
+  name = heading.trim_prefix("[").cut(']').0.lower_ascii()
+  Section.all.first_where(section => {
+    section.name == name or (name.size >= 4 and section.name.starts_with(name))
+  }) else :unknown
 }
 
 // Splits at blanks, except between double quotes.

@@ -17,6 +17,11 @@ test "each line belongs to the heading above it, and nothing after [END] counts"
     == [:unknown, :tanks, :tanks, :unknown, :unknown, :end, :end, :end]
 }
 
+test "a heading may be cut short, but not to less than four letters, and can't go on" {
+  expect split_lines("[Pipe]\n[PIP]\n[PIPES_OLD]\n[]").map(line => line.section)
+    == [:pipes, :unknown, :unknown, :unknown]
+}
+
 test "a missing field or a bad number is reported with its line" {
   lines = split_lines("\nP1 1,5")
   expect lines[1].field(2, "length") fails Invalid { line: 2, message: "the length is missing" }
