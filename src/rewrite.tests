@@ -165,7 +165,9 @@ test "unusual names survive being written" {
 }
 
 test "a junction whose name reads as the demand multiplier is given no demand" {
-  text = "[JUNCTIONS]\nMultiply1 0\nb 0 2\n[TANKS]\nT\n[PIPES]\n1 T Multiply1 9 50 140\n2 Multiply1 b 9 50 140"
+  name = "Multiply"[..each(4..=8)] + each("", "1")
+  text =
+    "[JUNCTIONS]\n{name} 0\nb 0 2\n[TANKS]\nT\n[PIPES]\n1 T {name} 9 50 140\n2 {name} b 9 50 140"
   expect reduced(text).join("\n") == text
 }
 
