@@ -36,8 +36,8 @@ fn mark_line(edit network: Network, line: Line) {
       keep_node(edit network, line, 2)
     }
 
-    // A line for this junction in [DEMANDS] would be read as the model's multiplier.
-    :junctions => if demands.names_multiplier(line) {
+    // EPANET shortens keywords, so it may take this junction's line in [DEMANDS] for MULTIPLY.
+    :junctions => if line.has_keyword(0, "MULT") {
       node = network.node_in(line, 0)
       network.nodes[node].has_fixed_demand = true
     }
