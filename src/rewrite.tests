@@ -223,3 +223,7 @@ test "demands under the heading [DEMAND] count" {
   more = "[JUNCTIONS]\nb 0 2\n[PIPES]\nab a b 10 50 140\n[DEMAND]\na 7"
   expect changes("R-a", more) == ["-b 0 2", "-ab a b 10 50 140", "-a 7", "+a 9"]
 }
+
+test "a label that follows its junction keeps the fields after its anchor" {
+  expect changes("R-a a-b", "[LABELS]\n5 6 Mill b Arial 10").last() == "+5 6 Mill a Arial 10"
+}
