@@ -82,6 +82,7 @@ test "a label has to follow its junction" {
   label = `5 6 "Old mill"`
   ending = each("b", "c", "a", "")
   expect accepts_lines("[LABELS]\n{label} c", "[LABELS]\n{label} {ending}") == (ending == "b")
+  expect not accepts_lines("[LABELS]\n{label} c bold", "[LABELS]\n{label} {ending}")
 }
 
 test "any other line that's lost, added or changed is caught" {

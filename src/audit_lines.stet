@@ -49,10 +49,12 @@ fn Changes.is_copy(self, written: Line, original: Line) -> Bool {
   if written.section != original.section { return false }
   match (original.section, original.fields[..]) {
     (:junctions, _) => written.fields.first_items(2) == original.fields.first_items(2)
-    (:labels, [x, y, label, anchor, ..]) if @is_node_removed(anchor) => {
+    (:labels, [_, _, _, anchor, ..]) if @is_node_removed(anchor) => {
       home =
         @reduction.contraction.home[@network.node_by_id.get(anchor) else panic("it was removed")]
-      written.fields == [x, y, label, @network.nodes[home].id[..]]
+      written.fields.get(3) == @network.nodes[home].id[..]
+        and written.fields[..3] == original.fields[..3]
+        and written.fields[4..] == original.fields[4..]
     }
     else => written.fields == original.fields
   }
