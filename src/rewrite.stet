@@ -155,7 +155,8 @@ fn Rewriter.edit_pipe(self, line: Line) -> Edit {
 fn Rewriter.edit_label(self, line: Line) -> Edit {
   anchor = @node_at(line, 3) else return :keep
   if not @reduction.contraction.is_node_removed(anchor) { return :keep }
-  fields: List<Text> = [line.fields[0], line.fields[1], line.fields[2], @home_id(anchor)]
+  var fields = line.fields.map(field => "{field}")
+  fields[3] = @home_id(anchor)
   :replace(inp.format_line(fields, line.comment))
 }
 
