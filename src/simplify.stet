@@ -32,6 +32,15 @@ pub fn simplify(input: [u8], settings: Settings) -> Simplified {
     any Model.parse(_) returned parsed { protect.keeps_what_is_controlled(marked, parsed.lines) }
   }
 
+  // The reduction's own claims take these as given, so they have to be the user's and the model's.
+  claim before reduction.reduce(_, demands, proposed, chosen) {
+    any Model.parse(_) returned parsed {
+      identical(demands, parsed.demands.entries[..])
+        and identical(proposed.max_diameter, settings.max_diameter else parsed.units.small_diameter)
+        and identical(chosen, settings.formula else parsed.formula)
+    }
+  }
+
   (text, style) = encoding.decode(input)
   var model = Model.parse(text)
   if not model.network.nodes.any(node => node.kind == :junction) { fail Refusal.no_junctions }
