@@ -3,8 +3,12 @@
 ## Open questions about the spec
 - **Which file format?** The spec names none. Its description fits EPANET's `.inp`, so that's what is read and written.
 - **Who supplies the formula?** The spec says "a supplied formula" and gives none. The user may supply one with `--formula`. Otherwise it's the head-loss formula that the model names.
-- **What is "small"?** A dead-end pipe is small if it's no wider than `--max-diameter`, which is 100 mm (4 inches in a US model) unless it's given. Its length and its demand don't count.
+- **What is "small"?** A dead-end pipe is small if it's no wider than `--max-diameter`, which is 100 mm (4 inches in a US model) unless it's given. Its length and its demand don't count, so 8 km of 100 mm pipe to a village is trimmed, and the village's pressure is no longer modelled. Should they count?
 - **Are only small pipes joined?** The spec says "small" of dead ends alone, so runs of any diameter are joined.
+- **How far may demand move?** There's no limit. At worst, a run begins at a tank or a reservoir, and all of its demand goes to the far end. When 20 L/s was drawn 10 m along 3 km of 160 mm main, the far end lost 18 m of head in place of 0.06 m. Keeping the junction beside the tank would cure that case, at the cost of one more junction for each such run. A limit on demand times distance would cure the rest.
+- **At which flow should Darcy-Weisbach pipes be equivalent?** No one pipe matches a run at every flow, so it's matched at 1 m/s in the run's narrowest pipe. At 0.3 or 2 m/s the head loss is typically off by up to 2%, but by as much as 30% where rough and smooth pipes of very different widths are joined. Joining only pipes of like roughness would help, and would leave more pipes.
+- **Should the two outputs be saved together?** They aren't. If the model can't be written, the exit code is 3, but an earlier run's map has already been replaced, and no longer describes the model beside it.
+- **Which encoding is a file that isn't UTF-8?** It's read as Latin-1. The reduced model is right whatever it was, but the map garbles Windows' curly quotes and dashes, and every accent of a UTF-8 file that has one stray byte.
 
 ## Rules that must always hold
 1. The total demand under each pattern is exactly what it was, to the last digit.
@@ -27,9 +31,9 @@
 - A junction exactly halfway along a run goes to the end that's listed first in the model. That allows for rounding, by a ten-billionth of the run's length.
 - A joined pipe takes its name, direction, tag and reaction coefficients from the pipe at the run's halfway point, or the one beside an end that can't take demand. Water quality and age aren't preserved.
 - Trimming comes first, and goes by the original diameters. So a second pass may trim a pipe that the first one joined.
-- Darcy-Weisbach resistance depends on the flow. It's matched at the flow that moves water at 1 m/s in the run's narrowest pipe.
+- A semicolon always begins a comment, even inside a label's quotes. A rewritten line of `[JUNCTIONS]` or `[PIPES]` loses any fields beyond EPANET's.
 - A label that was anchored to a removed junction is anchored to where that junction's demand went.
 - EPANET needs a name to be defined before it's used. So unless a model has all of its nodes, then all of its links, and then its demands, vertices and labels, its node sections are moved up, followed by its link sections.
-- The reduced model keeps the original's encoding, and ends every line as the original's first. A file that isn't UTF-8 is read as Latin-1. The map is UTF-8, and a cell that a spreadsheet would run as a formula gets a `'` in front.
+- The reduced model keeps the original's encoding, and ends every line as the original's first. The map is UTF-8, and a cell that a spreadsheet would run as a formula gets a `'` in front.
 - A demand may have up to 400 digits on each side of its point.
-- Each output is saved whole or not at all, and the map is saved first. So after exit code 3, the map may be newer than the model beside it.
+- Each output is saved whole or not at all, and the map is saved first.

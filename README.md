@@ -34,8 +34,9 @@ A formula uses a pipe's length `L`, diameter `D` and roughness `C` as the model 
 It exits with 1 if the model is invalid or can't be reduced, 2 for a wrong option or a file that can't be read, and 3 if an output can't be written. A model of 200,000 junctions takes about 1.5 seconds and 500 MB.
 
 ## What it does to a model
-- A dead end's demand goes to the junction that the branch hung from. Demand along a run goes to the nearer end. That shifts flow a little, so pressures will be close to the original's and not identical.
-- A joined pipe has the run's total length, its longest pipe's roughness, and whatever diameter gives it the run's resistance. Its minor loss is equivalent too, and it's drawn along the old route.
+- A dead end's demand goes to the junction that the branch hung from. Demand along a run goes to the nearer end, or all to the other end if one is a tank, a reservoir or a supply.
+- Moving demand changes pressures, and nothing limits by how much. A large demand that's moved along a long run can change them by many metres, so name its junction with `--keep`.
+- A joined pipe has the run's total length, its longest pipe's roughness, and whatever diameter gives it the run's resistance. With Darcy-Weisbach, that's exact at one flow only: 1 m/s in the run's narrowest pipe. Its minor loss is equivalent too, and it's drawn along the old route.
 - Tanks, reservoirs, pumps, valves, check valves and closed pipes stay, and so does anything that a control or a rule names. The junctions at the ends of those links stay too.
 - Lines that aren't affected are copied as they are. NOTES.md has the finer rules.
 
@@ -45,7 +46,7 @@ It exits with 1 if the model is invalid or can't be reduced, 2 for a wrong optio
 - Each junction ends up with just its own demand and that of the junctions that were merged into it.
 - Two nodes that remain are connected exactly when they were before, whichever of the remaining links are shut.
 - No tank, reservoir, pump or valve is removed, and nor is anything that was marked to be kept.
-- Each removed pipe is either a small dead end, or part of a run whose resistance is counted, once, in one joined pipe. No trimmed pipe was in a loop, or on a route between two nodes that remain.
+- Each removed pipe is either a dead end no wider than `--max-diameter` or its default, or part of a run whose resistance is counted, once, in one joined pipe. No trimmed pipe was in a loop, or on a route between two nodes that remain.
 - A joined pipe goes from one end of its run to the other. Every other link that remains keeps its ends and its sizes.
 - The map's rows list every removed junction and no other, each with the junction that it was merged into. Moving the demands as the rows say turns the original's demand into the reduced model's, at every junction and under every pattern.
 
@@ -55,19 +56,21 @@ The searches for dead ends and runs, and the solver for a diameter, aren't prove
 - Each joined pipe's resistance is within 0.001% of its run's, by the formula.
 
 **Also proved:**
-- Each node and link that a control or a rule names is marked to be kept (src/protect.stet). The claim takes for granted which fields of those lines are names.
-- Nothing is saved to a file until the system has said that it isn't the original. Only the model and the map that passed the checks below are saved, each to its own path, and no other file is changed (src/main.stet).
+- Each node and link that a control or a rule names is marked to be kept (src/protect.stet). A name is a field where EPANET expects one, or any that follows a word such as `JUNCTION` or `PIPE`.
+- Nothing is saved to a file until the system has said that it isn't the original. Only the model and the map that passed the checks below are handed over to be saved, each to its own path, and no other file is changed (src/main.stet).
 
 The proofs stop before the reduction is written as text. So both files are read back, and **checked on every run** before either is saved (src/audit.stet):
 - The model has the reduction's nodes and links, with each pipe's sizes and status, and exactly its demands by junction, pattern and category.
-- Each junction keeps its elevation. The lines of the other sections keep their fields and their order, apart from a joined pipe's vertices. But those that describe a removed node or link are gone, and a label is anchored to its junction's new home.
+- Each junction keeps its elevation. The lines of the other sections keep their fields, and their order within each section, apart from a joined pipe's vertices. But those that describe a removed node or link are gone, and a label is anchored to its junction's new home.
 - The map has exactly the reduction's rows.
 
 **Only tested:**
 - Reading the file and the options. The read-back uses the same reader, so it would repeat that reader's mistakes.
 - The formulas, and a joined pipe's length, minor loss and route.
 - That every dead end and run is found, that demand goes to the nearer end, and that a valid model isn't refused.
-- Marking the other things that stay, such as closed pipes, supplies and emitters.
-- That each output is saved whole or not at all.
+- Marking the other things that stay, such as closed pipes, check valves, supplies, emitters and what `--keep` names.
+- That a demand keeps its category when it's moved.
+- That each node and link is defined before a line names it.
+- The two read-backs themselves, and that each output is then saved as it is, whole or not at all.
 
 The tests include damaged files, and generated towns whose outputs are judged by separate code. The towns use metric and US units, all three formulas, every kind of node, link and demand, and each section that loses lines. No output has been run through EPANET itself.
