@@ -288,6 +288,42 @@ test "a main with a short narrow part loses the same head once it's joined" {
   expect (after / before - 1.0).abs() <= 0.02
 }
 
+// Returns the map's rows for a model in litres per second that has a reservoir called Dam.
+fn moves_in(junctions: Str, pipes: Str, more: Str = "") -> List<Text> {
+  nodes = "[JUNCTIONS]\n{junctions}\n[RESERVOIRS]\nDam 60"
+  text = "{nodes}\n[PIPES]\n{pipes}\n{more}\n[OPTIONS]\nUnits LPS\n"
+  simplify(text, Settings {}).map.lines()[1..].map(row => "{row}")
+}
+
+test "demand beside a reservoir stays there" {
+  pipes = "P1 Dam Works 10 160 140\nP2 Works Farm 1000 160 140\nP3 Farm Town 2000 160 140"
+  expect moves_in("Works 10 20\nFarm 10 0.5\nTown 10 1", pipes) == ["Farm,Works,0.5,,"]
+}
+
+test "a main from a reservoir to a tank keeps the junction beside each" {
+  pipes = """
+    P1 Dam A 10 160 140
+    P2 A B 100 160 140
+    P3 B C 100 160 140
+    P4 C D 300 160 140
+    P5 D E 100 160 140
+    P6 E Tower 10 160 140
+    """
+  expect moves_in("A 10 1\nB 10 2\nC 10 3\nD 10 4\nE 10 5", pipes, "[TANKS]\nTower 50 3 0 5 8 0")
+    == ["B,A,2,,", "C,A,3,,", "D,E,4,,"]
+}
+
+test "the junction beside a supply stays, and its dead end is trimmed" {
+  junctions = "Hub 10 1\nB 10 2\nC 10 3\nLane 10 0.25\nBore 10 -3"
+  pipes = "P1 Hub B 400 160 140\nP2 B C 100 160 140\nP3 C Bore 10 160 140\nP4 C Lane 30 50 140"
+  expect moves_in(junctions, pipes, "[PUMPS]\nPump Dam Hub POWER 5") == ["B,C,2,,", "Lane,C,0.25,,"]
+}
+
+test "a loop through a reservoir keeps the junctions beside it, and not its middle one" {
+  pipes = "P1 Dam A 50 160 140\nP2 A B 300 160 140\nP3 B C 100 160 140\nP4 C Dam 50 160 140"
+  expect moves_in("A 10 1\nB 10 2\nC 10 3", pipes) == ["B,C,2,,"]
+}
+
 // A dead end's routes all lead through the junction that it hung from, so this covers it too.
 test "a junction goes to the nearest end that can take demand, and a tie to the first" (
   town: Town,
