@@ -180,6 +180,17 @@ fn mark_report(edit network: Network, line: Line) {
   }
 }
 
+// Whichever way a junction that may be removed is left, the next node can take its demand. So both
+// ends of any run can, and demand never has to go to the farther one.
+pub spec fn has_takers_all_round(network: Network) -> Bool {
+  every link in network.links {
+    network.nodes.get(link.from) is some(from)
+      and network.nodes.get(link.to) is some(to)
+      and (not from.can_be_removed() or to.can_take_demand())
+      and (not to.can_be_removed() or from.can_take_demand())
+  }
+}
+
 // Every node and link that a control or a rule names is marked to be kept.
 pub spec fn keeps_what_is_controlled(network: Network, lines: [Line]) -> Bool {
   every line in lines {

@@ -32,6 +32,9 @@ pub fn simplify(input: [u8], settings: Settings) -> Simplified {
     any Model.parse(_) returned parsed { protect.keeps_what_is_controlled(marked, parsed.lines) }
   }
 
+  // Nothing that may be removed is linked to a node that couldn't take its demand.
+  claim before reduction.reduce(marked, _, _, _) { protect.has_takers_all_round(marked) }
+
   // The reduction's own claims take these as given, so they have to be the user's and the model's.
   claim before reduction.reduce(_, demands, proposed, chosen) {
     any Model.parse(_) returned parsed {

@@ -325,14 +325,11 @@ test "a loop through a reservoir keeps the junctions beside it, and not its midd
 }
 
 // A dead end's routes all lead through the junction that it hung from, so this covers it too.
-test "a junction goes to the nearest end that can take demand, and a tie to the first" (
-  town: Town,
-) {
+test "a junction goes to the nearest end, whatever that is, and a tie to the first" (town: Town) {
   outcome = outcome_for(town)
   for at in 0..12 {
     if outcome.remains[at] { continue }
     routes = direct_routes(town, town.text(), at, outcome.remains)
-      .filter(route => town.can_take_demand(route.to))
     expect routes.min_by(route => (route.length, route.to))?.to == outcome.home[at]
   }
 }
