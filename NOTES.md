@@ -5,7 +5,6 @@
 - **Who supplies the formula?** The spec says "a supplied formula" and gives none. The user may supply one with `--formula`. Otherwise it's the head-loss formula that the model names.
 - **What is "small"?** A dead-end pipe is small if it's no wider than `--max-diameter`, which is 100 mm (4 inches in a US model) unless it's given. Its length and its demand don't count, so 8 km of 100 mm pipe to a village is trimmed, and the village's pressure is no longer modelled. Should they count?
 - **Are only small pipes joined?** The spec says "small" of dead ends alone, so runs of any diameter are joined.
-- **How far may demand move?** There's no limit. At worst, a run begins at a tank or a reservoir, and all of its demand goes to the far end. When 20 L/s was drawn 10 m along 3 km of 160 mm main, the far end lost 18 m of head in place of 0.06 m. Keeping the junction beside the tank would cure that case, at the cost of one more junction for each such run. A limit on demand times distance would cure the rest.
 - **At which flow should Darcy-Weisbach pipes be equivalent?** No one pipe matches a run at every flow, so it's matched at 1 m/s in the run's narrowest pipe. At 0.3 or 2 m/s the head loss is typically off by up to 2%, but by as much as 30% where rough and smooth pipes of very different widths are joined. Joining only pipes of like roughness would help, and would leave more pipes.
 - **Should the two outputs be saved together?** They aren't. If the model can't be written, the exit code is 3, but an earlier run's map has already been replaced, and no longer describes the model beside it.
 - **Which encoding is a file that isn't UTF-8?** It's read as Latin-1. The reduced model is right whatever it was, but the map garbles Windows' curly quotes and dashes, and every accent of a UTF-8 file that has one stray byte.
@@ -18,18 +17,19 @@
 5. A pipe is only removed if it's a small dead end, or part of a run. A joined pipe has the resistance of the run that it replaces.
 6. The map lists every removed junction, and the junction that really has its demand now.
 7. The reduced model never names something that was removed, and the original is never overwritten.
+8. Demand along a run never goes to the farther end.
 
 ## Other rules
 - As in EPANET, names are case-sensitive, and a junction's lines in `[DEMANDS]` replace the demand in `[JUNCTIONS]`.
 - A junction that gains demand has all of its demands listed in `[DEMANDS]`, and 0 on its own line. Demands are added up only if they share a pattern and a category. No pattern is kept apart from every named one, even the default.
-- Demand never moves to a tank or a reservoir, to a junction with a negative demand (a supply), to one whose demand a rule reads, or to one whose name begins with `MULT`, which EPANET may misread as `MULTIPLY`. These all stay. A run with one at an end sends its demand to the other end.
+- Demand never moves to a tank or a reservoir, to a junction with a negative demand (a supply), to one whose demand a rule reads, or to one whose name begins with `MULT`, which EPANET may misread as `MULTIPLY`. These all stay, and so does each junction that's linked directly to one. That junction takes demand as usual, its small dead ends are trimmed, and runs end there. There's no other limit on how far demand moves.
 - A control or a rule also keeps any name that follows a word such as `JUNCTION` or `PIPE` later on its line, though EPANET expects one clause to a line.
 - Also kept: a junction with an emitter or a quality source, a pipe with leakage or in a range in `[STATUS]`, the traced node, and what `[REPORT]` lists by name.
 - A line of `[STATUS]`, `[QUALITY]` or `[REACTIONS]` that gives a range is copied. Its bounds aren't names, and needn't exist, so one may match something that was removed.
 - A heading may be cut to four letters or more, as in `[DEMAND]`. A section that isn't known is copied, and any node or link that has the name of one of its words is kept.
-- A loop keeps its middle junction, and so does a run where neither end can take demand. An island keeps at least one pipe. Parallel pipes aren't merged.
+- A run that comes back to where it began keeps its middle junction. An island keeps at least one pipe. Parallel pipes aren't merged.
 - A junction exactly halfway along a run goes to the end that's listed first in the model. That allows for rounding, by a ten-billionth of the run's length.
-- A joined pipe takes its name, direction, tag and reaction coefficients from the pipe at the run's halfway point, or the one beside an end that can't take demand. Water quality and age aren't preserved.
+- A joined pipe takes its name, direction, tag and reaction coefficients from the pipe at the run's halfway point. Water quality and age aren't preserved.
 - Trimming comes first, and goes by the original diameters. So a second pass may trim a pipe that the first one joined.
 - A semicolon always begins a comment, even inside a label's quotes. A rewritten line of `[JUNCTIONS]` or `[PIPES]` loses any fields beyond EPANET's.
 - A label that was anchored to a removed junction is anchored to where that junction's demand went.

@@ -34,7 +34,8 @@ A formula uses a pipe's length `L`, diameter `D` and roughness `C` as the model 
 It exits with 1 if the model is invalid or can't be reduced, 2 for a wrong option or a file that can't be read, and 3 if an output can't be written. A model of 200,000 junctions takes about 1.5 seconds and 500 MB.
 
 ## What it does to a model
-- A dead end's demand goes to the junction that the branch hung from. Demand along a run goes to the nearer end, or all to the other end if one is a tank, a reservoir or a supply.
+- A dead end's demand goes to the junction that the branch hung from. Demand along a run goes to the nearer end.
+- A junction that's linked directly to a tank, a reservoir, a supply or another node that can't take demand always stays, and runs end there.
 - Moving demand changes pressures, and nothing limits by how much. A large demand that's moved along a long run can change them by many metres, so name its junction with `--keep`.
 - A joined pipe has the run's total length, its longest pipe's roughness, and whatever diameter gives it the run's resistance. With Darcy-Weisbach, that's exact at one flow only: 1 m/s in the run's narrowest pipe. Its minor loss is equivalent too, and it's drawn along the old route.
 - Tanks, reservoirs, pumps, valves, check valves and closed pipes stay, and so does anything that a control or a rule names. The junctions at the ends of those links stay too.
@@ -57,6 +58,7 @@ The searches for dead ends and runs, and the solver for a diameter, aren't prove
 
 **Also proved:**
 - Each node and link that a control or a rule names is marked to be kept (src/protect.stet). A name is a field where EPANET expects one, or any that follows a word such as `JUNCTION` or `PIPE`.
+- So is each junction that's linked directly to a node that's marked as unable to take demand (src/protect.stet).
 - Nothing is saved to a file until the system has said that it isn't the original. Only the model and the map that passed the checks below are handed over to be saved, each to its own path, and no other file is changed (src/main.stet).
 
 The proofs stop before the reduction is written as text. So both files are read back, and **checked on every run** before either is saved (src/audit.stet):

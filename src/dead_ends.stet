@@ -18,7 +18,7 @@ pub fn find(network: Network, max_diameter: F64) -> List<Step> {
       if not is_small or not link.can_be_removed() { break }
 
       // EPANET refuses a junction that has no links, so the last pipe of an island stays.
-      if not network.nodes[neighbour].can_take_demand() or degree[neighbour] == 1 { break }
+      if degree[neighbour] == 1 { break }
 
       steps.push(Step { junction: tip, pipe: at })
       is_trimmed[at] = true

@@ -17,6 +17,7 @@ pub data Model {
 pub fn Model.parse(text: Str) -> Model {
   claim if succeeds {
     protect.keeps_what_is_controlled(result.network, result.lines)
+      and protect.has_takers_all_round(result.network)
   }
 
   lines = inp.split_lines(text)
@@ -24,6 +25,7 @@ pub fn Model.parse(text: Str) -> Model {
   demands = Demands.from_lines(lines, network)
   protect.mark_dependencies(edit network, lines)
   protect.mark_inflows(edit network, demands.entries)
+  protect.mark_neighbours(edit network)
   units = Units.from_lines(lines)
   Model { lines, network, demands, units, formula: Formula.from_lines(lines, units) }
 }

@@ -64,9 +64,21 @@ pub fn mark_inflows(edit network: Network, entries: [Demand]) {
   }
 }
 
+// Keeps whatever is linked to a node that can't take demand, once all of those have been marked.
+pub fn mark_neighbours(edit network: Network) {
+  claim only_gains_marks(old network, network)
+  claim has_takers_all_round(network)
+
+  for link in network.links {
+    if not network.nodes[link.from].can_take_demand() { network.nodes[link.to].is_kept = true }
+    if not network.nodes[link.to].can_take_demand() { network.nodes[link.from].is_kept = true }
+  }
+}
+
 // Keeps the node and the link with this name, and returns whether there is either.
 pub fn keep_named(edit network: Network, id: Str) -> Bool {
   claim only_gains_marks(old network, network)
+  claim if has_takers_all_round(old network) { has_takers_all_round(network) }
 
   if network.node_by_id.get(id) is some(node) { network.nodes[node].is_kept = true }
   if network.link_by_id.get(id) is some(link) { network.links[link].is_kept = true }

@@ -39,7 +39,7 @@ pub spec fn is_step_at(run: Run, at: Int, step: Step) -> Bool {
 pub fn find(network: Network, trimmed: [Step]) -> List<Run> {
   var runs = List<Run>()
   for chain in find_chains(network, trimmed) {
-    for part in split_if_needed(network, chain) {
+    for part in split_if_loop(chain) {
       if part.pipes.size >= 2 { runs.push(run_along(network, part)) }
     }
   }
@@ -82,13 +82,9 @@ fn find_chains(network: Network, trimmed: [Step]) -> List<Chain> {
   chains
 }
 
-// The middle junction stays if the chain is a loop, since a pipe needs two different ends, or if
-// neither end can take demand.
-fn split_if_needed(network: Network, chain: Chain) -> List<Chain> {
-  first = chain.nodes[0]
-  last = chain.nodes[chain.pipes.size]
-  has_taker = network.nodes[first].can_take_demand() or network.nodes[last].can_take_demand()
-  if first != last and has_taker { return [chain] }
+// A loop's middle junction stays, since a pipe needs two different ends.
+fn split_if_loop(chain: Chain) -> List<Chain> {
+  if chain.nodes[0] != chain.nodes[chain.pipes.size] { return [chain] }
 
   middle = chain.nodes.size / 2
   [
@@ -110,13 +106,9 @@ fn run_along(network: Network, chain: Chain) -> Run {
   }
 }
 
-// The pipe at the halfway point sends each junction to the nearer end. But if an end can't take
-// demand, the pipe beside it sends them all to the other.
+// The pipe at the halfway point sends each junction to the nearer end.
 fn choose_survivor(network: Network, chain: Chain) -> Size {
   last = chain.pipes.size - 1
-  if not network.nodes[chain.nodes[0]].can_take_demand() { return 0 }
-  if not network.nodes[chain.nodes[last + 1]].can_take_demand() { return last }
-
   lengths = chain.pipes.map(link => network.pipe(link).length)
 
   // A tie goes to the end that's listed first. As floats, 1.1 + 2.2 is more than 3.3, so halfway is

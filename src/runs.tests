@@ -38,10 +38,13 @@ test "a run stops at a pump and at what's protected" {
   expect runs_in("a-b b-c c-d d-e", "[CONTROLS]\nLINK ab OPEN IF NODE d BELOW 1") == ["bc|d"]
 }
 
-test "no junction goes to a tank or a reservoir" {
-  expect runs_in("T-a a-b b-c") == ["T|abc"]
-  expect runs_in("R-a a-b b-c c-T") == ["R|ab", "bc|T"]
+test "a run ends beside a node that can't take demand" {
+  expect runs_in("T-a a-b b-c") == ["ab|c"]
+  expect runs_in("R-a a-b b-c c-T") == ["ab|c"]
   expect runs_in("R-a a-T") == []
+  fixed = each("[DEMANDS]\nd -1", "[RULES]\nIF NODE d DEMAND > 1")
+  expect runs_in("a-b b-c c-d d-e e-f f-g", fixed) == ["ab|c", "ef|g"]
+  expect runs_in("a-b b-c c-Mult") == ["ab|c"]
 }
 
 test "a loop keeps a junction, and a ring keeps two" {

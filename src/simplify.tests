@@ -112,7 +112,7 @@ test "each demand goes whole to where the map says, by ordinary pipes alone" (to
   }
 }
 
-test "tanks, pumps, valves and whatever a control names are untouched" (town: Town) {
+test "tanks, their neighbours, pumps, valves and whatever a control names stay" (town: Town) {
   outcome = outcome_for(town)
   text = town.text()
   for section in [
@@ -123,6 +123,11 @@ test "tanks, pumps, valves and whatever a control names are untouched" (town: To
 
   if town.watched is some(at) { expect outcome.remains[at] }
   links = town.links()
+  for link in links {
+    if town.can_take_demand(link.from) and town.can_take_demand(link.to) { continue }
+    expect outcome.remains[link.from] and outcome.remains[link.to]
+  }
+
   for row in rows_in(text, ["PIPES"]) {
     if not is_ordinary(links[whole(row[0])].kind) {
       expect rows_in(outcome.model, ["PIPES"]).has(row)
@@ -357,11 +362,9 @@ test "only small pipes are trimmed, and nothing is left that should have gone" (
     if not attached.all(row => is_ordinary(links[whole(row[0])].kind)) { continue }
 
     neighbours = attached.map(row => whole(row[1]) + whole(row[2]) - at)
-    if neighbours is [one, other] {
-      expect one == other or (not town.can_take_demand(one) and not town.can_take_demand(other))
-    }
-
-    if neighbours is [only] and town.can_take_demand(only) {
+    if not neighbours.all(neighbour => town.can_take_demand(neighbour)) { continue }
+    if neighbours is [one, other] { expect one == other }
+    if neighbours is [only] {
       is_island = remaining.count(row => row[1] == "{only}" or row[2] == "{only}") == 1
       is_joined = not pipes.has(attached[0])
       expect is_island or is_joined or real(attached[0][4]) > town.widest_small_pipe()
