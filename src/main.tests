@@ -55,7 +55,19 @@ test "each mistake has its message and exit code, and nothing is written" with s
 test "the model isn't written over the map under another name" with scenarios {
   with_model(sketch.model_text("R-a a-b"), () => {
     expect run_command("in -o ./map -m map") == refusal(2, "--out and --map are the same file")
-    expect run_command("in -o no/out -m map").exit_code == 3
+    expect read_file("map") is none
+  })
+}
+
+test "a model that can't be written leaves no map, or the earlier one" with scenarios {
+  with_model(sketch.model_text("R-a a-b"), () => {
+    failure = refusal(3, "\"missing/out\": no such file or folder")
+    expect run_command("in -o missing/out -m map") == failure
+    expect run_command("map -o a -m b") == refusal(2, "\"map\": no such file or folder")
+
+    write_file("map", "earlier")
+    expect run_command("in -o missing/out -m map") == failure
+    expect read_file("map") == "earlier"
   })
 }
 
