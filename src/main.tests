@@ -1,6 +1,9 @@
 // These tests run the real main on a simulated machine.
 import csv
-import server/scenarios { CommandResult, check_all_or_nothing, read_file, run_command, write_file }
+import file_details
+import server/scenarios {
+  CommandResult, check_all_or_nothing, main_host, read_file, run_command, write_file,
+}
 import ./sketch
 
 fn with_model(model: Str, scene: fn()) {
@@ -68,6 +71,69 @@ test "a model that can't be written leaves no map, or the earlier one" with scen
     write_file("map", "earlier")
     expect run_command("in -o missing/out -m map") == failure
     expect read_file("map") == "earlier"
+  })
+}
+
+// Every file on the machine, hidden or not, with its bytes.
+fn all_files() -> Map<Text, List<u8>> { main_host().edit_disk(disk => copy disk.files) }
+
+// Expects a run to save both outputs, or else to change no file at all. Returns whether it saved.
+fn saves_both_or_neither(out: Str, map: Str) -> Bool {
+  before = all_files()
+  if run_command("in -o {out} -m {map}").exit_code != 0 {
+    expect all_files() == before
+    return false
+  }
+
+  expect (read_file(out) else "").starts_with("[JUNCTIONS]")
+  expect (read_file(map) else "").starts_with("removed_junction")
+  true
+}
+
+test "wherever the outputs are sent, a run saves both or changes nothing" with scenarios {
+  // Each name comes with the file that it leads to, if that can be written.
+  places: List<(Str, Str?)> = [
+    ("new", "new"),
+    ("./new", "new"),
+    ("NEW", "new"),
+    ("to_new", "new"),
+    ("old", "old"),
+    ("to_old", "old"),
+    ("folder/old", "folder/old"),
+    ("folder", none),
+    ("missing/new", none),
+    ("read_only", none),
+    ("in", none),
+  ]
+  (out, out_file) = places[each(0..places.size)]
+  (map, map_file) = places[each(0..places.size)]
+  with_model(sketch.model_text("R-a a-b"), () => {
+    main_host().edit_disk(disk => { disk.ignores_case = true })
+    for name in ["old", "folder/old", "read_only"] { write_file(name, "earlier") }
+    file_details.chmod("read_only", 0o444)
+    file_details.make_symlink("new", "to_new")
+    file_details.make_symlink("old", "to_old")
+    can_save = out_file is not none and map_file is not none and out_file != map_file
+    expect saves_both_or_neither(out, map) == can_save
+    expect file_details.link_target("to_new") == "new".bytes
+  })
+}
+
+test "however little room there is, a run saves both outputs or changes nothing" with scenarios {
+  has_earlier_outputs = each(false, true)
+  with_model(sketch.model_text("R-a a-b"), () => {
+    if has_earlier_outputs {
+      for name in ["out", "map"] { write_file(name, "earlier") }
+    }
+
+    var room = 0
+    loop {
+      main_host().edit_disk(disk => { disk.free_bytes = room })
+      if saves_both_or_neither("out", "map") { break }
+      room += 10
+    }
+
+    expect room > 0
   })
 }
 

@@ -30,6 +30,53 @@ ln -s in link
 expect_exit 2 "$PROGRAM" in -o link -m map
 expect_text err 'is the original model'
 
+# A stream that can't be written leaves the other output as it was, and no temporary file.
+mkdir saved
+echo earlier > saved/file
+expect_untouched() {
+  test "$(ls -A saved) $(cat saved/file)" = 'file earlier' || { echo "$1 changed a file"; exit 1; }
+}
+
+expect_exit 3 "$PROGRAM" in -o /dev/full -m saved/file
+expect_untouched 'a full device for the model'
+expect_exit 3 "$PROGRAM" in -o saved/file -m /dev/full
+expect_untouched 'a full device for the map'
+
+# This model is more than a pipe holds, and its reader leaves after one line.
+{ cat in; echo '[TITLE]'; seq 200000; } > long
+{ "$PROGRAM" long -o /dev/stdout -m saved/file 2> err || echo $? > code; } | head -n 1 > out
+expect_text code 3
+expect_untouched 'a closed pipe'
+
+# Nothing is sent to a stream if the other output can't be written.
+expect_exit 3 "$PROGRAM" in -o missing/reduced -m /dev/stdout
+test ! -s out
+expect_exit 3 "$PROGRAM" in -o /dev/stdout -m missing/map
+test ! -s out
+
+# Streams and links work as either output, and a link stays a link.
+ln -s /dev/stdout to_stdout
+for stream in /dev/stdout to_stdout; do
+  rm reduced
+  expect_exit 0 "$PROGRAM" in -o reduced -m $stream -d 50
+  cmp map out
+  cmp expected reduced
+  "$PROGRAM" in -o $stream -m piped_map -d 50 2> err | cmp expected -
+  cmp map piped_map
+done
+
+ln -s saved/file to_file
+expect_exit 0 "$PROGRAM" in -o to_file -m /dev/null -d 50
+test -L to_file
+cmp expected saved/file
+
+# One reader can take the map from a named pipe, and then the model from another.
+mkfifo first second
+timeout 20 cat first second > both &
+expect_exit 0 timeout 20 "$PROGRAM" in -o second -m first -d 50
+wait
+cat map expected | cmp - both
+
 expect_exit 2 "$PROGRAM" missing -o reduced -m map
 expect_text err 'no such file or folder'
 
