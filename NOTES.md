@@ -6,7 +6,6 @@
 - **What is "small"?** A dead-end pipe is small if it's no wider than `--max-diameter`, which is 100 mm (4 inches in a US model) unless it's given. Its length and its demand don't count, so 8 km of 100 mm pipe to a village is trimmed, and the village's pressure is no longer modelled. Should they count?
 - **Are only small pipes joined?** The spec says "small" of dead ends alone, so runs of any diameter are joined.
 - **At which flow should Darcy-Weisbach pipes be equivalent?** No one pipe matches a run at every flow, so it's matched at 1 m/s in the run's narrowest pipe. At 0.3 or 2 m/s the head loss is typically off by up to 2%, but by as much as 30% where rough and smooth pipes of very different widths are joined. Joining only pipes of like roughness would help, and would leave more pipes.
-- **Should the two outputs be saved together?** They aren't. If the model can't be written, the exit code is 3, but an earlier run's map has already been replaced, and no longer describes the model beside it.
 - **Which encoding is a file that isn't UTF-8?** It's read as Latin-1. The reduced model is right whatever it was, but the map garbles Windows' curly quotes and dashes, and every accent of a UTF-8 file that has one stray byte.
 
 ## Rules that must always hold
@@ -18,6 +17,7 @@
 6. The map lists every removed junction, and the junction that really has its demand now.
 7. The reduced model never names something that was removed, and the original is never overwritten.
 8. Demand along a run never goes to the farther end.
+9. When a run is refused or can't write an output, both output files are as they were and no temporary file is left, within README.md's limits.
 
 ## Other rules
 - As in EPANET, names are case-sensitive, and a junction's lines in `[DEMANDS]` replace the demand in `[JUNCTIONS]`.
@@ -36,4 +36,4 @@
 - EPANET needs a name to be defined before it's used. So unless a model has all of its nodes, then all of its links, and then its demands, vertices and labels, its node sections are moved up, followed by its link sections.
 - The reduced model keeps the original's encoding, and ends every line as the original's first. The map is UTF-8, and a cell that a spreadsheet would run as a formula gets a `'` in front.
 - A demand may have up to 400 digits on each side of its point.
-- Each output is saved whole or not at all, and the map is saved first.
+- Each output file is saved whole or not at all. If both outputs are pipes or devices, the map is sent first.

@@ -33,6 +33,13 @@ A formula uses a pipe's length `L`, diameter `D` and roughness `C` as the model 
 
 It exits with 1 if the model is invalid or can't be reduced, 2 for a wrong option or a file that can't be read, and 3 if an output can't be written. A model of 200,000 junctions takes about 1.5 seconds and 500 MB.
 
+## If a run fails
+A run that's refused, or that can't write an output, creates and changes neither file, and leaves no temporary one. Both outputs are written in full beside their files, and only then renamed into place, the map first. An output may also be a link, a pipe or `/dev/stdout`. These are the limits:
+- A crash, a kill or a power cut between the two renames leaves the new map beside the old model. At any point, it may leave a hidden temporary file, which the next save of that output normally removes.
+- If the system fails or refuses once the renaming has begun, the exit code is 3, but the map or both files may be new. That can happen on a failing disk, or when `--out` is a file that's mounted by itself in a container.
+- Text that was sent down a pipe or to a device can't be taken back. It's sent after any other output has been written, and before that's renamed. A reader that leaves early, as `head` does, counts as a failure to write.
+- Two names for one new file are only found to be the same once the map is there, so it exists for a moment before it's removed.
+
 ## What it does to a model
 - A dead end's demand goes to the junction that the branch hung from. Demand along a run goes to the nearer end.
 - A junction that's linked directly to a tank, a reservoir, a supply or another node that can't take demand always stays, and runs end there.
@@ -74,5 +81,6 @@ The proofs stop before the reduction is written as text. So both files are read 
 - That a demand keeps its category when it's moved.
 - That each node and link is defined before a line names it.
 - The two read-backs themselves, and that each output is then saved as it is, whole or not at all.
+- That a failed run leaves both files as they were.
 
 The tests include damaged files, and generated towns whose outputs are judged by separate code. The towns use metric and US units, all three formulas, every kind of node, link and demand, and each section that loses lines. No output has been run through EPANET itself.

@@ -1,5 +1,7 @@
 // The command: its options, its files and its exit codes.
 import cli
+import file_changes
+import file_details
 import io
 import system
 import ./formula { Formula }
@@ -38,8 +40,10 @@ data Failure { trouble: Trouble, message: Text }
 const same_outputs = "--out and --map are the same file"
 
 // Nothing is saved to a file until it's known not to be the one that was read.
-claim before save(output, _) {
-  any io.read(original, _) returned _ { io.is_same_file(original, output) returned false }
+claim before save(out, _, map, _) {
+  any io.read(original, _) returned _ {
+    io.is_same_file(original, out) returned false and io.is_same_file(original, map) returned false
+  }
 }
 
 // Nothing but `save` changes a file.
@@ -47,16 +51,15 @@ claim never uses files except [files.read, save]
 
 fn run(options: Options) {
   // Only the checked outputs are saved, each to its own file, and a run that succeeds saves both.
-  claim before save(path, bytes) {
-    any simplify.simplify(_, _) returned outputs {
-      (identical(path, options.map.path()) and bytes == outputs.map.bytes)
-        or (identical(path, options.out.path()) and bytes == outputs.model)
-    }
+  claim before save(out, model, map, rows) {
+    identical(out, options.out.path())
+      and identical(map, options.map.path())
+      and any simplify.simplify(_, _) returned outputs {
+        model == outputs.model and rows == outputs.map.bytes
+      }
   }
 
-  claim if succeeds {
-    save(options.map.path(), _) returned _ and save(options.out.path(), _) returned _
-  }
+  claim if succeeds { save returned _ }
 
   name = options.model.text()
   input = io.read(options.model.path()) catch e {
@@ -83,11 +86,10 @@ fn run(options: Options) {
     }
   }
 
-  // The map goes first, so that there's never a new model without its map. Two names for a new file
-  // can only be told to be the same once it exists.
-  save(options.map.path(), simplified.map)
-  require_different(options.out.path(), options.map.path(), same_outputs)
-  save(options.out.path(), simplified.model)
+  save(options.out.path(), simplified.model, options.map.path(), simplified.map) catch io.Error(e) {
+    fail Failure { trouble: :not_written, message: "{e}" }
+  }
+
   io.print_error(simplified.summary)
 }
 
@@ -118,12 +120,79 @@ fn require_different(first: Path, second: Path, message: Str) {
   if is_same { fail Failure { trouble: :bad_usage, message } }
 }
 
-fn save(path: Path, bytes: [u8]) {
+// Neither file is replaced until both outputs have been written in full. Then the map goes first,
+// so that there's never a new model without its map.
+fn save(out: Path, model: [u8], map: Path, rows: [u8]) {
+  claim before with_draft(path, bytes, _) {
+    (identical(path, out) and bytes == model) or (identical(path, map) and bytes == rows)
+  }
+
+  claim before send(path, bytes) {
+    (identical(path, out) and bytes == model) or (identical(path, map) and bytes == rows)
+  }
+
+  claim before io.remove(removed, _) {
+    io.is_same_file(out, map) returned true and any file_details.resolve_link(link) returned file {
+      identical(link, map) and identical(removed, file)
+    }
+  }
+
+  claim if succeeds {
+    with_draft(out, _, _) returned _ and with_draft(map, _, _) returned _
+  }
+
+  claim never uses files except [files.read, with_draft, send, io.remove]
+
+  with_draft(out, model, has_model_draft => {
+    with_draft(map, rows, has_map_draft => {
+      if not has_map_draft { send(map, rows) }
+      if not has_model_draft { send(out, model) }
+    })
+
+    // Two names for a new file can only be told to be the same once it exists.
+    if io.is_same_file(out, map) {
+      io.remove(file_details.resolve_link(map))
+      fail Failure { trouble: :bad_usage, message: same_outputs }
+    }
+  })
+}
+
+// Writes the bytes to a temporary file, which takes the place of `path` if `then` succeeds. `then`
+// is told whether there's such a draft, since a pipe, a device or a standard stream can't have one.
+fn with_draft<E>(path: Path, bytes: [u8], then: fn(Bool) fails E | io.Error) {
+  claim before file_changes.save_by_writer(target, _, _) { identical(target, path) } except [then]
+  claim never uses files except [
+    files.read,
+    file_changes.save_by_writer,
+    file_changes.Writer.add,
+    file_changes.Writer.sync,
+    then,
+  ]
+
+  // A save refuses a link to a standard stream too, but it would print a warning.
+  _ = file_details.resolve_link(path) catch io.Error { reason: :denied, .. } { return then(false) }
+
+  var has_draft = false
+  file_changes.save_by_writer(path, draft => {
+    has_draft = true
+    draft.add(bytes)
+    draft.sync()
+    then(true)
+  }) catch io.Error(e) {
+    if has_draft or e.reason is not (:invalid | :not_file) { fail e }
+    then(false)
+  }
+}
+
+fn send(path: Path, bytes: [u8]) {
   claim before io.save_or_print(out, _) { out is some(target) and identical(target, path) }
   claim never uses files except [io.save_or_print]
 
-  io.save_or_print(path, add => add(bytes)) catch e {
-    fail Failure { trouble: :not_written, message: "{e}" }
+  // If its reader left, a print would end the program at once, and leave the other output's draft.
+  if path.display() is "/dev/stdout" | "/dev/fd/1" {
+    io.write_stdout(bytes)
+  } else {
+    io.save_or_print(path, add => add(bytes))
   }
 }
 

@@ -77,17 +77,17 @@ test "a model that can't be written leaves no map, or the earlier one" with scen
 // Every file on the machine, hidden or not, with its bytes.
 fn all_files() -> Map<Text, List<u8>> { main_host().edit_disk(disk => copy disk.files) }
 
-// Expects a run to save both outputs, or else to change no file at all. Returns whether it saved.
-fn saves_both_or_neither(out: Str, map: Str) -> Bool {
+// Returns whether the run succeeded, and expects it to have changed no file if it didn't.
+fn saves(out: Str, map: Str) -> Bool {
   before = all_files()
-  if run_command("in -o {out} -m {map}").exit_code != 0 {
-    expect all_files() == before
-    return false
-  }
+  has_saved = run_command("in -o {out} -m {map}").exit_code == 0
+  if not has_saved { expect all_files() == before }
+  has_saved
+}
 
-  expect (read_file(out) else "").starts_with("[JUNCTIONS]")
-  expect (read_file(map) else "").starts_with("removed_junction")
-  true
+fn holds_outputs(out: Str, map: Str) -> Bool {
+  (read_file(out) else "").ends_with("Units LPS\n")
+    and (read_file(map) else "").ends_with("b,a,0,,\n")
 }
 
 test "wherever the outputs are sent, a run saves both or changes nothing" with scenarios {
@@ -95,7 +95,7 @@ test "wherever the outputs are sent, a run saves both or changes nothing" with s
   places: List<(Str, Str?)> = [
     ("new", "new"),
     ("./new", "new"),
-    ("NEW", "new"),
+    ("NEW", "NEW"),
     ("to_new", "new"),
     ("old", "old"),
     ("to_old", "old"),
@@ -113,8 +113,12 @@ test "wherever the outputs are sent, a run saves both or changes nothing" with s
     file_details.chmod("read_only", 0o444)
     file_details.make_symlink("new", "to_new")
     file_details.make_symlink("old", "to_old")
-    can_save = out_file is not none and map_file is not none and out_file != map_file
-    expect saves_both_or_neither(out, map) == can_save
+    if out_file is some(model) and map_file is some(rows) and not model.equals_no_case_ascii(rows) {
+      expect saves(out, map) and holds_outputs(model, rows)
+    } else {
+      expect not saves(out, map)
+    }
+
     expect file_details.link_target("to_new") == "new".bytes
   })
 }
@@ -129,11 +133,23 @@ test "however little room there is, a run saves both outputs or changes nothing"
     var room = 0
     loop {
       main_host().edit_disk(disk => { disk.free_bytes = room })
-      if saves_both_or_neither("out", "map") { break }
+      if saves("out", "map") { break }
       room += 10
     }
 
-    expect room > 0
+    expect room > 0 and holds_outputs("out", "map")
+  })
+}
+
+test "a disk that fails once leaves no temporary file, and no model without its map"
+    with scenarios {
+  changes_before = each(0..30)
+  with_model(sketch.model_text("R-a a-b"), () => {
+    main_host().edit_disk(disk => { disk.failing_changes = [changes_before] })
+    exit_code = run_command("in -o out -m map").exit_code
+    names = all_files().keys().sorted().join(" ")
+    expect (exit_code, names[..]) is (0, "in map out") | (3, "in" | "in map" | "in map out")
+    if changes_before == 29 { expect exit_code == 0 }  // So every change has had its turn.
   })
 }
 

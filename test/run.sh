@@ -44,9 +44,11 @@ expect_untouched 'a full device for the map'
 
 # This model is more than a pipe holds, and its reader leaves after one line.
 { cat in; echo '[TITLE]'; seq 200000; } > long
-{ "$PROGRAM" long -o /dev/stdout -m saved/file 2> err || echo $? > code; } | head -n 1 > out
-expect_text code 3
-expect_untouched 'a closed pipe'
+for stream in /dev/stdout /dev/fd/1; do
+  { "$PROGRAM" long -o $stream -m saved/file 2> err || echo "exit $?" >> err; } | head -n 1 > out
+  expect_text err 'exit 3'
+  expect_untouched 'a closed pipe'
+done
 
 # Nothing is sent to a stream if the other output can't be written.
 expect_exit 3 "$PROGRAM" in -o missing/reduced -m /dev/stdout
