@@ -2,7 +2,8 @@
 import csv
 import file_details
 import server/scenarios {
-  CommandResult, check_all_or_nothing, main_host, read_file, run_command, write_file,
+  CommandResult, check_all_or_nothing, main_host, read_file, read_file_bytes, run_command,
+  write_file,
 }
 import ./sketch
 
@@ -163,6 +164,30 @@ test "the map has every removed junction, and where its demand ended up" with sc
       "c|a|0.5|day|Smit, J",
       "c|a|2||'=cmd",
     ]
+  })
+}
+
+// In Windows-1252, the junction's name has a curly apostrophe, and the category has a dash.
+test "a Windows model's names are the same in --keep and in the map" with scenarios {
+  name = concat(["Botha", [u8(0x92)], "s"])
+  model = concat([
+    "[JUNCTIONS]\na\n",
+    name,
+    "\n[TANKS]\nT\n[PIPES]\n1 T a 9 2 140\n2 a ",
+    name,
+    " 9 2 140\n",
+    "[DEMANDS]\n",
+    name,
+    " 1 ;Res ",
+    [u8(0x96)],
+    " low cost\n",
+  ])
+  with_model("", () => {
+    write_file("in", model)
+    expect run_command("in -o out -m map").exit_code == 0
+    expect (read_file("map") else "").ends_with("\nBotha\u{2019}s,a,1,,Res \u{2013} low cost\n")
+    expect run_command("in -o out -m map --keep Botha\u{2019}s").exit_code == 0
+    expect read_file_bytes("out") == model
   })
 }
 
