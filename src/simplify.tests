@@ -454,7 +454,39 @@ test "shortening every heading changes nothing else" (town: Town, letters: Lette
     == rows_of(expected.model.utf8_lossy()).map(row => row.words)
 }
 
-test "a Latin-1 model that becomes valid UTF-8 is read back as Latin-1" {
+// What Windows shows for each byte from 0x80 to 0x9f. It agrees with Unicode's numbers after that.
+const shown_by_windows = "€\u{81}‚ƒ„…†‡ˆ‰Š‹Œ\u{8d}Ž\u{8f}\u{90}‘’“”•–—˜™š›œ\u{9d}žŸ"
+
+test "any character is the same in the model, in --keep and in the map" {
+  byte = each(0x80..=0xff)
+  shown = if byte < 0xa0 { shown_by_windows.char_list()[byte - 0x80] } else { Char(u8(byte)) }
+  written: List<u8> = each([u8(byte)], copy "{shown}".bytes)
+  pipes = "[TANKS]\nT\n[PIPES]\n1 T a? 9 2 140\n"
+  text = "[JUNCTIONS]\na?\nb?\n{pipes}2 a? b? 9 2 140\n[DEMANDS]\nb? 1 day? ;shop?\n"
+  input = text.bytes.replace("?", written)
+
+  output = simplify(input, Settings {})
+  expect output.map.lines()[1..] == ["b{shown},a{shown},1,day{shown},shop{shown}"]
+  demand = inp.format_line(["a?", "1", "day?"], "shop?")
+  expect output.model == "[JUNCTIONS]\na?\n{pipes}[DEMANDS]\n{demand}\n".bytes.replace("?", written)
+  expect simplify(input, Settings { keep: ["b{shown}"] }).model == input
+}
+
+// EPANET compares bytes. As characters, Windows' dash and S-caron are both above its e-acute.
+test "a range in [STATUS] goes by the file's own bytes" {
+  (first, id, last, is_inside): (List<u8>, List<u8>, List<u8>, Bool) = each(
+    (['a'], [0x96], [0xe9], true),
+    ([0x8a], [0xe9], [0xff], true),
+    (['a'], [0xe9], [0x8a], false),
+    (['a'], copy "\u{2013}".bytes, copy "\u{e9}".bytes, false),
+    (['a'], copy "\u{e9}".bytes, copy "\u{160}".bytes, true),
+  )
+  nodes = "[JUNCTIONS]\na\nb\n[TANKS]\nT\n[PIPES]\n1 T a 9 2 140\n"
+  input = concat([nodes, id, " a b 9 2 140\n[STATUS]\n", first, " ", last, " Closed\n"])
+  expect (simplify(input, Settings {}).model == input) == is_inside
+}
+
+test "a Windows model that becomes valid UTF-8 is read back as Windows-1252" {
   nodes = "[JUNCTIONS]\nVo\u{eb}l\n[TANKS]\nT\n"
   pipes = "[PIPES]\n1 T Vo\u{eb}l 9 2 140\n"
   input = concat([nodes, pipes, "2 Vo\u{eb}l tip 9 2 140\n[JUNCTIONS]\ntip ;", [u8(0xeb)]])
