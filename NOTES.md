@@ -6,7 +6,6 @@
 - **What is "small"?** A dead-end pipe is small if it's no wider than `--max-diameter`, which is 100 mm (4 inches in a US model) unless it's given. Its length and its demand don't count, so 8 km of 100 mm pipe to a village is trimmed, and the village's pressure is no longer modelled. Should they count?
 - **Are only small pipes joined?** The spec says "small" of dead ends alone, so runs of any diameter are joined.
 - **At which flow should Darcy-Weisbach pipes be equivalent?** No one pipe matches a run at every flow, so it's matched at 1 m/s in the run's narrowest pipe. At 0.3 or 2 m/s the head loss is typically off by up to 2%, but by as much as 30% where rough and smooth pipes of very different widths are joined. Joining only pipes of like roughness would help, and would leave more pipes.
-- **Which encoding is a file that isn't UTF-8?** It's read as Latin-1. The reduced model is right whatever it was, but the map garbles Windows' curly quotes and dashes, and every accent of a UTF-8 file that has one stray byte.
 
 ## Rules that must always hold
 1. The total demand under each pattern is exactly what it was, to the last digit.
@@ -18,6 +17,7 @@
 7. The reduced model never names something that was removed, and the original is never overwritten.
 8. Demand along a run never goes to the farther end.
 9. When a run is refused or can't write an output, both output files are as they were and no temporary file is left, within README.md's limits.
+10. In a UTF-8 or Windows-1252 model, `--keep` and the map use the names as their user sees them.
 
 ## Other rules
 - As in EPANET, names are case-sensitive, and a junction's lines in `[DEMANDS]` replace the demand in `[JUNCTIONS]`.
@@ -25,7 +25,7 @@
 - Demand never moves to a tank or a reservoir, to a junction with a negative demand (a supply), to one whose demand a rule reads, or to one whose name begins with `MULT`, which EPANET may misread as `MULTIPLY`. These all stay, and so does each junction that's linked directly to one. That junction takes demand as usual, its small dead ends are trimmed, and runs end there. There's no other limit on how far demand moves.
 - A control or a rule also keeps any name that follows a word such as `JUNCTION` or `PIPE` later on its line, though EPANET expects one clause to a line.
 - Also kept: a junction with an emitter or a quality source, a pipe with leakage or in a range in `[STATUS]`, the traced node, and what `[REPORT]` lists by name.
-- A line of `[STATUS]`, `[QUALITY]` or `[REACTIONS]` that gives a range is copied. Its bounds aren't names, and needn't exist, so one may match something that was removed.
+- A line of `[STATUS]`, `[QUALITY]` or `[REACTIONS]` that gives a range is copied. Its bounds aren't names, and needn't exist, so one may match something that was removed. Unless both are numbers, a range in `[STATUS]` goes by the names' bytes in the file.
 - A heading may be cut to four letters or more, as in `[DEMAND]`. A section that isn't known is copied, and any node or link that has the name of one of its words is kept.
 - A run that comes back to where it began keeps its middle junction. An island keeps at least one pipe. Parallel pipes aren't merged.
 - A junction exactly halfway along a run goes to the end that's listed first in the model. That allows for rounding, by a ten-billionth of the run's length.
@@ -34,6 +34,7 @@
 - A semicolon always begins a comment, even inside a label's quotes. A rewritten line of `[JUNCTIONS]` or `[PIPES]` loses any fields beyond EPANET's.
 - A label that was anchored to a removed junction is anchored to where that junction's demand went.
 - EPANET needs a name to be defined before it's used. So unless a model has all of its nodes, then all of its links, and then its demands, vertices and labels, its node sections are moved up, followed by its link sections.
+- Windows-1252's five unassigned bytes stand for the characters of the same number. A UTF-8 byte-order mark is kept, whatever follows it.
 - The reduced model keeps the original's encoding, and ends every line as the original's first. The map is UTF-8, and a cell that a spreadsheet would run as a formula gets a `'` in front.
 - A demand may have up to 400 digits on each side of its point.
 - Each output file is saved whole or not at all. If both outputs are pipes or devices, the map is sent first.

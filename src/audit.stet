@@ -12,7 +12,7 @@ import ./reduction { Reduction }
 // Fails if the bytes aren't a valid model.
 pub fn is_faithful(bytes: [u8], encoding: Encoding, original: Model, reduction: Reduction) -> Bool {
   text = encoding.text_of(bytes) else return false
-  written = Model.parse(text)
+  written = Model.parse(text, encoding.charset)
   changes = Changes { network: original.network, reduction }
   has_same_nodes(written.network, original.network, reduction)
     and has_same_links(written.network, original.network, reduction)

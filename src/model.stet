@@ -1,5 +1,6 @@
 // Everything that's read from a model's text.
 import ./demands { Demands }
+import ./encoding { Charset }
 import ./formula { Formula }
 import ./inp { Line }
 import ./network { Network }
@@ -14,7 +15,8 @@ pub data Model {
   formula: Formula,
 }
 
-pub fn Model.parse(text: Str) -> Model {
+// `charset` is what the text was decoded from.
+pub fn Model.parse(text: Str, charset: Charset = :utf8) -> Model {
   claim if succeeds {
     protect.keeps_what_is_controlled(result.network, result.lines)
       and protect.has_takers_all_round(result.network)
@@ -23,7 +25,7 @@ pub fn Model.parse(text: Str) -> Model {
   lines = inp.split_lines(text)
   var network = Network.from_lines(lines)
   demands = Demands.from_lines(lines, network)
-  protect.mark_dependencies(edit network, lines)
+  protect.mark_dependencies(edit network, lines, charset)
   protect.mark_inflows(edit network, demands.entries)
   protect.mark_neighbours(edit network)
   units = Units.from_lines(lines)

@@ -1,15 +1,16 @@
 // Marks the nodes and links that the rest of the model depends on, so that they're kept.
 import ./demands { Demand }
+import ./encoding { Charset }
 import ./inp { Line }
 import ./network { Network }
 
-pub fn mark_dependencies(edit network: Network, lines: [Line]) {
+pub fn mark_dependencies(edit network: Network, lines: [Line], charset: Charset) {
   claim if succeeds { keeps_what_is_controlled(network, lines) }
 
-  for line in lines { mark_line(edit network, line) }
+  for line in lines { mark_line(edit network, line, charset) }
 }
 
-fn mark_line(edit network: Network, line: Line) {
+fn mark_line(edit network: Network, line: Line, charset: Charset) {
   claim only_gains_marks(old network, network)
   claim if succeeds {
     keeps_subjects(network, line) and keeps_all_named(network, line)
@@ -25,7 +26,7 @@ fn mark_line(edit network: Network, line: Line) {
       mark_rule_clause(edit network, line)
       mark_other_clauses(edit network, line)
     }
-    :status => mark_status(edit network, line)
+    :status => mark_status(edit network, line, charset)
     :sources => keep_node(edit network, line, 0)
     :emitters => if line.float(1, "emitter coefficient") != 0.0 { keep_node(edit network, line, 0) }
     :leakage => if line.float(1, "leak area") != 0.0 or line.float(2, "leak expansion") != 0.0 {
@@ -147,7 +148,7 @@ fn keep_watched_node(edit network: Network, line: Line, at: Int) {
 }
 
 // A link and its status, or the first and last of a range of links and their status.
-fn mark_status(edit network: Network, line: Line) {
+fn mark_status(edit network: Network, line: Line, charset: Charset) {
   claim only_gains_marks(old network, network)
 
   if line.fields.size < 3 {
@@ -155,18 +156,18 @@ fn mark_status(edit network: Network, line: Line) {
     if not line.has_keyword(1, "OPEN") { network.links[link].is_kept = true }
   } else {
     for edit link in network.links {
-      if is_in_range(link.id, line.fields[0], line.fields[1]) { link.is_kept = true }
+      if is_in_range(link.id, line.fields[0], line.fields[1], charset) { link.is_kept = true }
     }
   }
 }
 
 // EPANET compares names by the numbers that they begin with if both bounds have one, and otherwise
 // as text.
-fn is_in_range(id: Str, first: Str, last: Str) -> Bool {
+fn is_in_range(id: Str, first: Str, last: Str, charset: Charset) -> Bool {
   if leading_number(first) is some(low) and leading_number(last) is some(high) {
     leading_number(id) is some(number) and low <= number <= high
   } else {
-    first <= id <= last
+    charset.is_in_order(first, id) and charset.is_in_order(id, last)
   }
 }
 

@@ -7,7 +7,7 @@ fn marked(sections: Str) -> Network {
   text = base + sections
   lines = inp.split_lines(text)
   var network = Network.from_lines(lines)
-  mark_dependencies(edit network, lines)
+  mark_dependencies(edit network, lines, :utf8)
   network
 }
 

@@ -45,7 +45,7 @@ pub fn simplify(input: [u8], settings: Settings) -> Simplified {
   }
 
   (text, style) = encoding.decode(input)
-  var model = Model.parse(text)
+  var model = Model.parse(text, style.charset)
   if not model.network.nodes.any(node => node.kind == :junction) { fail Refusal.no_junctions }
   for id in settings.keep {
     if not protect.keep_named(edit model.network, id) { fail Refusal.nothing_to_keep(id) }

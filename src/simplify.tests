@@ -1,5 +1,6 @@
 // Checks the spec's rules on generated towns. The outputs are read here by splitting at blanks and
 // commas, and judged against the town itself, with none of the program's own code.
+import csv
 import math { pi }
 import random
 import ./inp { Section }
@@ -466,7 +467,8 @@ test "any character is the same in the model, in --keep and in the map" {
   input = text.bytes.replace("?", written)
 
   output = simplify(input, Settings {})
-  expect output.map.lines()[1..] == ["b{shown},a{shown},1,day{shown},shop{shown}"]
+  rows = csv.rows(output.map, ',').map(row => row.join("|"))
+  expect rows[1..] == ["b{shown}|a{shown}|1|day{shown}|shop{shown}"]
   demand = inp.format_line(["a?", "1", "day?"], "shop?")
   expect output.model == "[JUNCTIONS]\na?\n{pipes}[DEMANDS]\n{demand}\n".bytes.replace("?", written)
   expect simplify(input, Settings { keep: ["b{shown}"] }).model == input
