@@ -301,6 +301,29 @@ fn moves_in(junctions: Str, pipes: Str, more: Str = "") -> List<Text> {
   simplify(text, Settings {}).map.lines()[1..].map(row => "{row}")
 }
 
+test "each flow unit gives a model its unit of diameter, and the default for a small pipe" {
+  (unit, is_metric) = each(
+    ("LPS", true),
+    ("LPM", true),
+    ("MLD", true),
+    ("CMH", true),
+    ("CMD", true),
+    ("CMS", true),
+    ("SI", true),
+    ("CFS", false),
+    ("GPM", false),
+    ("MGD", false),
+    ("IMGD", false),
+    ("AFD", false),
+  )
+  nodes = "[JUNCTIONS]\nHub 10 0.2\nTip 10 0.01\n[RESERVOIRS]\nDam 60"
+  pipes = "[PIPES]\nP1 Dam Hub 100 160 140\nP2 Hub Tip 30 75 140"
+  spelling: Text = each(unit, unit.lower_ascii())
+  output = simplify("{nodes}\n{pipes}\n[OPTIONS]\nUnits {spelling}\n", Settings {})
+  expect output.summary.contains(if is_metric { "up to 100 mm" } else { "up to 4 in" })
+  expect output.map.lines()[1..].join("|") == if is_metric { "Tip,Hub,0.01,," } else { "" }
+}
+
 test "demand beside a reservoir stays there" {
   pipes = "P1 Dam Works 10 160 140\nP2 Works Farm 1000 160 140\nP3 Farm Town 2000 160 140"
   expect moves_in("Works 10 20\nFarm 10 0.5\nTown 10 1", pipes) == ["Farm,Works,0.5,,"]
