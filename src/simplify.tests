@@ -432,11 +432,11 @@ fn Row.names(self) -> List<Text> {
   }
 }
 
-// Shuffles a model's rows, but keeps each one below the definitions of what it names.
-fn shuffled(model: Str, seed: u64) -> Text {
-  var rng = random.new(seed), defined_at = Map<Text, Int>(), placed = List<(Int, Row)>()
-  for row in rows_of(model) {
-    var place: Int = rng.below(100)
+// Sorts a model's rows by their places, but keeps each one below the definitions of what it names.
+fn arranged(rows: [Row], places: [Int]) -> Text {
+  var defined_at = Map<Text, Int>(), placed = List<(Int, Row)>()
+  for at, row in rows {
+    var place = places[at]
     for name in row.names() {
       place = max(place, defined_at.get(name) else panic("no {name}"))
     }
@@ -449,16 +449,56 @@ fn shuffled(model: Str, seed: u64) -> Text {
   placed.map(((_, row)) => "{row.heading}\n{row.words.join(" ")}\n").join("")
 }
 
+fn expect_definitions_first(input: Str) {
+  var defined = Set<Text>()
+  for row in rows_of(simplify(input, Settings {}).model.utf8_lossy()) {
+    for name in row.names() { expect defined.has(name) }
+    if row.defines() is some(name) { _ = defined.add(name) }
+  }
+}
+
 test "in any order that EPANET accepts, nothing is named before it's defined" (
   town: Town,
   seed: u64,
 ) {
-  output = simplify(shuffled(town.text(), seed), Settings {}).model.utf8_lossy()
-  var defined = Set<Text>()
-  for row in rows_of(output) {
-    for name in row.names() { expect defined.has(name) }
-    if row.defines() is some(name) { _ = defined.add(name) }
+  rows = rows_of(town.text())
+  var rng = random.new(seed), places = List<Int>()
+  for _ in rows { places.push(rng.below(100)) }
+  expect_definitions_first(arranged(rows, places))
+}
+
+// A shuffled model is out of order in many ways, so it doesn't show whether each one is noticed.
+test "with just one section out of order, nothing is named before it's defined" (town: Town) {
+  rows = rows_of(town.text())
+  for early in Set.of(rows.map(row => row.heading)) {
+    places: List<Int> = List.filled_by(rows.size, at => {
+      if rows[at].defines() is not none {
+        at
+      } else if rows[at].heading == early {
+        0
+      } else {
+        rows.size
+      }
+    })
+
+    expect_definitions_first(arranged(rows, places))
   }
+}
+
+test "a label isn't anchored to a junction that's defined below it" {
+  rest = "[RESERVOIRS]\nDam 60\n[PIPES]\nP1 Dam Hub 100 160 140\n"
+  options = "[OPTIONS]\nUnits LPS\n"
+  start = "[JUNCTIONS]\nTip 10\n[LABELS]\n5 5 \"Clinic\" Tip\n[JUNCTIONS]\nHub 10\n"
+  output = simplify("{start}{rest}P2 Hub Tip 30 50 140\n{options}", Settings {})
+  label = " 5               5               Clinic          Hub\n"
+  expect output.model.utf8_lossy()
+    == "[JUNCTIONS]\n[JUNCTIONS]\nHub 10\n{rest}[LABELS]\n{label}{options}"
+}
+
+// Every link of a town has bends, so there the last [VERTICES] is always below the last link.
+test "a joined pipe isn't given a bend before it's defined" {
+  first = "[JUNCTIONS]\na\nb\nc\n[PIPES]\n1 a b 5 200 140\n[VERTICES]\n1 3 4\n"
+  expect_definitions_first("{first}[PIPES]\n2 b c 50 200 140\n")
 }
 
 type Letters = Int where 4 <= it <= 11
