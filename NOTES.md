@@ -1,11 +1,7 @@
 # Notes
 
 ## Open questions about the spec
-- **Which file format?** The spec names none. Its description fits EPANET's `.inp`, so that's what is read and written.
-- **Who supplies the formula?** The spec says "a supplied formula" and gives none. The user may supply one with `--formula`. Otherwise it's the head-loss formula that the model names.
-- **What is "small"?** A dead-end pipe is small if it's no wider than `--max-diameter`, which is 100 mm (4 inches in a US model) unless it's given. Its length and its demand don't count, so 8 km of 100 mm pipe to a village is trimmed, and the village's pressure is no longer modelled. Should they count?
-- **Are only small pipes joined?** The spec says "small" of dead ends alone, so runs of any diameter are joined.
-- **At which flow should Darcy-Weisbach pipes be equivalent?** No one pipe matches a run at every flow, so it's matched at 1 m/s in the run's narrowest pipe. At 0.3 or 2 m/s the head loss is typically off by up to 2%, but by as much as 30% where rough and smooth pipes of very different widths are joined. Joining only pipes of like roughness would help, and would leave more pipes.
+None.
 
 ## Rules that must always hold
 1. The total demand under each pattern is exactly what it was, to the last digit.
@@ -20,6 +16,11 @@
 10. In a UTF-8 or Windows-1252 model, `--keep` and the map use the names as their user sees them.
 
 ## Other rules
+- The format that's read and written is EPANET's `.inp`.
+- The formula is the user's `--formula`, or else the head-loss formula that the model names.
+- "Small" is a diameter. A dead end's length and demand don't count, so 8 km of 100 mm pipe to a village is trimmed.
+- Runs of any diameter are joined.
+- A Darcy-Weisbach run is matched at 1 m/s in its narrowest pipe. At 0.3 or 2 m/s the head loss is typically off by up to 2%, but by as much as 30% where rough and smooth pipes of very different widths are joined.
 - As in EPANET, names are case-sensitive, and a junction's lines in `[DEMANDS]` replace the demand in `[JUNCTIONS]`.
 - A junction that gains demand has all of its demands listed in `[DEMANDS]`, and 0 on its own line. Demands are added up only if they share a pattern and a category. No pattern is kept apart from every named one, even the default.
 - Demand never moves to a tank or a reservoir, to a junction with a negative demand (a supply), to one whose demand a rule reads, or to one whose name begins with `MULT`, which EPANET may misread as `MULTIPLY`. These all stay, and so does each junction that's linked directly to one. That junction takes demand as usual, its small dead ends are trimmed, and runs end there. There's no other limit on how far demand moves.
