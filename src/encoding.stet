@@ -46,9 +46,14 @@ fn windows_byte(char: Char) -> u8 {
 
 // Compares two names as EPANET does, by their bytes in the file.
 pub fn Charset.is_in_order(self, first: Str, second: Str) -> Bool {
-  // Either way, ASCII comes before everything else.
-  if self == :utf8 or first.is_ascii() or second.is_ascii() { return first <= second }
-  first.chars.map(windows_byte) <= second.chars.map(windows_byte)
+  if self == :utf8 { return first <= second }
+  var others = second.chars
+  for char in first.chars {
+    other = others.next() else return false
+    if char != other { return windows_byte(char) < windows_byte(other) }
+  }
+
+  true
 }
 
 // The lines may only hold ASCII, and characters that `decode` returned.
@@ -82,4 +87,10 @@ test "a file is written back as it was" {
   (text, encoding) = decode(bytes)
   expect encoding.encode(text.lines().map(line => "{line}")) == bytes
   expect encoding.text_of(bytes) == text
+}
+
+test "a Windows file's names sort as their bytes do" (start: List<u8>, ends: [List<u8>; 2]) {
+  (first, second) = (start + ends[0], start + ends[1])
+  expect Charset.windows_1252.is_in_order(from_windows(first), from_windows(second))
+    == (first <= second)
 }
