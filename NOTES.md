@@ -14,16 +14,18 @@ None.
 8. Demand along a run never goes to the farther end.
 9. When a run is refused or can't write an output, both output files are as they were and no temporary file is left, within README.md's limits.
 10. In a UTF-8 or Windows-1252 model, `--keep` and the map use the names as their user sees them.
+11. Every junction in the map is within each of `--max-demand`, `--max-height` and `--max-distance` that was given, measured to where it finally went.
+12. If the reduction without those limits is already within them, both files are exactly as they are without them.
 
 ## Other rules
 - The format that's read and written is EPANET's `.inp`.
 - The formula is the user's `--formula`, or else the head-loss formula that the model names.
-- "Small" is a diameter. A dead end's length and demand don't count, so 8 km of 100 mm pipe to a village is trimmed.
+- "Small" is a diameter. Unless a limit is given, a dead end's length and demand don't count, so 8 km of 100 mm pipe to a village is trimmed.
 - Runs of any diameter are joined.
 - A Darcy-Weisbach run is matched at 1 m/s in its narrowest pipe. At 0.3 or 2 m/s the head loss is typically off by up to 2%, but by as much as 30% where rough and smooth pipes of very different widths are joined.
 - As in EPANET, names are case-sensitive, and a junction's lines in `[DEMANDS]` replace the demand in `[JUNCTIONS]`.
 - A junction that gains demand has all of its demands listed in `[DEMANDS]`, and 0 on its own line. Demands are added up only if they share a pattern and a category. No pattern is kept apart from every named one, even the default.
-- Demand never moves to a tank or a reservoir, to a junction with a negative demand (a supply), to one whose demand a rule reads, or to one whose name begins with `MULT`, which EPANET may misread as `MULTIPLY`. These all stay, and so does each junction that's linked directly to one. That junction takes demand as usual, its small dead ends are trimmed, and runs end there. There's no other limit on how far demand moves.
+- Demand never moves to a tank or a reservoir, to a junction with a negative demand (a supply), to one whose demand a rule reads, or to one whose name begins with `MULT`, which EPANET may misread as `MULTIPLY`. These all stay, and so does each junction that's linked directly to one. That junction takes demand as usual, its small dead ends are trimmed, and runs end there. Only `--max-distance` sets any other limit on how far demand moves.
 - A control or a rule also keeps any name that follows a word such as `JUNCTION` or `PIPE` later on its line, though EPANET expects one clause to a line.
 - Also kept: a junction with an emitter or a quality source, a pipe with leakage or in a range in `[STATUS]`, the traced node, and what `[REPORT]` lists by name.
 - A line of `[STATUS]`, `[QUALITY]` or `[REACTIONS]` that gives a range is copied. Its bounds aren't names, and needn't exist, so one may match something that was removed. Unless both are numbers, a range in `[STATUS]` goes by the names' bytes in the file.
@@ -37,5 +39,12 @@ None.
 - EPANET needs a name to be defined before it's used. So unless a model has all of its nodes, then all of its links, and then its demands, vertices and labels, its node sections are moved up, followed by its link sections.
 - Windows-1252's five unassigned bytes stand for the characters of the same number. A UTF-8 byte-order mark is kept, whatever follows it.
 - The reduced model keeps the original's encoding, and ends every line as the original's first. The map is UTF-8, and a cell that a spreadsheet would run as a formula gets a `'` in front.
-- A demand may have up to 400 digits on each side of its point.
+- The limits choose junctions in rounds. Removed junctions that are linked to one another form a group, and each group does the first of these that applies. Then the original is reduced afresh with all that's been kept, until no limit is broken.
+  1. Keep all that are over the demand limit.
+  2. Of those that break the height limit, keep the one with the greatest difference. A tie goes to the farthest from its home, and then to the one listed first.
+  3. Of those that break the distance limit, keep the farthest. A tie goes to the one listed first.
+- A junction that a limit kept stays, even if a later round makes it needless. One that only stayed as a loop's middle, an island's last or a wide pipe's tip may go once another is kept.
+- The limits go by the numbers as they're written, with no rounding. So `-1e-999` is a negative limit.
+- Only `--max-height` reads elevations. It reads every junction's, even one that stays anyway, and no tank's or reservoir's. One that's too large for a float, such as 1e309, isn't finite.
+- A demand may have up to 400 digits on each side of its point. So may an elevation with `--max-height`, and a pipe's length with that or `--max-distance`.
 - Each output file is saved whole or not at all. If both outputs are pipes or devices, the map is sent first.
