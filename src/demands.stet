@@ -1,6 +1,7 @@
 // Customer demands. They're never floats, so adding them up loses no digit.
 import big
 import decimal
+import ./exact { in_units, max_digits }
 import ./inp { Line }
 import ./network { Network }
 
@@ -15,10 +16,6 @@ pub data Demand {
 pub data Demands { entries: List<Demand>, places: Size }
 
 data Written { junction: Size, pattern: Text, category: Text, number: decimal.Unbounded }
-
-// This is beyond any float that a modelling program could print. Without it, a short number such as
-// 1e-999999999 would fill the memory.
-const max_digits = 400
 
 pub fn Demands.from_lines(lines: [Line], network: Network) -> Demands {
   var written = List<Written>(), is_listed = List.filled(network.nodes.size, false)
@@ -62,13 +59,7 @@ fn read_demand(line: Line, network: Network, at: Int) -> Written {
     fail line.invalid("{line.fields[0]} has a demand, but isn't a junction")
   }
 
-  field = line.field(at, "demand")
-  number =
-    decimal.Unbounded.read(field) else fail line.invalid("the demand isn't a number: {field}")
-  (whole_digits, places) = number.size()
-  if whole_digits > max_digits or places > max_digits {
-    fail line.invalid("the demand has over {max_digits} digits before or after its point")
-  }
+  number = exact.number_in(line, at, "demand")
 
   // The category is the comment, or in some programs' files a fourth field.
   category = if line.section != :demands {
@@ -80,14 +71,6 @@ fn read_demand(line: Line, network: Network, at: Int) -> Written {
   }
 
   Written { junction, pattern: line.fields.get(at + 1) else "", category, number }
-}
-
-fn in_units(number: decimal.Unbounded, places: Int) -> big.Integer {
-  text = number.text()
-  parts = decimal.split(text) else panic("a number's own text can be split")
-  sign = if number.is_negative { "-" } else { "" }
-  zeros = "0".repeat(places + parts.scale())
-  big.Integer.parse_decimal("{sign}{parts.digits()}{zeros}") else panic("these are a few digits")
 }
 
 // Moves each demand to its junction's home, and adds up those that then share a junction, a
