@@ -6,6 +6,7 @@ import io
 import system
 import ./formula { Formula }
 import ./inp
+import ./limits { Limit, Limits }
 import ./simplify { Refusal, Settings }
 
 // Makes an EPANET water model smaller, by trimming small dead ends and joining runs of pipes.
@@ -16,6 +17,7 @@ data Options {
   max_diameter: Diameter?,  // the widest dead-end pipe to trim (default: 100 mm, or 4 in)
   formula: Text?,           // a pipe's resistance, from its L, D and C (default: the model's own)
   keep: List<Text>,         // a junction or a pipe to keep as it is
+  max_demand: Limit?,       // keep each junction whose own demand is over this
 }
 
 Options is cli.Cli {
@@ -24,7 +26,8 @@ Options is cli.Cli {
   map as "-m --map FILE",
   max_diameter as "-d --max-diameter DIAMETER",
   formula as "-f --formula FORMULA",
-  keep as "-k --keep ID"
+  keep as "-k --keep ID",
+  max_demand as "--max-demand DEMAND"
 }
 
 type Diameter = F64 where it >= 0.0, "can't be negative"
@@ -74,7 +77,8 @@ fn run(options: Options) {
 
   require_different(options.out.path(), options.map.path(), same_outputs)
 
-  var settings = Settings { max_diameter: options.max_diameter, keep: options.keep }
+  limits = Limits { demand: options.max_demand }
+  var settings = Settings { max_diameter: options.max_diameter, keep: options.keep, limits }
   if options.formula is some(text) { settings.formula = parse_formula(text) }
   simplified = simplify.simplify(input, settings) catch e {
     fail match e {

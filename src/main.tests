@@ -32,6 +32,33 @@ test "the options choose what goes" with scenarios {
   })
 }
 
+test "--max-demand keeps a junction whose demands add up to more" with scenarios {
+  demands = "Demand Multiplier 9\n[DEMANDS]\nb 0.1 day\nb 0.2 night ;school\nc 0.2"
+  with_model(sketch.model_text("R>a a-b a-c a-d", demands), () => {
+    expect junctions_left("--max-demand 0.3") == "a"
+    expect junctions_left("--max-demand 0.29999999999999999999") == "a b"
+    expect junctions_left("--max-demand 0") == "a b c"
+    expect junctions_left("--max-demand 1e-999999999") == "a b c"
+    expect junctions_left("--max-demand 1e308") == "a"
+    expect run_command("in -o out -m map --max-demand 0 -k b").stderr
+      .ends_with("runs joined: 0\nkept by limits: 1 for demand, 0 for height, 0 for distance\n")
+  })
+}
+
+test "a bad limit is refused as a bad --max-diameter is" with scenarios {
+  option = "--max-demand"
+  with_model(sketch.model_text("R-a a-b"), () => {
+    for bad in ["-1", "five", "nan", "inf", "1e999", "1,5"] {
+      stderr = run_command("in -o out -m map --max-diameter {bad}").stderr
+      expect run_command("in -o out -m map {option} {bad}")
+        == CommandResult { exit_code: 2, stderr: stderr.replace("--max-diameter", option) }
+    }
+
+    expect run_command("in -o out -m map {option} -1e-999").exit_code == 2
+    expect run_command("in -o out -m map {option} -0").exit_code == 0
+  })
+}
+
 test "a US model's default is 4 inches" with scenarios {
   with_model(sketch.model_text("R>a a-b/4 a-c/6", "Units GPM"), () => {
     expect junctions_left("") == "a c"

@@ -86,6 +86,14 @@ pub fn keep_named(edit network: Network, id: Str) -> Bool {
   network.node_by_id.has(id) or network.link_by_id.has(id)
 }
 
+// A link of the same name isn't affected.
+pub fn keep_junction(edit network: Network, junction: Size) {
+  claim only_gains_marks(old network, network)
+  claim if has_takers_all_round(old network) { has_takers_all_round(network) }
+
+  network.nodes[junction].is_kept = true
+}
+
 fn keep_node(edit network: Network, line: Line, at: Int) {
   node = network.node_in(line, at)
   network.nodes[node].is_kept = true

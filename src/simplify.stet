@@ -4,16 +4,19 @@ import ./demand_map
 import ./encoding
 import ./formula { Formula }
 import ./inp
+import ./limits { Limits, Survey }
 import ./model { Model }
 import ./plan { Plan }
 import ./protect
 import ./reduction
 import ./rewrite
+import ./rounds { Kept }
 
 pub data Settings {
   max_diameter: F64? = none,
   formula: Formula? = none,
   keep: List<Text> = [],  // the names of more nodes and links to keep
+  limits: Limits = Limits {},
 }
 
 pub data Simplified { model: List<u8>, map: Text, summary: Text }
@@ -52,8 +55,14 @@ pub fn simplify(input: [u8], settings: Settings) -> Simplified {
   }
 
   inp.put_definitions_first(edit model.lines)
-  network = model.network
   max_diameter = settings.max_diameter else model.units.small_diameter
+  var kept = List<Kept>()
+  if settings.limits.are_given() {
+    kept = rounds.junctions_to_keep(model.network, max_diameter, Survey.of(model, settings.limits))
+    for each in kept { protect.keep_junction(edit model.network, each.junction) }
+  }
+
+  network = model.network
   plan = Plan.find(network, max_diameter)
   formula = settings.formula else model.formula
   reduced = reduction.reduce(network, model.demands.entries, plan, formula) catch e {
@@ -78,11 +87,12 @@ pub fn simplify(input: [u8], settings: Settings) -> Simplified {
   junctions = network.nodes.count(node => node.kind == :junction)
   pipes = network.links.count(link => link.kind is :pipe(_))
   removed = reduced.contraction.is_link_removed.count(is_removed => is_removed)
-  summary = """
+  var summary = """
     junctions: {junctions} -> {junctions - removed}
     pipes: {pipes} -> {pipes - removed}
     dead-end pipes trimmed (up to {max_diameter} {model.units.diameter_unit}): {plan.trimmed.size}
     runs joined: {plan.runs.size}
     """
+  if settings.limits.are_given() { summary.add("\n{rounds.tally(kept)}") }
   Simplified { model: output, map, summary }
 }
