@@ -18,6 +18,8 @@ data Options {
   formula: Text?,           // a pipe's resistance, from its L, D and C (default: the model's own)
   keep: List<Text>,         // a junction or a pipe to keep as it is
   max_demand: Limit?,       // keep each junction whose own demand is over this
+  max_height: Limit?,       // how far a removed junction may be above or below where it's mapped to
+  max_distance: Limit?,     // how far demand may move, along the pipes
 }
 
 Options is cli.Cli {
@@ -27,7 +29,9 @@ Options is cli.Cli {
   max_diameter as "-d --max-diameter DIAMETER",
   formula as "-f --formula FORMULA",
   keep as "-k --keep ID",
-  max_demand as "--max-demand DEMAND"
+  max_demand as "--max-demand DEMAND",
+  max_height as "--max-height HEIGHT",
+  max_distance as "--max-distance DISTANCE"
 }
 
 type Diameter = F64 where it >= 0.0, "can't be negative"
@@ -77,7 +81,12 @@ fn run(options: Options) {
 
   require_different(options.out.path(), options.map.path(), same_outputs)
 
-  limits = Limits { demand: options.max_demand }
+  limits = Limits {
+    demand: options.max_demand,
+    height: options.max_height,
+    distance: options.max_distance,
+  }
+
   var settings = Settings { max_diameter: options.max_diameter, keep: options.keep, limits }
   if options.formula is some(text) { settings.formula = parse_formula(text) }
   simplified = simplify.simplify(input, settings) catch e {

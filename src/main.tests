@@ -46,7 +46,7 @@ test "--max-demand keeps a junction whose demands add up to more" with scenarios
 }
 
 test "a bad limit is refused as a bad --max-diameter is" with scenarios {
-  option = "--max-demand"
+  option = each("--max-demand", "--max-height", "--max-distance")
   with_model(sketch.model_text("R-a a-b"), () => {
     for bad in ["-1", "five", "nan", "inf", "1e999", "1,5"] {
       stderr = run_command("in -o out -m map --max-diameter {bad}").stderr

@@ -1,18 +1,15 @@
 // Keeps more junctions, round by round, until the reduction is within the user's limits.
-import ./limits { Survey }
+import ./groups
+import ./limits { Kept, Reason, Survey }
 import ./network { Network }
 import ./plan { Plan }
-
-pub type Reason = demand | height | distance
-
-pub data Kept { junction: Size, reason: Reason }
 
 // Returns the junctions to keep, besides those that the network has marked.
 pub fn junctions_to_keep(take network: Network, max_diameter: F64, survey: Survey) -> List<Kept> {
   var all_kept = List<Kept>()
   loop {
     plan = Plan.find(network, max_diameter)
-    kept = big_consumers(plan, survey)
+    kept = big_consumers(plan, survey) + groups.choose(network, plan, survey)
     if kept.is_empty() { return all_kept }
     for each in kept { network.nodes[each.junction].is_kept = true }
     all_kept.append(kept)

@@ -8,7 +8,7 @@ import ./simplify { Settings, Simplified }
 data Place { elevation: Int, demands: List<Int> }
 data Street { from: Int, to: Int, length: Int, is_wide: Bool, is_pump: Bool }
 data Suburb { places: List<Place>, streets: List<Street> }
-data Bounds { demand: Int? = none }
+data Bounds { demand: Int? = none, height: Int? = none, distance: Int? = none }
 
 // Each place hangs from one shortly before it, or else starts an island. A few more streets make
 // loops. The places are then listed in any order.
@@ -42,7 +42,11 @@ fn Suburb.draw(edit rng: random.Rng, size: Int) -> Suburb {
 }
 
 fn Bounds.draw(edit rng: random.Rng) -> Bounds {
-  Bounds { demand: if rng.below(2) == 0 { rng.below(15) } else { none } }
+  Bounds {
+    demand: if rng.below(2) == 0 { rng.below(15) } else { none },
+    height: if rng.below(3) > 0 { rng.below(1 + rng.below(30)) } else { none },
+    distance: if rng.below(2) == 0 { rng.below(1 + rng.below(100)) } else { none },
+  }
 }
 
 fn Suburb.text(self) -> Text {
@@ -67,11 +71,17 @@ fn Suburb.text(self) -> Text {
 fn limit_of(tenths: Int?) -> Limit? { try Written.read("{try tenths}e-1") }
 
 fn Suburb.reduced(self, bounds: Bounds) -> Simplified {
-  simplify.simplify(@text(), Settings { limits: Limits { demand: limit_of(bounds.demand) } })
+  limits = Limits {
+    demand: limit_of(bounds.demand),
+    height: limit_of(bounds.height),
+    distance: limit_of(bounds.distance),
+  }
+
+  simplify.simplify(@text(), Settings { limits })
 }
 
 // A removed junction, and how far it is from its home.
-data Removed { at: Int, demand: Int }
+data Removed { at: Int, demand: Int, height: Int, distance: Int }
 
 fn Suburb.removed(self, map: Str) -> List<Removed> {
   var home = Map<Int, Int>()
@@ -80,24 +90,75 @@ fn Suburb.removed(self, map: Str) -> List<Removed> {
     home[cells[0]] = cells[1]
   }
 
-  home.map((at, _) => Removed { at, demand: @places[at].demands.sum() })
+  home.map((at, to) => Removed {
+    at,
+    demand: @places[at].demands.sum(),
+    height: (@places[at].elevation - @places[to].elevation).abs(),
+    distance: @distances_from(at, _ => true).get(to) else panic("pipes lead to its home"),
+  })
+}
+
+// The shortest way to each place that pipes lead to, by way of places that may be entered.
+fn Suburb.distances_from(self, start: Int, may_enter: fn(Int) -> Bool) -> Map<Int, Int> {
+  var distances = Map.of_pairs([(start, 0)]), waiting: List<(Int, Int)> = [(start, 0)]
+  while waiting.pop() is some((at, distance)) {
+    for street in @streets {
+      if street.is_pump or (street.from != at and street.to != at) { continue }
+      (next, longer) = (street.from + street.to - at, distance + street.length)
+      if not may_enter(next) or (distances.get(next) is some(known) and known <= longer) {
+        continue
+      }
+
+      distances[next] = longer
+      waiting.push((next, longer))
+    }
+  }
+
+  distances
+}
+
+fn Suburb.groups(self, removed: [Removed]) -> List<List<Removed>> {
+  is_removed = Set.of(removed.map(each => each.at))
+  var groups = List<List<Removed>>()
+  for first in removed {
+    if groups.any(group => group.has(first)) { continue }
+    linked = @distances_from(first.at, at => is_removed.has(at))
+    groups.push(removed.filter(each => linked.has(each.at)))
+  }
+
+  groups
 }
 
 fn is_over(amount: Int, bound: Int?) -> Bool { bound is some(most) and amount > most }
 
+// Returns the first of the three steps that applies, and what it keeps.
+fn step_in(group: [Removed], bounds: Bounds) -> (Int, List<Removed>) {
+  big = group.filter(each => is_over(each.demand, bounds.demand))
+  if not big.is_empty() { return (0, big) }
+
+  steep = group.filter(each => is_over(each.height, bounds.height))
+  if steep.max_by(each => (each.height, each.distance, -each.at)) is some(worst) {
+    return (1, [worst])
+  }
+
+  far = group.filter(each => each.demand > 0 and is_over(each.distance, bounds.distance))
+  if far.max_by(each => (each.distance, -each.at)) is some(worst) { (2, [worst]) } else { (2, []) }
+}
+
 fn Suburb.reduced_slowly(self, bounds: Bounds) -> Simplified {
-  var keep = List<Text>(), for_demand = 0
+  var keep = List<Text>(), counts = [0, 0, 0]
   loop {
     var output = simplify.simplify(@text(), Settings { keep })
-    big = @removed(output.map).filter(each => is_over(each.demand, bounds.demand))
-    for each in big { keep.push("{each.at}") }
-    for_demand += big.size
-    if not big.is_empty() { continue }
-
-    if bounds != Bounds {} {
-      output.summary.add("\nkept by limits: {for_demand} for demand, 0 for height, 0 for distance")
+    steps = @groups(@removed(output.map)).map(group => step_in(group, bounds))
+    for (step, kept) in steps {
+      counts[step] += kept.size
+      for each in kept { keep.push("{each.at}") }
     }
 
+    if steps.any(((_, kept)) => not kept.is_empty()) { continue }
+
+    tally = "{counts[0]} for demand, {counts[1]} for height, {counts[2]} for distance"
+    if bounds != Bounds {} { output.summary.add("\nkept by limits: {tally}") }
     return output
   }
 }

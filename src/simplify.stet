@@ -4,13 +4,13 @@ import ./demand_map
 import ./encoding
 import ./formula { Formula }
 import ./inp
-import ./limits { Limits, Survey }
+import ./limits { Kept, Limits, Survey }
 import ./model { Model }
 import ./plan { Plan }
 import ./protect
 import ./reduction
 import ./rewrite
-import ./rounds { Kept }
+import ./rounds
 
 pub data Settings {
   max_diameter: F64? = none,
