@@ -163,11 +163,26 @@ fn Suburb.reduced_slowly(self, bounds: Bounds) -> Simplified {
   }
 }
 
-type SuburbSize = Int where 2 <= it <= 40
-
-test "the outputs are those that the rounds give" (seed: u64, size: SuburbSize) {
+fn expect_as_in_rounds(seed: u64, size: Int) {
   var rng = random.new(seed)
   suburb = Suburb.draw(edit rng, size)
   bounds = Bounds.draw(edit rng)
   expect suburb.reduced(bounds) == suburb.reduced_slowly(bounds)
+}
+
+type SuburbSize = Int where 2 <= it <= 40
+
+test "the outputs are those that the rounds give" (seed: u64, size: SuburbSize) {
+  expect_as_in_rounds(seed, size)
+}
+
+// Small suburbs are often a ring or an island, whose groups merge in the first rounds.
+test "so are those of many small suburbs" {
+  set_time_limit(120s)
+  for seed in 0..2000 { expect_as_in_rounds(u64(seed), 5 + seed % 8) }
+}
+
+test "so are those of large ones, whose groups are split many times" {
+  set_time_limit(120s)
+  for seed in 0..40 { expect_as_in_rounds(u64(seed), 150) }
 }

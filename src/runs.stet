@@ -7,7 +7,7 @@ import ./network { Network }
 pub data Run { nodes: List<Size>, pipes: List<Size>, survivor: Size }
   where pipes.size >= 2, nodes.size == pipes.size + 1, survivor < pipes.size
 
-data Chain { nodes: List<Size>, pipes: List<Size> }
+pub data Chain { nodes: List<Size>, pipes: List<Size> }
 
 pub fn Run.steps(self) -> List<Step> {
   claim every step in result {
@@ -106,19 +106,30 @@ fn run_along(network: Network, chain: Chain) -> Run {
   }
 }
 
+// The place of the pipe that would survive, if the chain were a run between two different ends.
+// `find` follows such a run from the end that's listed first, and floats depend on their order.
+pub fn survivor_in(network: Network, chain: Chain) -> Size {
+  if chain.nodes[0] < chain.nodes[chain.pipes.size] { return choose_survivor(network, chain) }
+
+  reversed = Chain { nodes: chain.nodes.reversed(), pipes: chain.pipes.reversed() }
+  chain.pipes.size - 1 - choose_survivor(network, reversed)
+}
+
+// The share of a run that goes to its start. A tie goes to the end that's listed first. As floats,
+// 1.1 + 2.2 is more than 3.3, so halfway is moved a hair toward the other end.
+pub fn halfway(start: Size, end: Size) -> F64 {
+  0.5 + if start < end { 1e-10 } else { -1e-10 }
+}
+
 // The pipe at the halfway point sends each junction to the nearer end.
 fn choose_survivor(network: Network, chain: Chain) -> Size {
   last = chain.pipes.size - 1
   lengths = chain.pipes.map(link => network.pipe(link).length)
-
-  // A tie goes to the end that's listed first. As floats, 1.1 + 2.2 is more than 3.3, so halfway is
-  // moved a hair toward the other end.
-  nudge = if chain.nodes[0] < chain.nodes[last + 1] { 1e-10 } else { -1e-10 }
-  halfway = lengths.sum() * (0.5 + nudge)
+  middle = lengths.sum() * halfway(chain.nodes[0], chain.nodes[last + 1])
   var distance = 0.0
   for at in 0..last {
     distance += lengths[at]
-    if distance > halfway { return at }
+    if distance > middle { return at }
   }
 
   last

@@ -4,10 +4,11 @@ set -eu
 junctions=200000
 
 # Junction i hangs from the one that the expression in $1 gives, by a pipe whose diameter is $2.
+# Its elevation is $3, or else 10.
 generate() {
   awk -v n=$junctions "BEGIN {
     print \"[JUNCTIONS]\"
-    for (i = 0; i < n; i++) printf \"J%d 10 0.%03d P%d\n\", i, i % 1000, i % 3
+    for (i = 0; i < n; i++) printf \"J%d %d 0.%03d P%d\n\", i, ${3:-10}, i % 1000, i % 3
     print \"[RESERVOIRS]\nR 100\n[PUMPS]\nPump R J0 POWER 5\n[OPTIONS]\nUnits LPS\n[PIPES]\"
     for (i = 1; i < n; i++) printf \"L%d J%d J%d %d %d 130\n\", i, $1, i, 5 + i % 40, $2
     print \"[COORDINATES]\"
@@ -23,12 +24,14 @@ totals() {
     END { print total["P0"], total["P1"], total["P2"] }' "$1"
 }
 
-# Simplifies the model, and expects $1 junctions to be left.
+# Simplifies the model, and expects $1 junctions to be left. Any more arguments are options.
 check() {
-  "$PROGRAM" in -o out -m map 2> summary
-  grep -qx "junctions: $junctions -> $1" summary || { cat summary; exit 1; }
+  left=$1
+  shift
+  timeout 60 "$PROGRAM" in -o out -m map "$@" 2> summary
+  grep -qx "junctions: $junctions -> $left" summary || { cat summary; exit 1; }
   test "$(totals in)" = "$(totals out)"
-  test "$(wc -l < map)" -eq $((junctions - $1 + 1))
+  test "$(wc -l < map)" -eq $((junctions - left + 1))
 }
 
 generate 'i - 1' '160 + i % 3 * 40'  # one long main
@@ -42,3 +45,19 @@ check 1
 # becomes part of the main.
 generate '(i % 5 ? i - 1 : i - 5)' '110 + i % 3 * 50'
 check $((junctions * 2 / 5 - 1))
+
+# Each junction is on the other side of 0 from the one before, and a little nearer to it, so a round
+# would keep only one or two of them. No two neighbours are within the limit, so in the end all stay.
+zigzag='(n + 10 - i) * (i % 2 ? -1 : 1)'
+generate 'i - 1' 160 "$zigzag"
+check $junctions --max-height 5
+generate 'i - 1' 50 "$zigzag"
+check $junctions --max-height 5
+
+# No demand may move, so only the junctions that have none can go.
+check $((junctions - junctions / 1000 + 1)) --max-distance 0
+
+# A dead end with a stub at each of its junctions, and only the stubs zigzag. Keeping a stub keeps
+# its fork. The last fork has only its stub beyond it, and is joined into a run.
+generate '(i % 2 ? i - 1 : i - 2)' 50 '(i % 2 ? (n + 10 - i) * (i % 4 == 1 ? -1 : 1) : 0)'
+check $((junctions - 1)) --max-height 5 --max-demand 1
