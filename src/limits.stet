@@ -101,6 +101,12 @@ fn in_units(limit: Limit?, places: Int) -> big.Integer? {
 }
 
 fn own_demands(entries: [Demand], node_count: Size) -> List<big.Integer> {
+  claim result.size == node_count
+  claim every node, total in result {
+    total.value()
+      == entries.sum(demand => if demand.junction == node { demand.amount.value() } else { 0 })
+  }
+
   var totals = List.filled(node_count, big.Integer.from_int(0))
   for demand in entries {
     totals[demand.junction] = totals[demand.junction].add(demand.amount)

@@ -176,6 +176,20 @@ test "the outputs are those that the rounds give" (seed: u64, size: SuburbSize) 
   expect_as_in_rounds(seed, size)
 }
 
+test "limits that the reduction only just meets change nothing" (seed: u64, size: SuburbSize) {
+  var rng = random.new(seed)
+  suburb = Suburb.draw(edit rng, size)
+  plain = suburb.reduced(Bounds {})
+  removed = suburb.removed(plain.map)
+  limited = suburb.reduced(Bounds {
+    demand: removed.map(each => each.demand).max() else 0,
+    height: removed.map(each => each.height).max() else 0,
+    distance: removed.filter(each => each.demand > 0).map(each => each.distance).max() else 0,
+  })
+
+  expect limited.model == plain.model and limited.map == plain.map
+}
+
 // Small suburbs are often a ring or an island, whose groups merge in the first rounds.
 test "so are those of many small suburbs" {
   set_time_limit(120s)

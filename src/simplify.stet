@@ -1,5 +1,6 @@
 // Puts the stages together. It takes bytes and returns bytes.
 import ./audit
+import ./audit_limits
 import ./demand_map
 import ./encoding
 import ./formula { Formula }
@@ -47,6 +48,16 @@ pub fn simplify(input: [u8], settings: Settings) -> Simplified {
     }
   }
 
+  // Each row of the map is within the limits that the user gave.
+  claim before demand_map.to_csv(mapped, moves) {
+    settings.limits == Limits {}
+      or any Survey.of(_, given) returned surveyed {
+        identical(given, settings.limits) and every move in moves {
+          audit_limits.may_move(surveyed, mapped.network.links, move.demand.junction, move.to)
+        }
+      }
+  }
+
   (text, style) = encoding.decode(input)
   var model = Model.parse(text, style.charset)
   if not model.network.nodes.any(node => node.kind == :junction) { fail Refusal.no_junctions }
@@ -56,9 +67,10 @@ pub fn simplify(input: [u8], settings: Settings) -> Simplified {
 
   inp.put_definitions_first(edit model.lines)
   max_diameter = settings.max_diameter else model.units.small_diameter
+  survey = if settings.limits.are_given() { Survey.of(model, settings.limits) } else { none }
   var kept = List<Kept>()
-  if settings.limits.are_given() {
-    kept = rounds.junctions_to_keep(model.network, max_diameter, Survey.of(model, settings.limits))
+  if survey is some(surveyed) {
+    kept = rounds.junctions_to_keep(model.network, max_diameter, surveyed)
     for each in kept { protect.keep_junction(edit model.network, each.junction) }
   }
 
@@ -70,6 +82,16 @@ pub fn simplify(input: [u8], settings: Settings) -> Simplified {
       :bad_resistance(pipe) => Refusal.bad_resistance(pipe)
       :no_diameter(pipe) => Refusal.no_diameter(pipe)
     }
+  }
+
+  if survey is some(surveyed)
+      and not audit_limits.are_met(
+        surveyed,
+        network.links,
+        plan.steps(),
+        reduced.contraction.home,
+      ) {
+    panic("the reduction isn't within the limits")
   }
 
   output = style.encode(rewrite.reduced_lines(model, reduced, plan.runs))
@@ -93,6 +115,6 @@ pub fn simplify(input: [u8], settings: Settings) -> Simplified {
     dead-end pipes trimmed (up to {max_diameter} {model.units.diameter_unit}): {plan.trimmed.size}
     runs joined: {plan.runs.size}
     """
-  if settings.limits.are_given() { summary.add("\n{rounds.tally(kept)}") }
+  if survey is not none { summary.add("\n{rounds.tally(kept)}") }
   Simplified { model: output, map, summary }
 }

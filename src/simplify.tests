@@ -4,6 +4,7 @@ import csv
 import math { pi }
 import random
 import ./inp { Section }
+import ./limits { Written }
 import ./sketch
 import ./towns { Demand, Town, is_ordinary }
 
@@ -62,8 +63,8 @@ fn totals(demands: [Demand]) -> Map<(Int, Text, Text), Int> {
 
 data Outcome { model: Text, map: List<List<Text>>, remains: List<Bool>, home: List<Int> }
 
-fn outcome_for(town: Town) -> Outcome {
-  output = simplify(town.text(), Settings {})
+fn outcome_for(town: Town, settings: Settings = Settings {}) -> Outcome {
+  output = simplify(town.text(), settings)
   model = output.model.utf8_lossy()
   var remains = List.filled(12, false), home: List<Int> = List.filled_by(12, at => at)
   for row in rows_in(model, ["JUNCTIONS", "TANKS", "RESERVOIRS"]) { remains[whole(row[0])] = true }
@@ -360,6 +361,27 @@ test "a junction goes to the nearest end, whatever that is, and a tie to the fir
     if outcome.remains[at] { continue }
     routes = direct_routes(town, town.text(), at, outcome.remains)
     expect routes.min_by(route => (route.length, route.to))?.to == outcome.home[at]
+  }
+}
+
+test "with limits, a junction goes to the nearest end, and is within them" (
+  town: Town,
+  most_demand: u16,
+  most_distance: u8,
+) {
+  given = Limits {
+    demand: Written.read("{most_demand}e-3"),
+    distance: Written.read("{most_distance}"),
+  }
+
+  outcome = outcome_for(town, Settings { limits: given })
+  for at in 0..12 {
+    if outcome.remains[at] { continue }
+    routes = direct_routes(town, town.text(), at, outcome.remains)
+    route = routes.min_by(route => (route.length, route.to)) else panic("it has a home")
+    demand = town.demands().filter(demand => demand.at == at).sum(demand => demand.thousandths)
+    expect route.to == outcome.home[at] and demand <= most_demand
+    expect demand == 0 or route.length <= 1000 * Int(most_distance)
   }
 }
 
