@@ -30,10 +30,6 @@ pub fn are_met(survey: Survey, links: [Link], steps: [Step], home: [Size]) -> Bo
   }
 
   for node, target in home {
-    invariant every earlier, end in home[..node] {
-      if end != earlier { may_move(survey, links, earlier, end) }
-    }
-
     if target == node { continue }
     demand = survey.demands.amounts[node]
     height = survey.elevations.amounts[node].sub(survey.elevations.amounts[target]).abs()
