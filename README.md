@@ -25,7 +25,10 @@ The map has a row for each demand of each removed junction:
 | `-m`, `--map FILE` | Where to write the map. Required. |
 | `-d`, `--max-diameter N` | The widest dead-end pipe to trim, in the model's units. The default is 100 mm, or 4 inches in a US model. With 0, runs are joined and nothing is trimmed. |
 | `-f`, `--formula TEXT` | A pipe's resistance. The default follows the model's `Headloss` option: H-W, D-W or C-M. |
-| `-k`, `--keep ID` | Keep the node or link with this name, as for a logger or a high point. May be repeated. |
+| `-k`, `--keep ID` | Keep the node or link with this name, as for a logger. May be repeated. |
+| `--max-demand N` | Remove no junction whose own demand is over N. That's its base demands in the original, added up over all patterns and categories, with no multiplier. |
+| `--max-height N` | Remove no junction that would be more than N above or below its home, which is where the map sends it. |
+| `--max-distance N` | Move no demand more than N, along the original pipes to its home. |
 
 A formula uses a pipe's length `L`, diameter `D` and roughness `C` as the model gives them, with numbers, `+ - * / ^`, brackets, `sqrt`, `ln` and `log10`. Its value has to be positive, and to fall as `D` grows.
 
@@ -34,6 +37,21 @@ A formula uses a pipe's length `L`, diameter `D` and roughness `C` as the model 
 A model that isn't valid UTF-8 is read, whole, as Windows-1252. The map is always UTF-8, and the reduced model keeps the original's bytes. In a model of mixed or other encodings, names may be garbled in the map, and `--keep` may not find them.
 
 It exits with 1 if the model is invalid or can't be reduced, 2 for a wrong option or a file that can't be read, and 3 if an output can't be written. A model of 200,000 junctions takes about 1.5 seconds and 500 MB.
+
+## Keeping high points, big consumers and far villages
+The three limits work alone or together. N is in the model's units and may be 0, and exactly at a limit is within it.
+
+    out/pipetrim examples/village.inp -o reduced.inp -m map.csv --max-demand 0.3 --max-height 5 --max-distance 200
+
+That leaves 10 junctions in place of 5, and the summary ends with one more line:
+
+    kept by limits: 1 for demand, 3 for height, 0 for distance
+
+**The limits don't bound the error in pressure.** Give `--max-demand` along with `--max-height`, since a big demand may otherwise move out to a high point on a thin pipe.
+
+Not every junction that breaks a limit is kept. In each dead end or run, the big consumers are kept, or else the junction with the greatest difference in height, or else the farthest that has demand. The original is then reduced afresh, until no limit is broken. NOTES.md has the exact rounds. The count leaves out a junction that only stays because a branch now forks there.
+
+With `--max-height`, a junction with no elevation is at 0, and one whose elevation isn't a finite number makes the model invalid. With limits, 200,000 junctions take up to about 2.5 seconds and 700 MB.
 
 ## If a run fails
 A run that's refused, or that can't write an output, creates and changes neither file, and leaves no temporary one. Both outputs are written in full beside their files, and only then renamed into place, the map first. An output may also be a link, a pipe or `/dev/stdout`. These are the limits:
@@ -45,7 +63,7 @@ A run that's refused, or that can't write an output, creates and changes neither
 ## What it does to a model
 - A dead end's demand goes to the junction that the branch hung from. Demand along a run goes to the nearer end.
 - A junction that's linked directly to a tank, a reservoir, a supply or another node that can't take demand always stays, and runs end there.
-- Moving demand changes pressures, and nothing limits by how much. A large demand that's moved along a long run can change them by many metres, so name its junction with `--keep`.
+- Moving demand changes pressures, and nothing limits by how much. A large demand that's moved along a long run can change them by many metres, so use `--max-demand`, or name its junction with `--keep`.
 - A joined pipe has the run's total length, its longest pipe's roughness, and whatever diameter gives it the run's resistance. With Darcy-Weisbach, that's exact at one flow only: 1 m/s in the run's narrowest pipe. Its minor loss is equivalent too, and it's drawn along the old route.
 - Tanks, reservoirs, pumps, valves, check valves and closed pipes stay, and so does anything that a control or a rule names. The junctions at the ends of those links stay too.
 - Lines that aren't affected are copied as they are. NOTES.md has the finer rules.
@@ -65,6 +83,8 @@ The searches for dead ends and runs, and the solver for a diameter, aren't prove
 - Each trimmed pipe is small, and is the last link at its junction. Each run has no branch left, and shares no pipe with another.
 - Each joined pipe's resistance is within 0.001% of its run's, by the formula.
 
+The search for junctions that the limits keep isn't proved either. So it's **checked on every run** that each junction in the map is within every limit that was given, measured to where it finally went (src/audit_limits.stet). That check is proved to let no other map through, for the demands, elevations, lengths and limits as they were read.
+
 **Also proved:**
 - Each node and link that a control or a rule names is marked to be kept (src/protect.stet). A name is a field where EPANET expects one, or any that follows a word such as `JUNCTION` or `PIPE`.
 - So is each junction that's linked directly to a node that's marked as unable to take demand (src/protect.stet).
@@ -79,6 +99,7 @@ The proofs stop before the reduction is written as text. So both files are read 
 - Reading the file and the options. The read-back uses the same reader, so it would repeat that reader's mistakes.
 - The formulas, and a joined pipe's length, minor loss and route.
 - That every dead end and run is found, that demand goes to the nearer end, and that a valid model isn't refused.
+- That the limits keep just the junctions that the rounds give, that the summary counts them, and that limits which are already met change neither file. A slow model of the rounds judges these on generated suburbs.
 - Marking the other things that stay, such as closed pipes, check valves, supplies, emitters and what `--keep` names.
 - That a demand keeps its category when it's moved.
 - That each node and link is defined before a line names it.
