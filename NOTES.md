@@ -1,7 +1,7 @@
 # Notes
 
 ## Open questions about the spec
-None.
+- **What should `--inline-demands` do with a junction that has demand under two or more patterns?** The ticket asks for one number and one pattern, but that would move demand from one pattern to another, against rule 1. So such a junction is written as it is without the option, and a sum of the `[JUNCTIONS]` column still misses its demand. Nothing is printed about it, since the summary mustn't change.
 
 ## Rules that must always hold
 1. The total demand under each pattern is exactly what it was, to the last digit.
@@ -16,6 +16,7 @@ None.
 10. In a UTF-8 or Windows-1252 model, `--keep` and the map use the names as their user sees them.
 11. Every junction in the map is within each of `--max-demand`, `--max-height` and `--max-distance` that was given, measured to where it finally went.
 12. If the reduction without those limits is already within them, both files are exactly as they are without them.
+13. `--inline-demands` changes neither the map nor the summary, nor any section but `[JUNCTIONS]` and `[DEMANDS]`.
 
 ## Other rules
 - The format that's read and written is EPANET's `.inp`.
@@ -24,7 +25,9 @@ None.
 - Runs of any diameter are joined.
 - A Darcy-Weisbach run is matched at 1 m/s in its narrowest pipe. At 0.3 or 2 m/s the head loss is typically off by up to 2%, but by as much as 30% where rough and smooth pipes of very different widths are joined.
 - As in EPANET, names are case-sensitive, and a junction's lines in `[DEMANDS]` replace the demand in `[JUNCTIONS]`.
-- A junction that gains demand has all of its demands listed in `[DEMANDS]`, and 0 on its own line. Demands are added up only if they share a pattern and a category. No pattern is kept apart from every named one, even the default.
+- A junction that gains demand has all of its demands listed in `[DEMANDS]`, and 0 on its own line, unless `--inline-demands` puts them there. In `[DEMANDS]`, demands are added up only if they share a pattern and a category. No pattern is kept apart from every named one, even the default.
+- With `--inline-demands`, a junction that would have had lines in `[DEMANDS]` has their exact sum on its own line instead, if at most one pattern has a total there that isn't 0. So a line of 0, or lines that cancel under one pattern, don't count as another pattern. 1 by day and -1 by night are two patterns, and not a sum of 0.
+- That sum has the pattern whose total isn't 0, or none if it's 0. The line keeps its comment and its elevation, which is 0 if it had none. The categories are dropped, and the heading, comments and `MULTIPLY` lines of `[DEMANDS]` stay.
 - Demand never moves to a tank or a reservoir, to a junction with a negative demand (a supply), to one whose demand a rule reads, or to one whose name begins with `MULT`, which EPANET may misread as `MULTIPLY`. These all stay, and so does each junction that's linked directly to one. That junction takes demand as usual, its small dead ends are trimmed, and runs end there. Only `--max-distance` sets any other limit on how far demand moves.
 - A control or a rule also keeps any name that follows a word such as `JUNCTION` or `PIPE` later on its line, though EPANET expects one clause to a line.
 - Also kept: a junction with an emitter or a quality source, a pipe with leakage or in a range in `[STATUS]`, the traced node, and what `[REPORT]` lists by name.
@@ -46,5 +49,5 @@ None.
 - A junction that a limit kept stays, even if a later round makes it needless. One that only stayed as a loop's middle, an island's last or a wide pipe's tip may go once another is kept.
 - The limits go by the numbers as they're written, with no rounding. So `-1e-999` is a negative limit.
 - Only `--max-height` reads elevations. It reads every junction's, even one that stays anyway, and no tank's or reservoir's. One that's too large for a float, such as 1e309, isn't finite.
-- A demand may have up to 400 digits on each side of its point. So may an elevation with `--max-height`, and a pipe's length with that or `--max-distance`.
+- A demand may have up to 400 digits on each side of its point, even one that's a sum. So may an elevation with `--max-height`, and a pipe's length with that or `--max-distance`.
 - Each output file is saved whole or not at all. If both outputs are pipes or devices, the map is sent first.
