@@ -9,14 +9,21 @@ import ./model { Model }
 import ./network { LinkKind, Network }
 import ./reduction { Reduction }
 
-// Fails if the bytes aren't a valid model.
-pub fn is_faithful(bytes: [u8], encoding: Encoding, original: Model, reduction: Reduction) -> Bool {
+// Fails if the bytes aren't a valid model. With `may_inline`, a junction's own line may stand for
+// its lines in [DEMANDS].
+pub fn is_faithful(
+  bytes: [u8],
+  encoding: Encoding,
+  original: Model,
+  reduction: Reduction,
+  may_inline: Bool = false,
+) -> Bool {
   text = encoding.text_of(bytes) else return false
   written = Model.parse(text, encoding.charset)
-  changes = Changes { network: original.network, reduction }
+  changes = Changes { network: original.network, reduction, may_inline }
   has_same_nodes(written.network, original.network, reduction)
     and has_same_links(written.network, original.network, reduction)
-    and has_same_demands(written, original, reduction)
+    and has_same_demands(written, original, reduction, may_inline)
     and audit_lines.are_carried_over(written.lines, original.lines, changes)
 }
 
@@ -79,20 +86,42 @@ fn has_same_links(written: Network, original: Network, reduction: Reduction) -> 
 
 // This works on numbers and not on their text, so that a digit that's lost in writing shows. The
 // two models may count in different decimal places, but adding never makes more of them.
-fn has_same_demands(written: Model, original: Model, reduction: Reduction) -> Bool {
+fn has_same_demands(
+  written: Model,
+  original: Model,
+  reduction: Reduction,
+  may_inline: Bool,
+) -> Bool {
   lost_places = Size.of(original.demands.places - written.demands.places) else return false
   scale = big.Integer.from_int(10).pow(lost_places)
+  planned = totals(original.network, reduction.demands, big.Integer.from_int(1))
   totals(written.network, written.demands.entries, scale)
-    == totals(original.network, reduction.demands, big.Integer.from_int(1))
+    == if may_inline { as_inlined(planned, written) } else { planned }
 }
 
 // The demand of each junction, by pattern and category.
-fn totals(
-  network: Network,
-  entries: [Demand],
-  scale: big.Integer,
-) -> Map<(Text, Text, Text), big.Integer> {
-  var sums = Map<(Text, Text, Text), big.Integer>()
+type Totals = Map<(Text, Text, Text), big.Integer>
+
+// A junction that has no line in the written [DEMANDS] has no categories, and no total of zero. It
+// still has to have its total under every pattern.
+fn as_inlined(planned: Totals, written: Model) -> Totals {
+  var sums = Totals()
+  for (id, pattern, category), amount in planned {
+    key: (Text, Text, Text) = (id, pattern, if is_listed(written, id) { category } else { "" })
+    edit sum = sums.get_or_insert(key, big.Integer.from_int(0))
+    sum = sum.add(amount)
+  }
+
+  sums.retain((key, sum) => not sum.is_zero() or is_listed(written, key.0))
+  sums
+}
+
+fn is_listed(model: Model, id: Str) -> Bool {
+  model.network.node_by_id.get(id) is some(node) and model.demands.is_listed[node]
+}
+
+fn totals(network: Network, entries: [Demand], scale: big.Integer) -> Totals {
+  var sums = Totals()
   for demand in entries {
     key = (network.nodes[demand.junction].id, demand.pattern, demand.category)
     edit sum = sums.get_or_insert(key, big.Integer.from_int(0))

@@ -1,4 +1,5 @@
 import ./encoding as encodings
+import ./inp
 import ./plan { Plan }
 import ./reduction as reducing
 import ./sketch
@@ -9,9 +10,15 @@ fn reduction_of(model: Model) -> Reduction {
 }
 
 // Audits a text that's meant to be the original once it has been reduced.
-fn is_accepted(original_text: Str, written: Str) -> Bool {
+fn is_accepted(original_text: Str, written: Str, may_inline: Bool = false) -> Bool {
   original = Model.parse(original_text)
-  is_faithful(written, encodings.decode(original_text).1, original, reduction_of(original))
+  is_faithful(
+    written,
+    encodings.decode(original_text).1,
+    original,
+    reduction_of(original),
+    may_inline,
+  )
 }
 
 // Audits a text that's meant to be R-a, a pump to b, and b-c, once c has been trimmed.
@@ -112,6 +119,39 @@ test "a junction whose elevation has changed is caught" {
 
 test "a line in the wrong section is caught" {
   expect not accepts_lines("[PATTERNS]\nday 1 2", "[CURVES]\nday 1 2")
+}
+
+// Audits junction b's own line, and any lines after it, where b had no elevation and these demands.
+fn accepts_inlined(demands: Str, line: Str, may_inline: Bool = true) -> Bool {
+  is_accepted("[JUNCTIONS]\nb\n[DEMANDS]\n{demands}", "[JUNCTIONS]\n{line}", may_inline)
+}
+
+test "a junction's own line may only stand for its demands if that was asked for" {
+  (demands, line) = each(
+    ("b 1 day ;shop\nb 2 day", "b 0 3 day"),
+    ("b 3 day", "b 0 3 day"),
+    ("b 1 day\nb -1 day ;borehole\nb 2", "b 0 2"),
+    ("b 1 day\nb -1 day", "b 0 0"),
+  )
+  expect accepts_inlined(demands, line) and not accepts_inlined(demands, line, may_inline: false)
+}
+
+test "a wrong own line is caught" {
+  wrong = each("b", "b 0 2 day", "b 0 3", "b 0 3 night", "b 3", "b 5 3 day", "c 0 3 day")
+  expect not accepts_inlined("b 1 day ;shop\nb 2 day", wrong)
+  expect accepts_inlined("b 3 day", "b 3 day") fails inp.Invalid { line: 2, .. }
+}
+
+test "an own line that adds up two patterns is caught" {
+  wrong = each("b 0 3 day", "b 0 3 night", "b 0 3", "b 0 1 day", "b 0 1 day\n[DEMANDS]\nb 2 night")
+  expect not accepts_inlined("b 1 day\nb 2 night", wrong)
+  expect not accepts_inlined("b 1 day\nb -1 night", "b 0 0")
+}
+
+test "a junction that stays in [DEMANDS] has to keep its categories" {
+  demands = "b 1 day\nb 2 night"
+  expect accepts_inlined("{demands} ;shop", "b\n[DEMANDS]\n{demands} ;shop")
+  expect not accepts_inlined("{demands} ;shop", "b\n[DEMANDS]\n{demands}")
 }
 
 const true_map = """

@@ -5,7 +5,7 @@ import ./inp { Line }
 import ./network { Network }
 import ./reduction { Reduction }
 
-pub data Changes { network: read Network, reduction: read Reduction }
+pub data Changes { network: read Network, reduction: read Reduction, may_inline: Bool }
 
 // The written lines are the original's, in order, without those that describe what was removed.
 pub fn are_carried_over(written: [Line], original: [Line], changes: Changes) -> Bool {
@@ -48,6 +48,9 @@ fn Changes.describes_removed(self, line: Line) -> Bool {
 fn Changes.is_copy(self, written: Line, original: Line) -> Bool {
   if written.section != original.section { return false }
   match (original.section, original.fields[..]) {
+    // A demand can only follow an elevation.
+    (:junctions, [id]) if @may_inline and written.fields.size > 2 =>
+      written.fields[..2] == [id, "0"]
     (:junctions, _) => written.fields.first_items(2) == original.fields.first_items(2)
     (:labels, [_, _, _, anchor, ..]) if @is_node_removed(anchor) => {
       home =

@@ -12,8 +12,11 @@ pub data Demand {
   amount: big.Integer,  // in units of the last of the model's decimal places
 }
 
-// A demand of zero has no entry. `places` is the most decimal places that any demand is given to.
-pub data Demands { entries: List<Demand>, places: Size }
+pub data Demands {
+  entries: List<Demand>,  // A demand of zero has none.
+  places: Size,           // the most decimal places that any demand is given to
+  is_listed: List<Bool>,  // whether each node has a line in [DEMANDS], even one of zero
+}
 
 data Written { junction: Size, pattern: Text, category: Text, number: decimal.Unbounded }
 
@@ -42,7 +45,7 @@ pub fn Demands.from_lines(lines: [Line], network: Network) -> Demands {
     amount: in_units(demand.number, places),
   })
 
-  Demands { entries, places }
+  Demands { entries, places, is_listed }
 }
 
 pub fn is_demand_line(line: Line) -> Bool {

@@ -20,6 +20,7 @@ data Options {
   max_demand: Limit?,       // keep each junction whose own demand is over this
   max_height: Limit?,       // how far a removed junction may be above or below where it's mapped to
   max_distance: Limit?,     // how far demand may move, along the pipes
+  inline_demands: Bool,     // show demand in [JUNCTIONS], where a junction has just one pattern
 }
 
 Options is cli.Cli {
@@ -31,7 +32,8 @@ Options is cli.Cli {
   keep as "-k --keep ID",
   max_demand as "--max-demand DEMAND",
   max_height as "--max-height HEIGHT",
-  max_distance as "--max-distance DISTANCE"
+  max_distance as "--max-distance DISTANCE",
+  inline_demands as "--inline-demands"
 }
 
 type Diameter = F64 where it >= 0.0, "can't be negative"
@@ -87,7 +89,13 @@ fn run(options: Options) {
     distance: options.max_distance,
   }
 
-  var settings = Settings { max_diameter: options.max_diameter, keep: options.keep, limits }
+  var settings = Settings {
+    max_diameter: options.max_diameter,
+    keep: options.keep,
+    limits,
+    inline_demands: options.inline_demands,
+  }
+
   if options.formula is some(text) { settings.formula = parse_formula(text) }
   simplified = simplify.simplify(input, settings) catch e {
     fail match e {

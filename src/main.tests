@@ -254,3 +254,89 @@ test "a model that couldn't be read back isn't saved" with scenarios {
     expect read_file("out") is none and read_file("map") is none
   })
 }
+
+// Returns the model that --inline-demands writes. The map and the summary have to be as without it.
+fn inlined(options: Str = "") -> Text {
+  plain = run_command("in -o plain -m plain_map {options}")
+  expect plain.exit_code == 0
+  expect run_command("in -o out -m map --inline-demands {options}") == plain
+  expect read_file("map") == read_file("plain_map")
+  read_file("out") else panic("it succeeded")
+}
+
+const dam = "[RESERVOIRS]\nDam 1500\n[PIPES]\nP1 Dam Hub 100 160 140\n"
+const tip = "P2 Hub Tip 30 50 140\n"
+const homes = "[PATTERNS]\nHOMES 0.5 1.5\n[OPTIONS]\nUnits LPS\n"
+
+test "--inline-demands shows gained demand on the junction's line, and adds no section"
+    with scenarios {
+  junctions = "[JUNCTIONS]\nHub 1400.50 0.1 HOMES ;corner\nTip 1402 0.2 HOMES\n"
+  with_model("{junctions}{dam}{tip}{homes}", () => {
+    hub = " Hub             1400.50         0.3             HOMES           ;corner"
+    expect inlined() == "[JUNCTIONS]\n{hub}\n{dam}{homes}"
+  })
+}
+
+test "--inline-demands adds up the categories, which the map still shows" with scenarios {
+  junctions = "[JUNCTIONS]\nHub 1400 9 HOMES\nTip 1402\n"
+  heading = "[DEMANDS]\n;Junction Demand Pattern Category\nMULTIPLY 1.2\n"
+  demands = "Hub 0.25 HOMES ;flats\nTip 1.5 HOMES ;houses\nTip 2.5e-1 HOMES ;flats\n"
+  with_model("{junctions}{dam}{tip}{heading}{demands}{homes}", () => {
+    hub = " Hub             1400            2               HOMES"
+    expect inlined() == "[JUNCTIONS]\n{hub}\n{dam}{heading}{homes}"
+    rows = "Tip,Hub,1.5,HOMES,houses\nTip,Hub,0.25,HOMES,flats\n"
+    expect read_file("map") == "removed_junction,moved_to,demand,pattern,category\n{rows}"
+  })
+}
+
+test "--inline-demands writes 0 for a missing elevation, and nothing for a missing pattern"
+    with scenarios {
+  units = "[OPTIONS]\nUnits LPS\n"
+  with_model("[JUNCTIONS]\nHub\nTip 3 0.75\n{dam}{tip}{units}", () => {
+    expect inlined() == "[JUNCTIONS]\n Hub             0               0.75\n{dam}{units}"
+  })
+}
+
+test "--inline-demands shows a supply and a zero, and leaves other junctions alone" with scenarios {
+  hub = "[JUNCTIONS]\nHub   1400  0.40  HOMES\n"
+  rest = "{dam}P2 Hub Bore 30 160 140\nP3 Hub Idle 30 160 140\n[DEMANDS]\n"
+  demands = "Bore -2 HOMES ;borehole\nBore 0.5 HOMES ;site\nIdle 0 HOMES\n"
+  with_model("{hub}Bore 1390\nIdle 1395 7 HOMES\n{rest}{demands}{homes}", () => {
+    bore = " Bore            1390            -1.5            HOMES"
+    idle = " Idle            1395            0"
+    expect inlined() == "{hub}{bore}\n{idle}\n{rest}{homes}"
+  })
+}
+
+test "--inline-demands works with a limit" with scenarios {
+  hub = "[JUNCTIONS]\nHub 1400 1 HOMES\n"
+  pipes = "{dam}P2 Hub Hill 30 50 140\n"
+  others = "Hill 1420 0.2 HOMES\nTip 1418 0.05 HOMES\n"
+  with_model("{hub}{others}{pipes}P3 Hill Tip 30 50 140\n{homes}", () => {
+    hill = " Hill            1420            0.25            HOMES"
+    expect inlined("--max-height 5") == "{hub}{hill}\n{pipes}{homes}"
+    expect run_command("in -o out -m map --inline-demands --max-height 5").stderr
+      .contains("0 for demand, 1 for height, 0 for distance")
+  })
+}
+
+test "--inline-demands leaves a junction with two patterns as it is without it" with scenarios {
+  lines = each(
+    "Hub 1400 1 HOMES\nTip 1402 2 SHOPS",
+    "Hub 1400 1 HOMES\nTip 1402 2",
+    "Hub 1400 9 HOMES\nTip 1402\n[DEMANDS]\nHub 1.0 HOMES ;flats\nHub 0 FARMS\nHub 2 SHOPS",
+    "Hub 1400\nTip 1402\n[DEMANDS]\nHub 1 HOMES\nHub -1 SHOPS",
+  )
+  with_model("[JUNCTIONS]\n{lines}\n{dam}{tip}{homes}", () => {
+    expect inlined() == read_file("plain")
+  })
+}
+
+test "--inline-demands saves no sum that couldn't be read back" with scenarios {
+  with_model(sketch.model_text("R-a", "[DEMANDS]\na 9e399 ;flats\na 9e399 ;shops"), () => {
+    reason = "the demand has over 400 digits before or after its point"
+    expect run_command("in -o out -m map --inline-demands")
+      == refusal(1, "the reduced model wouldn't be valid: {reason}")
+    expect read_file("out") is none and read_file("map") is none
+  })
+}

@@ -1,9 +1,11 @@
 // Writes the reduced model by editing the original's lines, so that what isn't affected stays as
 // its author wrote it.
+import big
 import ./demands
 import ./drawing
 import ./inp { Line, Section }
 import ./model { Model }
+import ./own_demands
 import ./reduction { Reduction }
 import ./runs { Run }
 
@@ -15,17 +17,24 @@ data Addition { before: Size, lines: List<Text>, is_new_section: Bool = false }
 type Rewriter {
   model: read Model,
   reduction: read Reduction,
-  gains_demand: List<Bool>,  // Such a junction gets all of its demands listed anew in [DEMANDS].
+  gains_demand: List<Bool>,        // Such a junction gets all of its demands written anew.
+  inlined: Map<Size, List<Text>>,  // what goes on a junction's own line, in place of [DEMANDS]
 }
 
-pub fn reduced_lines(model: Model, reduction: Reduction, pipe_runs: [Run]) -> List<Text> {
+pub fn reduced_lines(
+  model: Model,
+  reduction: Reduction,
+  pipe_runs: [Run],
+  inline_demands: Bool,
+) -> List<Text> {
   var gains_demand = List.filled(model.network.nodes.size, false)
   for demand in model.demands.entries {
     home = reduction.contraction.home[demand.junction]
     if home != demand.junction { gains_demand[home] = true }
   }
 
-  rewriter = Rewriter { model, reduction, gains_demand }
+  inlined = if inline_demands { inlined_fields(model, reduction, gains_demand) } else { Map() }
+  rewriter = Rewriter { model, reduction, gains_demand, inlined }
   var additions = [
     add_to_section(model.lines, :demands, rewriter.demand_lines()),
     add_to_section(model.lines, :vertices, drawing.vertex_lines(model, pipe_runs)),
@@ -48,6 +57,33 @@ pub fn reduced_lines(model: Model, reduction: Reduction, pipe_runs: [Run]) -> Li
   }
 
   lines
+}
+
+// The number and the pattern of each junction that would have had lines in [DEMANDS], if its own
+// line can stand for them.
+fn inlined_fields(
+  model: Model,
+  reduction: Reduction,
+  gains_demand: [Bool],
+) -> Map<Size, List<Text>> {
+  var inlined = Map<Size, List<Text>>()
+  for node, own in own_demands.at_nodes(reduction.demands, model.network.nodes.size) {
+    if reduction.contraction.is_node_removed(node) { continue }
+    if not gains_demand[node] and not model.demands.is_listed[node] { continue }
+    match own {
+      :zero => inlined[node] = ["0"]
+      :single(pattern, amount) => inlined[node] = demand_fields(model, amount, pattern)
+      :mixed => {}
+    }
+  }
+
+  inlined
+}
+
+fn demand_fields(model: Model, amount: big.Integer, pattern: Str) -> List<Text> {
+  var fields: List<Text> = [model.demands.format(amount)]
+  if not pattern.is_empty() { fields.push(pattern) }
+  fields
 }
 
 // Adds lines at the end of a section, or in a new one at the end of the model.
@@ -73,7 +109,8 @@ fn Rewriter.edit_for(self, line: Line) -> Edit {
     :vertices => drop_if(@names_removed_link(line, 0) or @names_joined_pipe(line))
     :emitters | :coordinates => drop_if(@names_removed_node(line, 0))
     :demands => drop_if(
-      demands.is_demand_line(line) and (@names_removed_node(line, 0) or @names_gainer(line))
+      demands.is_demand_line(line)
+        and (@names_removed_node(line, 0) or @names_gainer(line) or @inlined_for(line) is not none)
     )
     :tags => drop_if(
       (line.has_keyword(0, "NODE") and @names_removed_node(line, 1))
@@ -125,13 +162,24 @@ fn Rewriter.names_gainer(self, line: Line) -> Bool {
   @node_at(line, 0) is some(node) and @gains_demand[node]
 }
 
+fn Rewriter.inlined_for(self, line: Line) -> read List<Text>? {
+  from self
+
+  if @inlined.is_empty() { none } else { @inlined.get(try @node_at(line, 0)) }
+}
+
 fn Rewriter.home_id(self, node: Size) -> Text {
   @model.network.nodes[@reduction.contraction.home[node]].id
 }
 
-// EPANET would ignore a demand that was left on the junction's own line, but a person, or another
-// program, might count it twice.
 fn Rewriter.edit_junction(self, line: Line) -> Edit {
+  if @inlined_for(line) is some(demand) {
+    start: List<Text> = [line.fields[0], line.fields.get(1) else "0"]
+    return :replace(inp.format_line(start + demand, line.comment))
+  }
+
+  // EPANET would ignore a demand that was left on the junction's own line, but a person, or another
+  // program, might count it twice.
   if @names_gainer(line) and line.fields.size > 2 {
     :replace(inp.format_line([line.fields[0], line.fields[1], "0"], line.comment))
   } else {
@@ -161,10 +209,11 @@ fn Rewriter.edit_label(self, line: Line) -> Edit {
 }
 
 fn Rewriter.demand_lines(self) -> List<Text> {
-  listed = @reduction.demands.filter(demand => @gains_demand[demand.junction])
+  listed = @reduction.demands.filter(
+    demand => @gains_demand[demand.junction] and not @inlined.has(demand.junction)
+  )
   listed.sorted_by(demand => demand.junction).map(demand => {
-    var fields: List<Text> = [@home_id(demand.junction), @model.demands.format(demand.amount)]
-    if not demand.pattern.is_empty() { fields.push(demand.pattern) }
-    inp.format_line(fields, demand.category)
+    fields = demand_fields(@model, demand.amount, demand.pattern)
+    inp.format_line([@home_id(demand.junction)] + fields, demand.category)
   })
 }

@@ -18,6 +18,7 @@ pub data Settings {
   formula: Formula? = none,
   keep: List<Text> = [],  // the names of more nodes and links to keep
   limits: Limits = Limits {},
+  inline_demands: Bool = false,
 }
 
 pub data Simplified { model: List<u8>, map: Text, summary: Text }
@@ -30,7 +31,10 @@ pub type Refusal =
   | invalid_output(message: Text)  // as when demands add up to more digits than can be read
 
 pub fn simplify(input: [u8], settings: Settings) -> Simplified {
-  claim if succeeds { audit.is_faithful(bytes: result.model) returned true }
+  claim if succeeds {
+    audit.is_faithful(bytes: result.model, may_inline: settings.inline_demands) returned true
+  }
+
   claim if succeeds { audit.is_true_map(text: result.map) returned true }
   claim before reduction.reduce(marked, _, _, _) {
     any Model.parse(_) returned parsed { protect.keeps_what_is_controlled(marked, parsed.lines) }
@@ -94,8 +98,8 @@ pub fn simplify(input: [u8], settings: Settings) -> Simplified {
     panic("the reduction isn't within the limits")
   }
 
-  output = style.encode(rewrite.reduced_lines(model, reduced, plan.runs))
-  is_faithful = audit.is_faithful(output, style, model, reduced) catch e {
+  output = style.encode(rewrite.reduced_lines(model, reduced, plan.runs, settings.inline_demands))
+  is_faithful = audit.is_faithful(output, style, model, reduced, settings.inline_demands) catch e {
     fail Refusal.invalid_output(e.message)
   }
 
