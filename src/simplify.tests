@@ -418,6 +418,64 @@ test "only small pipes are trimmed, and nothing is left that should have gone" (
   }
 }
 
+// What a junction's own line shows for its demands, or none if one pattern can't stand for them.
+fn own_fields(demands: [Demand]) -> List<Text>? {
+  sums = totals(demands.map(demand => Demand { ..demand, category: "" })).entry_list()
+  if sums.is_empty() { return ["0"] }
+  [only] = sums else return none
+  size = only.value.abs()
+  digits = "{size / 1000}.{(size % 1000).zero_pad(3)}".trim_end_chars("0").trim_suffix(".")
+  "{if only.value < 0 { "-" } else { "" }}{digits} {only.key.1}".words().map(word => "{word}")
+}
+
+// A slow model of --inline-demands, which edits the model that was written without it.
+fn inlined_by_hand(plain: Str) -> Text {
+  listed = rows_in(plain, ["DEMANDS"]).map(row => demand_from(row[0], row[1..]))
+  var text = "", heading = ""
+  for line in plain.lines() {
+    if line.starts_with("[") { heading = line }
+    words: List<Text> = line.words().map(word => "{word}")
+    demands = listed.filter(demand => words.first() == "{demand.at}")
+    if not demands.is_empty() and own_fields(demands) is some(fields) {
+      if heading == "[DEMANDS]" { continue }
+      if heading == "[JUNCTIONS]" {
+        text.add(" {(words[..2] + fields).map(field => field.pad_end(15)).join(" ").trim_end()}\n")
+        continue
+      }
+    }
+
+    text.add("{line}\n")
+  }
+
+  text
+}
+
+test "--inline-demands edits the plain model as its rules say, and changes nothing else" (
+  town: Town,
+  most_demand: u16?,
+  kept: towns.Position?,
+) {
+  settings = Settings {
+    keep: if kept is some(at) { ["{at}"] } else { [] },
+    limits: Limits {
+      demand: if most_demand is some(most) { Written.read("{most}e-3") } else { none },
+    },
+  }
+
+  plain = simplify(town.text(), settings)
+  inlined = simplify(town.text(), Settings { ..settings, inline_demands: true })
+  expect inlined.model.utf8_lossy() == inlined_by_hand(plain.model.utf8_lossy())
+  expect inlined.map == plain.map and inlined.summary == plain.summary
+}
+
+test "with --inline-demands, no demand changes its pattern or leaves its home" (town: Town) {
+  outcome = outcome_for(town, Settings { inline_demands: true })
+  before =
+    town.demands().map(demand => Demand { ..demand, at: outcome.home[demand.at], category: "" })
+  after = demands_in(outcome.model).map(demand => Demand { ..demand, category: "" })
+  expect totals(after) == totals(before)
+}
+
 data Row { heading: Text, words: List<Text> }
 
 fn rows_of(model: Str) -> List<Row> {
@@ -613,7 +671,18 @@ test "any name, pattern or category survives both read-backs" (picks: [List<u8>;
     [DEMANDS]
     "{tip}" 1.5 "{odd_name(picks[2])}" ;{odd_name(picks[3])}
     """
-  expect simplify(text, Settings {}).summary.starts_with("junctions: 2 -> 1")
+  for inline_demands in [false, true] {
+    expect simplify(text, Settings { inline_demands }).summary.starts_with("junctions: 2 -> 1")
+  }
+}
+
+fn expect_no_failed_read_back(input: [u8]) {
+  for inline_demands in [false, true] {
+    _ = simplify(input, Settings { inline_demands }) catch e {
+      expect e is not Refusal(:invalid_output(_))
+      continue
+    }
+  }
 }
 
 const scraps: List<Text> = [
@@ -628,10 +697,7 @@ test "no line in any section makes a read-back fail" (more: [(Section, List<u8>)
     text.add("\n[{section.name}]\n{picks.map(pick => scraps[pick % scraps.size]).join("")}")
   }
 
-  _ = simplify(text, Settings {}) catch e {
-    expect e is not Refusal(:invalid_output(_))
-    return
-  }
+  expect_no_failed_read_back(text)
 }
 
 test "an unclosed quote before a last CR doesn't stop the run" {
@@ -647,8 +713,5 @@ test "a damaged model is simplified or refused" (damage: [(u16, u8?); 3]) {
     if new_byte is some(byte) { input[at] = byte } else { _ = input.remove(at) }
   }
 
-  _ = simplify(input, Settings {}) catch e {
-    expect e is not Refusal(:invalid_output(_))
-    return
-  }
+  expect_no_failed_read_back(input)
 }

@@ -41,6 +41,16 @@ check 1
 generate 0 50                        # a star
 check 1
 
+# Each junction of the star has a line in [DEMANDS]. They all stay, and it moves to their own lines.
+awk '/^\[/ { section = $1 }
+  section == "[JUNCTIONS]" && NF == 4 { print $1, $2; demands[++n] = $1 " " $3 " " $4; next }
+  { print }
+  END { print "[DEMANDS]"; for (i = 1; i <= n; i++) print demands[i] }' in > listed
+mv listed in
+check $junctions --inline-demands --max-diameter 0
+test "$(tail -n 1 out)" = '[DEMANDS]'
+check 1 --inline-demands  # The hub gains all three patterns.
+
 # A main that has a wide side street, of four pipes, at each of its junctions. The last street
 # becomes part of the main.
 generate '(i % 5 ? i - 1 : i - 5)' '110 + i % 3 * 50'
