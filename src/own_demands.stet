@@ -12,9 +12,44 @@ pub type OwnDemand =
 pub fn at_nodes(entries: [Demand], node_count: Size) -> List<OwnDemand> {
   require every demand in entries { demand.junction < node_count }
 
+  claim result.size == node_count
+
+  // What a line would show is the junction's total under every pattern.
+  claim every node, own in result {
+    own is :mixed or every pattern: Text { shown(own, pattern) == total_at(entries, node, pattern) }
+  }
+
+  // It only gives up on a junction that has demand under two patterns.
+  claim every node, own in result {
+    if own is :mixed { has_two_patterns(entries, node) }
+  }
+
+  // A sum of 0 has no pattern.
+  claim every own in result {
+    if own is :single(_, amount) { amount.value() != 0 }
+  }
+
+  sums = sums_by_pattern(entries)
   var own = List.filled(node_count, OwnDemand.zero)
-  for (junction, pattern), amount in sums_by_pattern(entries) {
+  for key, amount in sums {
+    invariant every node, so_far in own {
+      so_far is :mixed or every other: Text {
+        shown(so_far, other)
+          == if _rest.has((node, other)) { 0 } else { total_at(entries, node, other) }
+      }
+    }
+
+    invariant every node, so_far in own {
+      if so_far is :mixed { has_two_patterns(entries, node) }
+    }
+
+    (junction, pattern) = key
     if amount.is_zero() { continue }
+    prove total_at(entries, junction, pattern) != 0
+    prove if own[junction] is :single(earlier, _) {
+      earlier != pattern and total_at(entries, junction, earlier) != 0
+    }
+
     own[junction] = if own[junction] is :zero { :single(pattern, amount) } else { :mixed }
   }
 
@@ -22,6 +57,15 @@ pub fn at_nodes(entries: [Demand], node_count: Size) -> List<OwnDemand> {
 }
 
 fn sums_by_pattern(entries: [Demand]) -> Map<(Size, Text), big.Integer> {
+  claim every key, _ in result {
+    any demand in entries { demand.junction == key.0 }
+  }
+
+  claim every node: Size, pattern: Text {
+    total_at(entries, node, pattern)
+      == if result.get((node, pattern)) is some(sum) { sum.value() } else { 0 }
+  }
+
   var sums = Map<(Size, Text), big.Integer>()
   for demand in entries {
     edit sum = sums.get_or_insert((demand.junction, demand.pattern), big.Integer.from_int(0))
@@ -29,4 +73,20 @@ fn sums_by_pattern(entries: [Demand]) -> Map<(Size, Text), big.Integer> {
   }
 
   sums
+}
+
+spec fn total_at(entries: [Demand], node: Int, pattern: Str) -> Int {
+  entries.sum(demand => {
+    if demand.junction == node and demand.pattern == pattern { demand.amount.value() } else { 0 }
+  })
+}
+
+spec fn shown(own: OwnDemand, pattern: Str) -> Int {
+  if own is :single(its_pattern, amount) and its_pattern == pattern { amount.value() } else { 0 }
+}
+
+spec fn has_two_patterns(entries: [Demand], node: Int) -> Bool {
+  any first: Text, second: Text {
+    first != second and total_at(entries, node, first) != 0 and total_at(entries, node, second) != 0
+  }
 }
