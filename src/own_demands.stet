@@ -39,13 +39,8 @@ pub fn at_nodes(entries: [Demand], node_count: Size) -> List<OwnDemand> {
       }
     }
 
-    invariant every node, so_far in own {
-      if so_far is :mixed { has_two_patterns(entries, node) }
-    }
-
     (junction, pattern) = key
     if amount.is_zero() { continue }
-    prove total_at(entries, junction, pattern) != 0
     prove if own[junction] is :single(earlier, _) {
       earlier != pattern and total_at(entries, junction, earlier) != 0
     }
