@@ -29,6 +29,7 @@ The map has a row for each demand of each removed junction:
 | `--max-demand N` | Remove no junction whose own demand is over N. That's its base demands in the original, added up over all patterns and categories, with no multiplier. |
 | `--max-height N` | Remove no junction that would be more than N above or below its home, which is where the map sends it. |
 | `--max-distance N` | Move no demand more than N, along the original pipes to its home. |
+| `--inline-demands` | Show a junction's demand on its own line in place of `[DEMANDS]`, unless it has demand under several patterns. |
 
 A formula uses a pipe's length `L`, diameter `D` and roughness `C` as the model gives them, with numbers, `+ - * / ^`, brackets, `sqrt`, `ln` and `log10`. Its value has to be positive, and to fall as `D` grows.
 
@@ -52,6 +53,36 @@ That leaves 10 junctions in place of 5, and the summary ends with one more line:
 Not every junction that breaks a limit is kept. In each dead end or run, the big consumers are kept, or else the junction with the greatest difference in height, or else the farthest that has demand. The original is then reduced afresh, until no limit is broken. NOTES.md has the exact rounds. The count leaves out a junction that only stays because a branch now forks there.
 
 With `--max-height`, a junction with no elevation is at 0, and one whose elevation isn't a finite number makes the model invalid. With limits, 200,000 junctions take up to about 2.5 seconds and 700 MB.
+
+## Showing demand on the junction's own line
+A junction that gains demand normally has it listed in `[DEMANDS]`, and shows none in `[JUNCTIONS]`. With `--inline-demands`, a junction that would have had lines in `[DEMANDS]` shows their exact sum on its own line instead, even if it gained nothing.
+
+    out/pipetrim examples/village.inp -o reduced.inp -m map.csv --inline-demands
+
+That gives these sections:
+
+    [JUNCTIONS]
+    ;ID      Elev   Demand  Pattern
+     Works           1402            0.15            HOMES
+     Square          1425            0
+     Church          1420            0.62            HOMES
+     Clinic  1426   0.6     SHOPS
+     Low1            1390            0.2             HOMES
+
+    [DEMANDS]
+     Square          0.35            SHOPS           ;school
+     Square          0.02            HOMES           ;caretaker
+     Square          0.4             SHOPS
+     Square          0.35            HOMES
+
+**A junction with demand under two or more patterns, like Square, stays in `[DEMANDS]`,** just as without the option. Its own line has room for one pattern, so a sum there would change when the water is drawn. Having no pattern counts as one, and a pattern whose total at the junction is 0 doesn't count. Before you add up the column, look for junctions that are still in `[DEMANDS]`. Those lines replace the number on the junction's own line, which is 0 or missing if it gained demand, and otherwise whatever the original had.
+
+- The sum may be negative, as for a supply. A sum of 0 is written as `0`, with no pattern.
+- The categories are dropped. The map still shows those of the demands that moved.
+- The line keeps its place, its comment and its elevation, which is 0 if it had none.
+- The heading of `[DEMANDS]` stays, with its comment lines and any `MULTIPLY` line, which the sums don't include. An empty section is never added.
+
+It works with all of the other options, and doesn't change the map, the summary or any other section.
 
 ## If a run fails
 A run that's refused, or that can't write an output, creates and changes neither file, and leaves no temporary one. Both outputs are written in full beside their files, and only then renamed into place, the map first. An output may also be a link, a pipe or `/dev/stdout`. These are the limits:
@@ -88,11 +119,12 @@ The search for junctions that the limits keep isn't proved either. So it's **che
 **Also proved:**
 - Each node and link that a control or a rule names is marked to be kept (src/protect.stet). A name is a field where EPANET expects one, or any that follows a word such as `JUNCTION` or `PIPE`.
 - So is each junction that's linked directly to a node that's marked as unable to take demand (src/protect.stet).
+- The number and the pattern that are worked out for `--inline-demands` give the junction exactly its total under every pattern. They're worked out for every junction but those with demand under two or more patterns (src/own_demands.stet).
 - Nothing is saved to a file until the system has said that it isn't the original. Only the model and the map that passed the checks below are handed over to be saved, each to its own path, and no other file is changed (src/main.stet).
 
 The proofs stop before the reduction is written as text. So both files are read back, and **checked on every run** before either is saved (src/audit.stet):
-- The model has the reduction's nodes and links, with each pipe's sizes and status, and exactly its demands by junction, pattern and category.
-- Each junction keeps its elevation. The lines of the other sections keep their fields, and their order within each section, apart from a joined pipe's vertices. But those that describe a removed node or link are gone, and a label is anchored to its junction's new home.
+- The model has the reduction's nodes and links, with each pipe's sizes and status, and exactly its demands by junction, pattern and category. With `--inline-demands`, a junction that has no line in `[DEMANDS]` is compared by pattern alone.
+- Each junction keeps its elevation, though `--inline-demands` may write a missing one as 0. The lines of the other sections keep their fields, and their order within each section, apart from a joined pipe's vertices. But those that describe a removed node or link are gone, and a label is anchored to its junction's new home.
 - The map has exactly the reduction's rows.
 
 **Only tested:**
@@ -102,6 +134,7 @@ The proofs stop before the reduction is written as text. So both files are read 
 - That the limits keep just the junctions that the rounds give, that the summary counts them, and that limits which are already met change neither file. A slow model of the rounds judges these on generated suburbs.
 - Marking the other things that stay, such as closed pipes, check valves, supplies, emitters and what `--keep` names.
 - That a demand keeps its category when it's moved.
+- Which lines `--inline-demands` rewrites, their layout, and that it changes nothing else. A slow model judges these on generated towns.
 - That each node and link is defined before a line names it.
 - The two read-backs themselves, and that each output is then saved as it is, whole or not at all.
 - That a failed run leaves both files as they were.
