@@ -100,31 +100,31 @@ A run that's refused, or that can't write an output, creates and changes neither
 - Lines that aren't affected are copied as they are. NOTES.md has the finer rules.
 
 ## How sure it is
-**Proved** of the reduction that's worked out from the network and demands as they were read (src/reduction.stet):
+The program reads the model, marks what has to stay, works out the reduction and writes it. Reading is only tested, so all that follows is about the model and the options as they were read.
+
+**Proved** of the reduction, before it's written (src/reduction.stet):
 - The total demand under each pattern is exactly the same, in the whole network and in each zone that pumps and valves cut off. None is left at a removed junction.
 - Each junction ends up with just its own demand and that of the junctions that were merged into it.
 - Two nodes that remain are connected exactly when they were before, whichever of the remaining links are shut.
-- No tank, reservoir, pump or valve is removed, and nor is anything that was marked to be kept.
-- Each removed pipe is either a dead end no wider than `--max-diameter` or its default, or part of a run whose resistance is counted, once, in one joined pipe. No trimmed pipe was in a loop, or on a route between two nodes that remain.
 - A joined pipe goes from one end of its run to the other. Every other link that remains keeps its ends and its sizes.
-- The map's rows list every removed junction and no other, each with the junction that it was merged into. Moving the demands as the rows say turns the original's demand into the reduced model's, at every junction and under every pattern.
+- The map lists every removed junction and no other, each with the junction that it was merged into. Moving the demands as the map says gives the reduced model's demand, at every junction and under every pattern.
 
-The searches for dead ends and runs, and the solver for a diameter, aren't proved. So those proofs rest on these **checks on every run,** and nothing is saved if one fails:
-- Each merge is along an ordinary pipe, and removes an unprotected junction.
-- Each trimmed pipe is small, and is the last link at its junction. Each run has no branch left, and shares no pipe with another.
+The searches for what to remove, and the solver for a diameter, aren't proved. So their answers are **checked on every run,** and nothing is saved if a check fails. The proofs above rest on those checks, and it's proved that any reduction which passes them keeps these rules too:
+- No tank, reservoir, pump or valve is removed, and nor is anything that's marked to stay.
+- Each removed pipe is either a dead end no wider than `--max-diameter` or its default, or part of one unbranched run. No trimmed pipe was in a loop, or on a route between two nodes that remain.
 - Each joined pipe's resistance is within 0.001% of its run's, by the formula.
-
-The search for junctions that the limits keep isn't proved either. So it's **checked on every run** that each junction in the map is within every limit that was given, measured to where it finally went (src/audit_limits.stet). That check is proved to let no other map through, for the demands, elevations, lengths and limits as they were read.
+- Each removed junction is within every limit that was given, measured to where it finally went (src/audit_limits.stet). `--max-distance` doesn't apply to a junction that has no demand.
 
 **Also proved:**
-- Each node and link that a control or a rule names is marked to be kept (src/protect.stet). A name is a field where EPANET expects one, or any that follows a word such as `JUNCTION` or `PIPE`.
-- So is each junction that's linked directly to a node that's marked as unable to take demand (src/protect.stet).
-- The number and the pattern that are worked out for `--inline-demands` give the junction exactly its total under every pattern. They're worked out for every junction but those with demand under two or more patterns (src/own_demands.stet).
-- Nothing is saved to a file until the system has said that it isn't the original. Only the model and the map that passed the checks below are handed over to be saved, each to its own path, and no other file is changed (src/main.stet).
+- Each node and link that a control or a rule names is marked to stay (src/protect.stet). A name counts if it's where EPANET expects one, or follows a word such as `JUNCTION` or `PIPE`.
+- So is each junction that's linked directly to a tank, a reservoir, or a junction that's marked as unable to take demand.
+- The number and the pattern that `--inline-demands` works out for a junction give exactly its total under every pattern. They can be worked out for any junction that has demand under at most one pattern (src/own_demands.stet).
+- Nothing is saved to a file until the system has said that it isn't the original. Only a model and a map that passed the checks below are handed over to be saved, each to its own path. No other file is changed, apart from temporary ones (src/main.stet).
 
-The proofs stop before the reduction is written as text. So both files are read back, and **checked on every run** before either is saved (src/audit.stet):
+Writing the two files isn't proved. So both are read back, and **checked on every run** before either is saved (src/audit.stet):
 - The model has the reduction's nodes and links, with each pipe's sizes and status, and exactly its demands by junction, pattern and category. With `--inline-demands`, a junction that has no line in `[DEMANDS]` is compared by pattern alone.
-- Each junction keeps its elevation, though `--inline-demands` may write a missing one as 0. The lines of the other sections keep their fields, and their order within each section, apart from a joined pipe's vertices. But those that describe a removed node or link are gone, and a label is anchored to its junction's new home.
+- Each junction keeps its elevation, though `--inline-demands` may write a missing one as 0.
+- The lines of the other sections keep their fields, and their order within each section, unless they describe a node or a link that was removed. Those lines are gone, but a label is anchored to its junction's new home. A joined pipe's vertices aren't compared.
 - The map has exactly the reduction's rows.
 
 **Only tested:**
@@ -132,7 +132,7 @@ The proofs stop before the reduction is written as text. So both files are read 
 - The formulas, and a joined pipe's length, minor loss and route.
 - That every dead end and run is found, that demand goes to the nearer end, and that a valid model isn't refused.
 - That the limits keep just the junctions that the rounds give, that the summary counts them, and that limits which are already met change neither file. A slow model of the rounds judges these on generated suburbs.
-- Marking the other things that stay, such as closed pipes, check valves, supplies, emitters and what `--keep` names.
+- Marking the other things that stay, such as closed pipes, check valves, supplies, emitters and what `--keep` names. So the proof that no demand crosses a valve only covers a closed pipe or a check valve once it's marked.
 - That a demand keeps its category when it's moved.
 - Which lines `--inline-demands` rewrites, their layout, and that it changes nothing else. A slow model judges these on generated towns.
 - That each node and link is defined before a line names it.
