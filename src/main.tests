@@ -340,3 +340,22 @@ test "--inline-demands saves no sum that couldn't be read back" with scenarios {
     expect read_file("out") is none and read_file("map") is none
   })
 }
+
+const hub_and_tip = "[JUNCTIONS]\nHub 10 1\nTip 10 2\n{dam}{tip}"
+
+test "appended controls that begin with a byte-order mark are refused" with scenarios {
+  controls = "\u{feff}[CONTROLS]\nLINK P2 CLOSED IF NODE Tip BELOW 3\n"
+  with_model("{hub_and_tip}[OPTIONS]\nUnits LPS\n{controls}", () => {
+    expect run_command("in -o out -m map")
+      == refusal(1, "in:11: a byte-order mark may only begin the file")
+    expect read_file("out") is none and read_file("map") is none
+  })
+}
+
+test "a status that has words after it is refused" with scenarios {
+  with_model("{hub_and_tip}[STATUS]\nP2 Closed for repair\n[OPTIONS]\nUnits LPS\n", () => {
+    expect run_command("in -o out -m map")
+      == refusal(1, "in:10: only a comment may follow the status Closed")
+    expect read_file("out") is none and read_file("map") is none
+  })
+}
