@@ -715,3 +715,45 @@ test "a damaged model is simplified or refused" (damage: [(u16, u8?); 3]) {
 
   expect_no_failed_read_back(input)
 }
+
+// Each of these keeps the dead end from a to b.
+const protections: List<Text> = [
+  "[CONTROLS]\nLINK ab CLOSED IF NODE b BELOW 3",
+  "[RULES]\nRULE 1\nIF SYSTEM TIME > 3\nTHEN PIPE ab STATUS IS CLOSED",
+  "[STATUS]\nab Closed",
+  "[STATUS]\nab active",
+  "[STATUS]\naa az Closed",
+  "[EMITTERS]\nb 1",
+  "[LEAKAGE]\nab 1 1",
+  "[SOURCES]\nb MASS 2",
+  "[REPORT]\nLinks ab",
+]
+
+// What may stray in front of a line, and after it.
+const slips: List<(Text, Text)> = [
+  ("", ""),
+  ("\u{feff}", ""),
+  (" \t\u{feff}", ""),
+  ("\u{feff} ", ""),
+  ("", " 2024"),
+  ("", " for repair"),
+]
+
+// A heading that isn't seen leaves its lines in the section above, so every section has a turn.
+test "a slip in a line that protects a pipe is refused at that line, or the pipe still stays" {
+  lines = protections[each(0..protections.size)].lines()
+  (front, back) = slips[each(0..slips.size)]
+  last_letter: List<u8> = each(copy "\u{eb}".bytes, [0xeb])
+  for above in Section.all.filter(section => section != :end) {
+    for at, line in lines {
+      start = sketch.model_text("R-a a-b", "[{above.name}]\n{lines[..at].join("\n")}\n")
+      rest = "{front}{line}{back}\n{lines[at + 1..].join("\n")}"
+      output = simplify(concat([start, rest, "\n;", last_letter]), Settings {}) catch e {
+        expect e is inp.Invalid(problem) and problem.line == start.count("\n") + 1
+        continue
+      }
+
+      expect output.summary.contains("pipes: 2 -> 2")
+    }
+  }
+}
