@@ -32,6 +32,7 @@
 - A control or a rule also keeps any name that follows a word such as `JUNCTION` or `PIPE` later on its line, though EPANET expects one clause to a line.
 - Also kept: a junction with an emitter or a quality source, a pipe with leakage or in a range in `[STATUS]`, the traced node, and what `[REPORT]` lists by name.
 - A line of `[STATUS]`, `[QUALITY]` or `[REACTIONS]` that gives a range is copied. Its bounds aren't names, and needn't exist, so one may match something that was removed. Unless both are numbers, a range in `[STATUS]` goes by the names' bytes in the file.
+- A line of `[STATUS]` that has three or more fields is invalid if the second is `OPEN`, `CLOSED` or `ACTIVE`, in any case, unless a link has exactly that name. Then it's a range, and that link stays, so that the reduced model is valid too.
 - A heading may be cut to four letters or more, as in `[DEMAND]`. A section that isn't known is copied, and any node or link that has the name of one of its words is kept.
 - A run that comes back to where it began keeps its middle junction. An island keeps at least one pipe. Parallel pipes aren't merged.
 - A junction exactly halfway along a run goes to the end that's listed first in the model. That allows for rounding, by a ten-billionth of the run's length.
@@ -40,7 +41,8 @@
 - A semicolon always begins a comment, even inside a label's quotes. A rewritten line of `[JUNCTIONS]` or `[PIPES]` loses any fields beyond EPANET's.
 - A label that was anchored to a removed junction is anchored to where that junction's demand went.
 - EPANET needs a name to be defined before it's used. So unless a model has all of its nodes, then all of its links, and then its demands, vertices and labels, its node sections are moved up, followed by its link sections.
-- Windows-1252's five unassigned bytes stand for the characters of the same number. A UTF-8 byte-order mark is kept, whatever follows it.
+- Windows-1252's five unassigned bytes stand for the characters of the same number. A UTF-8 byte-order mark that begins the file is kept, whatever follows it.
+- In either encoding, any other byte-order mark that begins a line's first word, before `[END]`, makes the model invalid. One inside quotes is part of a name.
 - The reduced model keeps the original's encoding, and ends every line as the original's first. The map is UTF-8, and a cell that a spreadsheet would run as a formula gets a `'` in front.
 - The limits choose junctions in rounds. Removed junctions that are linked to one another form a group, and each group does the first of these that applies. Then the original is reduced afresh with all that's been kept, until no limit is broken.
   1. Keep all that are over the demand limit.

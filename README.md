@@ -37,6 +37,8 @@ A formula uses a pipe's length `L`, diameter `D` and roughness `C` as the model 
 
 A model that isn't valid UTF-8 is read, whole, as Windows-1252. The map is always UTF-8, and the reduced model keeps the original's bytes. In a model of mixed or other encodings, names may be garbled in the map, and `--keep` may not find them.
 
+Two slips that would hide a control or a status make a model invalid: a byte-order mark that begins a line in mid-file, as an appended file may bring, and words after a status, as in `P2 Closed for repair`. Put a semicolon before such words.
+
 It exits with 1 if the model is invalid or can't be reduced, 2 for a wrong option or a file that can't be read, and 3 if an output can't be written. A model of 200,000 junctions takes about 1.5 seconds and 500 MB.
 
 ## Keeping high points, big consumers and far villages

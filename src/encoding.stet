@@ -1,6 +1,10 @@
 // Models come from many programs, so a reduced one is written the way its original was.
 
-pub type Charset = utf8 | windows_1252
+// `mark` is what the three bytes of a byte-order mark are decoded to.
+pub table Charset | mark: Str {
+  utf8            | "\u{feff}"
+  windows_1252    | "\u{ef}\u{bb}\u{bf}"
+}
 
 pub type Encoding { pub readonly charset: Charset, has_byte_order_mark: Bool, line_ending: Text }
 

@@ -1,4 +1,5 @@
 // The syntax of an EPANET .inp file: sections of lines, each with fields and perhaps a comment.
+import ./encoding { Charset }
 
 // The sections that can name a node or a link, and those known not to.
 pub type Section =
@@ -66,6 +67,19 @@ pub fn split_lines(text: Str) -> List<Line> {
   }
 
   lines
+}
+
+// A file that was appended may bring its own byte-order mark, which would hide its first heading.
+pub fn refuse_stray_marks(text: Str, lines: [Line], charset: Charset) {
+  message = "a byte-order mark may only begin the file"
+
+  // Decoding took the file's own mark. A second one is in the text, but `Str.lines` drops it.
+  if text.starts_with(charset.mark) { fail Invalid { line: 1, message } }
+  for line in lines {
+    if line.section != :end and line.text.trim_start().starts_with(charset.mark) {
+      fail line.invalid(message)
+    }
+  }
 }
 
 // A name may be cut short, as in [DEMAND]. No two begin with the same four letters.
@@ -142,8 +156,9 @@ pub fn Line.has_any_word(self, at: Int, words: [Str]) -> Bool {
 pub fn format_line(fields: [Text], comment: Str = "") -> Text {
   var line = ""
   for field in fields {
-    reads_as_heading = line.is_empty() and field.starts_with("[")
-    needs_quotes = reads_as_heading or field.is_empty() or field.find_in(blanks) is not none
+    is_bad_start = line.is_empty()
+      and (field.starts_with("[") or Charset.all.any(charset => field.starts_with(charset.mark)))
+    needs_quotes = is_bad_start or field.is_empty() or field.find_in(blanks) is not none
     cell = if needs_quotes { "\"{field}\"" } else { field }
     line.add(" {cell.pad_end(15)}")
   }

@@ -23,6 +23,7 @@ pub fn Model.parse(text: Str, charset: Charset = :utf8) -> Model {
   }
 
   lines = inp.split_lines(text)
+  inp.refuse_stray_marks(text, lines, charset)
   var network = Network.from_lines(lines)
   demands = Demands.from_lines(lines, network)
   protect.mark_dependencies(edit network, lines, charset)

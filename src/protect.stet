@@ -163,6 +163,14 @@ fn mark_status(edit network: Network, line: Line, charset: Charset) {
     link = network.link_in(line, 0)
     if not line.has_keyword(1, "OPEN") { network.links[link].is_kept = true }
   } else {
+    // A status here only ends a range if it's a link's name. So that link stays, or the reduced
+    // model would be refused.
+    if line.has_any_word(1, ["OPEN", "CLOSED", "ACTIVE"]) {
+      last = network.link_by_id.get(line.fields[1])
+        else fail line.invalid("only a comment may follow the status {line.fields[1]}")
+      network.links[last].is_kept = true
+    }
+
     for edit link in network.links {
       if is_in_range(link.id, line.fields[0], line.fields[1], charset) { link.is_kept = true }
     }

@@ -62,6 +62,20 @@ test "other sections keep what they depend on" {
   expect kept("[TAGS]\nNODE 1 x\n[QUALITY]\n2 1\n[END]\n10") == ""
 }
 
+test "a status that isn't last is refused, unless a link has exactly that name" {
+  status = each("OPEN", "Closed", "active")
+  line = "[STATUS]\n2 {status} " + each("Closed", "for repair")
+  message = "only a comment may follow the status {status}"
+  expect marked(line) fails Invalid(problem) and problem == Invalid { line: 10, message }
+  expect marked("{line}\n[PIPES]\nopen 1 2 5 50 140\nCLOSED 1 2 5 50 140") fails Invalid {
+    line: 10,
+    ..,
+  }
+
+  expect kept("{line}\n[PIPES]\n{status} 1 2 5 50 140") == "link 2, link {status}"
+  expect kept("[STATUS]\n2 {status}2 Closed\n1 Open ;for now") == "link 2"
+}
+
 test "a control or a rule that can't be understood is refused" {
   (sections, message) = each(
     ("[CONTROLS]\nLINK 3 OPEN AT TIME 1", "there's no link 3"),

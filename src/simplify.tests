@@ -757,3 +757,36 @@ test "a slip in a line that protects a pipe is refused at that line, or the pipe
     }
   }
 }
+
+test "a link that's named like a status stays, even if the range that it ends is empty" {
+  text = sketch.model_text("R-a a-b", "[STATUS]\nab Closed Open\n").replace("ab a b", "Closed a b")
+  expect simplify(text, Settings {}).model.utf8_lossy() == text
+}
+
+// The model is Windows-1252 if its title isn't valid UTF-8.
+fn titled(start: Str, title: [u8], ending: Str) -> List<u8> {
+  concat([start, "[TITLE]\n", title, "\n", sketch.model_text("R-a a-b", ending)])
+}
+
+test "a byte-order mark is refused at the start of any line before [END], but the first" {
+  title: List<u8> = each(copy "\u{eb}".bytes, [0xeb])
+  mark = "\u{feff}"
+  for ending in [mark, "{mark};note", "  {mark}Trials 9", "{mark}[END]"] {
+    expect simplify(titled(mark, title, ending), Settings {}) fails inp.Invalid { line: 16, .. }
+  }
+
+  for start in [" {mark}", "{mark}{mark}"] {
+    expect simplify(titled(start, title, ""), Settings {}) fails inp.Invalid { line: 1, .. }
+  }
+
+  for ending in ["[END]\n{mark}[CONTROLS]", ";{mark}", "Map {mark}", "\u{ef}\u{bb}\u{bf}"] {
+    expect simplify(titled(mark, title, ending), Settings {}) succeeds
+  }
+}
+
+test "a quoted name that begins with a byte-order mark is still quoted on a new line" {
+  title: List<u8> = each(copy "\u{eb}".bytes, [0xeb])
+  name = "\"\u{feff}c\""
+  more = "[JUNCTIONS]\n{name}\nd 0 1\n[PIPES]\n1 T {name} 9 50 140\n2 {name} d 9 50 140"
+  expect simplify(titled("", title, more), Settings {}).model.contains("[DEMANDS]\n {name} ")
+}
