@@ -349,6 +349,26 @@ test "the junction beside a supply stays, and its dead end is trimmed" {
   expect moves_in(junctions, pipes, "[PUMPS]\nPump Dam Hub POWER 5") == ["B,C,2,,", "Lane,C,0.25,,"]
 }
 
+const borehole_pipes = """
+  P1 Dam Hub 100 160 140
+  P2 Hub A 30 75 140
+  P3 A Bore 30 75 140
+  P4 A Lane 30 50 140
+  P5 Hub Idle 30 50 140
+  """
+
+test "a demand whose pattern goes below 0 is a supply, unless it's 0" {
+  junctions = "Hub 10 1\nA 10 0.5\nBore 10 2 METER\nLane 10 0.25\nIdle 10 0 METER"
+  expect moves_in(junctions, borehole_pipes, "[PATTERNS]\nMETER 0.5 0\nMETER -1 -1")
+    == ["Lane,A,0.25,,", "Idle,Hub,0,,"]
+}
+
+test "a demand with no pattern is a supply if the default pattern goes below 0" {
+  junctions = "Hub 10 1 HOMES\nA 10 0.5 HOMES\nBore 10 2\nLane 10 0.25 HOMES\nIdle 10 0.1 1"
+  more = "[PATTERNS]\n1 1\nHOMES 0 2\nMETER -1\n[OPTIONS]\nPattern METER"
+  expect moves_in(junctions, borehole_pipes, more) == ["Lane,A,0.25,HOMES,", "Idle,Hub,0.1,1,"]
+}
+
 test "a loop through a reservoir keeps the junctions beside it, and not its middle one" {
   pipes = "P1 Dam A 50 160 140\nP2 A B 300 160 140\nP3 B C 100 160 140\nP4 C Dam 50 160 140"
   expect moves_in("A 10 1\nB 10 2\nC 10 3", pipes) == ["B,C,2,,"]
