@@ -22,6 +22,8 @@ pub fn Model.parse(text: Str, charset: Charset = :utf8) -> Model {
       and protect.has_takers_all_round(result.network)
   }
 
+  claim if succeeds { protect.fixes_supplies(result.network, result.demands.entries, result.lines) }
+
   lines = inp.split_lines(text)
   inp.refuse_stray_marks(text, lines, charset)
   var network = Network.from_lines(lines)

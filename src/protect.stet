@@ -1,4 +1,5 @@
 // Marks the nodes and links that the rest of the model depends on, so that they're kept.
+import decimal
 import ./demands { Demand }
 import ./encoding { Charset }
 import ./inp { Line }
@@ -63,6 +64,19 @@ pub fn mark_inflows(edit network: Network, entries: [Demand]) {
   for demand in entries {
     if demand.amount.negative { network.nodes[demand.junction].has_fixed_demand = true }
   }
+}
+
+// The pattern that a demand follows if it names none.
+fn default_pattern(lines: [Line]) -> Str {
+  line = lines.last_where(line => {
+    line.section == :options and line.has_keyword(0, "PATT") and line.fields.size > 1
+  }) else return "1"
+  line.fields[1]
+}
+
+// This goes by the number as it's written, so -1e-999 is negative and -0 isn't.
+fn is_negative(field: Str) -> Bool {
+  field.starts_with("-") and decimal.Unbounded.read(field) is some(number) and number.is_negative
 }
 
 // Keeps whatever is linked to a node that can't take demand, once all of those have been marked.
@@ -220,6 +234,28 @@ pub spec fn has_takers_all_round(network: Network) -> Bool {
   }
 }
 
+// Wherever water may enter the network by way of a demand, the junction stays and takes no other.
+pub spec fn fixes_supplies(network: Network, entries: [Demand], lines: [Line]) -> Bool {
+  every demand in entries {
+    if may_flow_in(demand, lines) {
+      network.nodes.get(demand.junction) is some(node) and node.has_fixed_demand
+    }
+  }
+}
+
+spec fn may_flow_in(demand: Demand, lines: [Line]) -> Bool {
+  pattern = if demand.pattern.is_empty() { default_pattern(lines) } else { demand.pattern[..] }
+  demand.amount.value() < 0 or (demand.amount.value() != 0 and goes_below_zero(pattern, lines))
+}
+
+spec fn goes_below_zero(pattern: Str, lines: [Line]) -> Bool {
+  any line in lines {
+    line.section == :patterns
+      and line.fields.first() == pattern
+      and any at in 1..line.fields.size { is_negative(line.fields[at]) }
+  }
+}
+
 // Every node and link that a control or a rule names is marked to be kept.
 pub spec fn keeps_what_is_controlled(network: Network, lines: [Line]) -> Bool {
   every line in lines {
@@ -283,5 +319,6 @@ spec fn only_gains_marks(before: Network, after: Network) -> Bool {
     and after.nodes.size == before.nodes.size
     and after.links.size == before.links.size
     and (every at, node in before.nodes { not node.is_kept or after.nodes[at].is_kept })
+    and (every at, node in before.nodes { not node.has_fixed_demand or after.nodes[at].has_fixed_demand })
     and every at, link in before.links { not link.is_kept or after.links[at].is_kept }
 }

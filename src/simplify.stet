@@ -40,6 +40,11 @@ pub fn simplify(input: [u8], settings: Settings) -> Simplified {
     any Model.parse(_) returned parsed { protect.keeps_what_is_controlled(marked, parsed.lines) }
   }
 
+  // The reduction neither removes a junction that's marked like this, nor moves demand to it.
+  claim before reduction.reduce(marked, demands, _, _) {
+    any Model.parse(_) returned parsed { protect.fixes_supplies(marked, demands, parsed.lines) }
+  }
+
   // Nothing that may be removed is linked to a node that couldn't take its demand.
   claim before reduction.reduce(marked, _, _, _) { protect.has_takers_all_round(marked) }
 

@@ -38,6 +38,7 @@ pub data Town {
   metered: Position?,   // A rule reads its demand.
   uses: List<Use>,      // in [DEMANDS]
   supply: Use?,         // also there, with a minus sign
+  inflow: Use?,  // also there, under a pattern that goes below 0
   own_uses: List<Use>,  // on a junction's own line, which holds the first of them
   is_metric: Bool,
   head_loss: HeadLoss,
@@ -82,6 +83,7 @@ fn Town.listed_demands(self) -> List<Demand> {
     listed.push(Demand { ..use.demand(), thousandths: -Int(use.thousandths) })
   }
 
+  if @inflow is some(use) { listed.push(Demand { ..use.demand(), pattern: "meter" }) }
   listed.filter(demand => @is_junction(demand.at))
 }
 
@@ -104,8 +106,10 @@ pub fn Town.demands(self) -> List<Demand> {
 pub fn Town.can_take_demand(self, at: Int) -> Bool {
   @is_junction(at)
     and not (@metered is some(place) and place == at)
-    and not @demands().any(demand => demand.at == at and demand.thousandths < 0)
+    and not @demands().any(demand => demand.at == at and demand.is_supply())
 }
+
+fn Demand.is_supply(self) -> Bool { @thousandths < 0 or (@thousandths > 0 and @pattern == "meter") }
 
 fn Use.demand(self) -> Demand {
   category = if @is_school { "school" } else { "" }
@@ -146,6 +150,7 @@ pub fn Town.text(self) -> Text {
 // (3, 0), and link 3 bends at (3, 1) and then (3, 2).
 fn Town.details(self) -> Text {
   var text = "[REACTIONS]\nOrder Bulk 1\nGlobal Wall 2\n[PATTERNS]\nday 1 2\nnight 2 1\n"
+  text.add("meter 1 0\nmeter 2 -1\n")
   for at in 0..12 {
     text.add("[COORDINATES]\n{at} {at} 0\n[QUALITY]\n{at} 1\n[TAGS]\nNODE {at} 2\n")
     text.add("[LABELS]\n{at} 0 \"3\" {at}\n{at} 1 \"4\"\n")
