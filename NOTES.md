@@ -17,6 +17,7 @@
 11. Every junction in the map is within each of `--max-demand`, `--max-height` and `--max-distance` that was given, measured to where it finally went.
 12. If the reduction without those limits is already within them, both files are exactly as they are without them.
 13. `--inline-demands` changes neither the map nor the summary, nor any section but `[JUNCTIONS]` and `[DEMANDS]`.
+14. No supply is removed, or has demand moved to it.
 
 ## Other rules
 - The format that's read and written is EPANET's `.inp`.
@@ -28,7 +29,8 @@
 - A junction that gains demand has all of its demands listed in `[DEMANDS]`, and 0 on its own line, unless `--inline-demands` puts them there. In `[DEMANDS]`, demands are added up only if they share a pattern and a category. No pattern is kept apart from every named one, even the default.
 - With `--inline-demands`, a junction that would have had lines in `[DEMANDS]` has their exact sum on its own line instead, if at most one pattern has a total there that isn't 0. So a line of 0, or lines that cancel under one pattern, don't count as another pattern. 1 by day and -1 by night are two patterns, and not a sum of 0.
 - That sum has the pattern whose total isn't 0, or none if it's 0. The line keeps its comment and its elevation, which is 0 if it had none. The categories are dropped, and the heading, comments and `MULTIPLY` lines of `[DEMANDS]` stay.
-- Demand never moves to a tank or a reservoir, to a junction with a negative demand (a supply), to one whose demand a rule reads, or to one whose name begins with `MULT`, which EPANET may misread as `MULTIPLY`. These all stay, and so does each junction that's linked directly to one. That junction takes demand as usual, its small dead ends are trimmed, and runs end there. Only `--max-distance` sets any other limit on how far demand moves.
+- Demand never moves to a tank or a reservoir, to a supply, to a junction whose demand a rule reads, or to one whose name begins with `MULT`, which EPANET may misread as `MULTIPLY`. These all stay, and so does each junction that's linked directly to one. That junction takes demand as usual, its small dead ends are trimmed, and runs end there. Only `--max-distance` sets any other limit on how far demand moves.
+- A supply is a junction that has a negative demand, or a demand that isn't 0 whose pattern has a negative multiplier on any line of `[PATTERNS]`. For this alone, a demand with no pattern has the one that `[OPTIONS]` last names, or else `1`. An undefined pattern, or a multiplier that isn't a number, makes no supply and no error. `-1e-999` is negative, and `-0` isn't.
 - A control or a rule also keeps any name that follows a word such as `JUNCTION` or `PIPE` later on its line, though EPANET expects one clause to a line.
 - Also kept: a junction with an emitter or a quality source, a pipe with leakage or in a range in `[STATUS]`, the traced node, and what `[REPORT]` lists by name.
 - A line of `[STATUS]`, `[QUALITY]` or `[REACTIONS]` that gives a range is copied. Its bounds aren't names, and needn't exist, so one may match something that was removed. Unless both are numbers, a range in `[STATUS]` goes by the names' bytes in the file.

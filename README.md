@@ -95,6 +95,7 @@ A run that's refused, or that can't write an output, creates and changes neither
 
 ## What it does to a model
 - A dead end's demand goes to the junction that the branch hung from. Demand along a run goes to the nearer end.
+- A supply stays, and takes no other demand. That's a junction with a negative demand, or with a demand whose pattern has a negative multiplier.
 - A junction that's linked directly to a tank, a reservoir, a supply or another node that can't take demand always stays, and runs end there.
 - Moving demand changes pressures, and nothing limits by how much. A large demand that's moved along a long run can change them by many metres, so use `--max-demand`, or name its junction with `--keep`.
 - A joined pipe has the run's total length, its longest pipe's roughness, and whatever diameter gives it the run's resistance. With Darcy-Weisbach, that's exact at one flow only: 1 m/s in the run's narrowest pipe. Its minor loss is equivalent too, and it's drawn along the old route.
@@ -120,6 +121,7 @@ The searches for what to remove, and the solver for a diameter, aren't proved. S
 **Also proved:**
 - Each node and link that a control or a rule names is marked to stay (src/protect.stet). A name counts if it's where EPANET expects one, or follows a word such as `JUNCTION` or `PIPE`.
 - So is each junction that's linked directly to a tank, a reservoir, or a junction that's marked as unable to take demand.
+- Each supply is marked to stay and to take no demand, so a reduction that passes the checks neither removes it nor moves demand to it. Finding the default pattern, and telling whether a multiplier is negative, are only tested.
 - The number and the pattern that `--inline-demands` works out for a junction give exactly its total under every pattern. They can be worked out for any junction that has demand under at most one pattern (src/own_demands.stet).
 - Nothing is saved to a file until the system has said that it isn't the original. Only a model and a map that passed the checks below are handed over to be saved, each to its own path. No other file is changed, apart from temporary ones (src/main.stet).
 
@@ -134,7 +136,7 @@ Writing the two files isn't proved. So both are read back, and **checked on ever
 - The formulas, and a joined pipe's length, minor loss and route.
 - That every dead end and run is found, that demand goes to the nearer end, and that a valid model isn't refused.
 - That the limits keep just the junctions that the rounds give, that the summary counts them, and that limits which are already met change neither file. A slow model of the rounds judges these on generated suburbs.
-- Marking the other things that stay, such as closed pipes, check valves, supplies, emitters and what `--keep` names. So the proof that no demand crosses a valve only covers a closed pipe or a check valve once it's marked.
+- Marking the other things that stay, such as closed pipes, check valves, emitters and what `--keep` names. So the proof that no demand crosses a valve only covers a closed pipe or a check valve once it's marked.
 - That a demand keeps its category when it's moved.
 - Which lines `--inline-demands` rewrites, their layout, and that it changes nothing else. A slow model judges these on generated towns.
 - That each node and link is defined before a line names it.

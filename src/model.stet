@@ -22,14 +22,16 @@ pub fn Model.parse(text: Str, charset: Charset = :utf8) -> Model {
       and protect.has_takers_all_round(result.network)
   }
 
-  claim if succeeds { protect.fixes_supplies(result.network, result.demands.entries, result.lines) }
+  claim if succeeds {
+    protect.fixes_supplies(result.network, result.demands.entries, result.lines)
+  }
 
   lines = inp.split_lines(text)
   inp.refuse_stray_marks(text, lines, charset)
   var network = Network.from_lines(lines)
   demands = Demands.from_lines(lines, network)
   protect.mark_dependencies(edit network, lines, charset)
-  protect.mark_inflows(edit network, demands.entries)
+  protect.mark_inflows(edit network, demands.entries, lines)
   protect.mark_neighbours(edit network)
   units = Units.from_lines(lines)
   Model { lines, network, demands, units, formula: Formula.from_lines(lines, units) }

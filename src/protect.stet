@@ -57,13 +57,32 @@ fn mark_line(edit network: Network, line: Line, charset: Charset) {
   }
 }
 
-// A negative demand is a supply, such as a borehole, and shouldn't be moved or mixed with use.
-pub fn mark_inflows(edit network: Network, entries: [Demand]) {
+// A supply, such as a borehole, shouldn't be moved or mixed with use. It's written as a negative
+// demand, or as one whose pattern goes below 0.
+pub fn mark_inflows(edit network: Network, entries: [Demand], lines: [Line]) {
   claim only_gains_marks(old network, network)
+  claim fixes_supplies(network, entries, lines)
 
+  inflow_patterns = patterns_below_zero(lines)
+  default = default_pattern(lines)
   for demand in entries {
-    if demand.amount.negative { network.nodes[demand.junction].has_fixed_demand = true }
+    pattern = if demand.pattern.is_empty() { default } else { demand.pattern[..] }
+    if demand.amount.negative or (not demand.amount.is_zero() and inflow_patterns.has(pattern)) {
+      network.nodes[demand.junction].has_fixed_demand = true
+    }
   }
+}
+
+fn patterns_below_zero(lines: [Line]) -> Set<Text> {
+  claim every pattern: Text { result.has(pattern) == goes_below_zero(pattern, lines) }
+
+  var patterns = Set<Text>()
+  for line in lines {
+    if line.section != :patterns or line.fields.is_empty() { continue }
+    if line.fields[1..].any(field => is_negative(field)) { _ = patterns.add(line.fields[0]) }
+  }
+
+  patterns
 }
 
 // The pattern that a demand follows if it names none.
@@ -71,6 +90,7 @@ fn default_pattern(lines: [Line]) -> Str {
   line = lines.last_where(line => {
     line.section == :options and line.has_keyword(0, "PATT") and line.fields.size > 1
   }) else return "1"
+
   line.fields[1]
 }
 
@@ -319,6 +339,8 @@ spec fn only_gains_marks(before: Network, after: Network) -> Bool {
     and after.nodes.size == before.nodes.size
     and after.links.size == before.links.size
     and (every at, node in before.nodes { not node.is_kept or after.nodes[at].is_kept })
-    and (every at, node in before.nodes { not node.has_fixed_demand or after.nodes[at].has_fixed_demand })
+    and (every at, node in before.nodes {
+      not node.has_fixed_demand or after.nodes[at].has_fixed_demand
+    })
     and every at, link in before.links { not link.is_kept or after.links[at].is_kept }
 }

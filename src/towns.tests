@@ -38,7 +38,7 @@ pub data Town {
   metered: Position?,   // A rule reads its demand.
   uses: List<Use>,      // in [DEMANDS]
   supply: Use?,         // also there, with a minus sign
-  inflow: Use?,  // also there, under a pattern that goes below 0
+  inflow: Use?,         // also there, under a pattern that goes below 0
   own_uses: List<Use>,  // on a junction's own line, which holds the first of them
   is_metric: Bool,
   head_loss: HeadLoss,
@@ -109,7 +109,9 @@ pub fn Town.can_take_demand(self, at: Int) -> Bool {
     and not @demands().any(demand => demand.at == at and demand.is_supply())
 }
 
-fn Demand.is_supply(self) -> Bool { @thousandths < 0 or (@thousandths > 0 and @pattern == "meter") }
+fn Demand.is_supply(self) -> Bool {
+  @thousandths < 0 or (@thousandths > 0 and @pattern == "meter")
+}
 
 fn Use.demand(self) -> Demand {
   category = if @is_school { "school" } else { "" }
