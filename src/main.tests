@@ -359,3 +359,27 @@ test "a status that has words after it is refused" with scenarios {
     expect read_file("out") is none and read_file("map") is none
   })
 }
+
+const bare_junctions = "[JUNCTIONS]\nHub 10\nTip 10\n{dam}{tip}"
+
+test "a fire-flow placeholder stays or moves like any demand" with scenarios {
+  demands = "Hub 0 FIRE ;hydrant\nHub 1 DAY\nTip 2 DAY\nTip 0 FIRE ;school\nTip 0\n"
+  with_model("{bare_junctions}[DEMANDS]\n{demands}{homes}", () => {
+    expect run_command("in -o out -m map").exit_code == 0
+    listed = """
+       Hub             0               FIRE            ;hydrant
+       Hub             3               DAY
+       Hub             0               FIRE            ;school
+      """
+    expect read_file("out") == "[JUNCTIONS]\nHub 10\n{dam}[DEMANDS]\n{listed}\n{homes}"
+    expect (read_file("map") else "").lines()[1..] == ["Tip,Hub,2,DAY,", "Tip,Hub,0,FIRE,school"]
+  })
+}
+
+test "a placeholder has its row in the map, and isn't demand for --max-distance" with scenarios {
+  with_model("{hub_and_tip}[DEMANDS]\nTip 0 FIRE ;school\n{homes}", () => {
+    expect run_command("in -o out -m map --max-distance 10").stderr
+      .contains("0 for demand, 0 for height, 0 for distance")
+    expect (read_file("map") else "").lines()[1..] == ["Tip,Hub,0,FIRE,school"]
+  })
+}
