@@ -73,6 +73,15 @@ fn outcome_for(town: Town, settings: Settings = Settings {}) -> Outcome {
   Outcome { model, map, remains, home }
 }
 
+fn Outcome.mapped(self) -> List<Demand> {
+  @map.map(row => Demand {
+    at: whole(row[0]),
+    pattern: row[3],
+    category: row[4],
+    thousandths: thousandths(row[2]),
+  })
+}
+
 test "each demand goes whole to where the map says, by ordinary pipes alone" (town: Town) {
   outcome = outcome_for(town)
   var zone: List<Int> = List.filled_by(12, at => at)
@@ -93,14 +102,8 @@ test "each demand goes whole to where the map says, by ordinary pipes alone" (to
   moved = demands.map(demand => Demand { ..demand, at: outcome.home[demand.at] })
   expect totals(demands_in(outcome.model)) == totals(moved)
 
-  mapped = outcome.map.map(row => Demand {
-    at: whole(row[0]),
-    pattern: row[3],
-    category: row[4],
-    thousandths: thousandths(row[2]),
-  })
-
-  expect totals(mapped) == totals(demands.filter(demand => not outcome.remains[demand.at]))
+  expect totals(outcome.mapped())
+    == totals(demands.filter(demand => not outcome.remains[demand.at]))
   expect outcome.map.all(row => whole(row[1]) == outcome.home[whole(row[0])])
 
   // A program that adds a junction's own line to [DEMANDS] wouldn't count a moved demand twice.
@@ -111,6 +114,24 @@ test "each demand goes whole to where the map says, by ordinary pipes alone" (to
     })
 
     if has_gained { expect row[1..] == ["5"] or row[1..] == ["5", "0"] }
+  }
+}
+
+// Totals don't show these, since a line of 0 adds nothing to them.
+test "each pattern and category in [DEMANDS] is still at its junction or its home" (town: Town) {
+  outcome = outcome_for(town)
+  listed = rows_in(outcome.model, ["DEMANDS"]).map(row => demand_from(row[0], row[1..]))
+  for demand in town.listed_demands() {
+    if demand.pattern.is_empty() and demand.category.is_empty() { continue }
+    expect listed.any(other => {
+      other.at == outcome.home[demand.at]
+        and other.pattern == demand.pattern
+        and other.category == demand.category
+    })
+
+    if outcome.remains[demand.at] { continue }
+    expect outcome.mapped().count(row => row == demand)
+      == town.listed_demands().count(line => line == demand)
   }
 }
 

@@ -39,6 +39,7 @@ pub data Town {
   uses: List<Use>,      // in [DEMANDS]
   supply: Use?,         // also there, with a minus sign
   inflow: Use?,         // also there, under a pattern that goes below 0
+  placeholders: [Use?; 2],  // also there, as 0
   own_uses: List<Use>,  // on a junction's own line, which holds the first of them
   is_metric: Bool,
   head_loss: HeadLoss,
@@ -77,13 +78,17 @@ pub fn Town.is_junction(self, at: Int) -> Bool {
   not @tanks.any(tank => tank is some(place) and place == at)
 }
 
-fn Town.listed_demands(self) -> List<Demand> {
+pub fn Town.listed_demands(self) -> List<Demand> {
   var listed = @uses.map(use => use.demand())
   if @supply is some(use) {
     listed.push(Demand { ..use.demand(), thousandths: -Int(use.thousandths) })
   }
 
   if @inflow is some(use) { listed.push(Demand { ..use.demand(), pattern: "meter" }) }
+  for use in @placeholders.filter_map(use => use) {
+    listed.push(Demand { ..use.demand(), thousandths: 0 })
+  }
+
   listed.filter(demand => @is_junction(demand.at))
 }
 
