@@ -1,8 +1,5 @@
 # Notes
 
-## Open questions about the spec
-- **What should `--inline-demands` do with a junction that has demand under two or more patterns?** The ticket asks for one number and one pattern, but that would move demand from one pattern to another, against rule 1. So such a junction is written as it is without the option, and a sum of the `[JUNCTIONS]` column still misses its demand. Nothing is printed about it, since the summary mustn't change.
-
 ## Rules that must always hold
 1. The total demand under each pattern is exactly what it was, to the last digit.
 2. No demand moves across a pump or a valve.
@@ -18,6 +15,7 @@
 12. If the reduction without those limits is already within them, both files are exactly as they are without them.
 13. `--inline-demands` changes neither the map nor the summary, nor any section but `[JUNCTIONS]` and `[DEMANDS]`.
 14. No supply is removed, or has demand moved to it.
+15. Without `--inline-demands`, every pattern and category that `[DEMANDS]` gave a junction is still at that junction or its home.
 
 ## Other rules
 - The format that's read and written is EPANET's `.inp`.
@@ -27,7 +25,8 @@
 - A Darcy-Weisbach run is matched at 1 m/s in its narrowest pipe. At 0.3 or 2 m/s the head loss is typically off by up to 2%, but by as much as 30% where rough and smooth pipes of very different widths are joined.
 - As in EPANET, names are case-sensitive, and a junction's lines in `[DEMANDS]` replace the demand in `[JUNCTIONS]`.
 - A junction that gains demand has all of its demands listed in `[DEMANDS]`, and 0 on its own line, unless `--inline-demands` puts them there. In `[DEMANDS]`, demands are added up only if they share a pattern and a category. No pattern is kept apart from every named one, even the default.
-- With `--inline-demands`, a junction that would have had lines in `[DEMANDS]` has their exact sum on its own line instead, if at most one pattern has a total there that isn't 0. So a line of 0, or lines that cancel under one pattern, don't count as another pattern. 1 by day and -1 by night are two patterns, and not a sum of 0.
+- A line of 0 in `[DEMANDS]` that has a pattern or a category is a placeholder, and a junction that it moves to has gained demand. Any other demand of 0 is dropped if its junction is removed or gains demand.
+- With `--inline-demands`, a junction that would have had lines in `[DEMANDS]` has their exact sum on its own line instead, if at most one pattern has a total there that isn't 0. So a line of 0, or lines that cancel under one pattern, don't count as another pattern. 1 by day and -1 by night are two patterns, and not a sum of 0. A junction with several patterns stays in `[DEMANDS]`, and the summary doesn't mention it.
 - That sum has the pattern whose total isn't 0, or none if it's 0. The line keeps its comment and its elevation, which is 0 if it had none. The categories are dropped, and the heading, comments and `MULTIPLY` lines of `[DEMANDS]` stay.
 - Demand never moves to a tank or a reservoir, to a supply, to a junction whose demand a rule reads, or to one whose name begins with `MULT`, which EPANET may misread as `MULTIPLY`. These all stay, and so does each junction that's linked directly to one. That junction takes demand as usual, its small dead ends are trimmed, and runs end there. Only `--max-distance` sets any other limit on how far demand moves.
 - A supply is a junction that has a negative demand, or a demand that isn't 0 whose pattern has a negative multiplier on any line of `[PATTERNS]`. For this alone, a demand with no pattern has the one that `[OPTIONS]` last names, or else `1`. An undefined pattern, or a multiplier that isn't a number, makes no supply and no error. `-1e-999` is negative, and `-0` isn't.

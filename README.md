@@ -80,7 +80,7 @@ That gives these sections:
 **A junction with demand under two or more patterns, like Square, stays in `[DEMANDS]`,** just as without the option. Its own line has room for one pattern, so a sum there would change when the water is drawn. Having no pattern counts as one, and a pattern whose total at the junction is 0 doesn't count. Before you add up the column, look for junctions that are still in `[DEMANDS]`. Those lines replace the number on the junction's own line, which is 0 or missing if it gained demand, and otherwise whatever the original had.
 
 - The sum may be negative, as for a supply. A sum of 0 is written as `0`, with no pattern.
-- The categories are dropped. The map still shows those of the demands that moved.
+- The categories and any placeholders are dropped. The map still shows those of the demands that moved.
 - The line keeps its place, its comment and its elevation, which is 0 if it had none.
 - The heading of `[DEMANDS]` stays, with its comment lines and any `MULTIPLY` line, which the sums don't include. An empty section is never added.
 
@@ -95,6 +95,7 @@ A run that's refused, or that can't write an output, creates and changes neither
 
 ## What it does to a model
 - A dead end's demand goes to the junction that the branch hung from. Demand along a run goes to the nearer end.
+- A line of 0 in `[DEMANDS]` that has a pattern or a category, such as the fire-flow placeholder `Hub 0 FIRE ;hydrant`, stays or moves like any demand, and has its row in the map. It doesn't count as demand for `--max-distance`.
 - A supply stays, and takes no other demand. That's a junction with a negative demand, or with a demand whose pattern has a negative multiplier.
 - A junction that's linked directly to a tank, a reservoir, a supply or another node that can't take demand always stays, and runs end there.
 - Moving demand changes pressures, and nothing limits by how much. A large demand that's moved along a long run can change them by many metres, so use `--max-demand`, or name its junction with `--keep`.
@@ -107,7 +108,7 @@ The program reads the model, marks what has to stay, works out the reduction and
 
 **Proved** of the reduction, before it's written (src/reduction.stet):
 - The total demand under each pattern is exactly the same, in the whole network and in each zone that pumps and valves cut off. None is left at a removed junction.
-- Each junction ends up with just its own demand and that of the junctions that were merged into it.
+- Each junction ends up with just its own demand and that of the junctions that were merged into it. Each demand's pattern and category are still at its junction's home, even a placeholder's.
 - Two nodes that remain are connected exactly when they were before, whichever of the remaining links are shut.
 - A joined pipe goes from one end of its run to the other. Every other link that remains keeps its ends and its sizes.
 - The map lists every removed junction and no other, each with the junction that it was merged into. Moving the demands as the map says gives the reduced model's demand, at every junction and under every pattern.
@@ -137,7 +138,7 @@ Writing the two files isn't proved. So both are read back, and **checked on ever
 - That every dead end and run is found, that demand goes to the nearer end, and that a valid model isn't refused.
 - That the limits keep just the junctions that the rounds give, that the summary counts them, and that limits which are already met change neither file. A slow model of the rounds judges these on generated suburbs.
 - Marking the other things that stay, such as closed pipes, check valves, emitters and what `--keep` names. So the proof that no demand crosses a valve only covers a closed pipe or a check valve once it's marked.
-- That a demand keeps its category when it's moved.
+- How much of a junction's demand is in each category, and that each placeholder has its row in the map.
 - Which lines `--inline-demands` rewrites, their layout, and that it changes nothing else. A slow model judges these on generated towns.
 - That each node and link is defined before a line names it.
 - The two read-backs themselves, and that each output is then saved as it is, whole or not at all.

@@ -45,6 +45,12 @@ test "a wrong demand is caught" {
   expect not accepts("R-a a>b", wrong)
 }
 
+test "a placeholder that's lost is caught" {
+  text = sketch.model_text("R-a", "[DEMANDS]\na 1 day")
+  original = "{text}\na 0 " + each("fire", ";hydrant")
+  expect is_accepted(original, original) and not is_accepted(original, text)
+}
+
 test "a wrong node or link is caught" {
   wrong = each("R-a a>b b-c", "R-a a-b", "R-a/75 a>b", "R-a b>a", "T-a a>b", "a>b")
   expect not accepts(wrong, "b 1 day")

@@ -13,7 +13,7 @@ pub data Demand {
 }
 
 pub data Demands {
-  entries: List<Demand>,  // A demand of zero has none.
+  entries: List<Demand>,  // A demand of zero has none, unless it's a placeholder.
   places: Size,           // the most decimal places that any demand is given to
   is_listed: List<Bool>,  // whether each node has a line in [DEMANDS], even one of zero
 }
@@ -21,22 +21,25 @@ pub data Demands {
 data Written { junction: Size, pattern: Text, category: Text, number: decimal.Unbounded }
 
 pub fn Demands.from_lines(lines: [Line], network: Network) -> Demands {
+  zero = decimal.Unbounded.of_int(0)
   var written = List<Written>(), is_listed = List.filled(network.nodes.size, false)
   for line in lines {
     if not is_demand_line(line) { continue }
     demand = read_demand(line, network, at: 1)
     is_listed[demand.junction] = true
-    written.push(demand)
+
+    // A zero with a pattern or a category is a placeholder, as for a fire flow.
+    is_labelled = not demand.pattern.is_empty() or not demand.category.is_empty()
+    if demand.number != zero or is_labelled { written.push(demand) }
   }
 
   // As in EPANET, a junction's lines in [DEMANDS] replace the demand on its own line.
   for line in lines {
     if line.section != :junctions or line.fields.size < 3 { continue }
     demand = read_demand(line, network, at: 2)
-    if not is_listed[demand.junction] { written.push(demand) }
+    if demand.number != zero and not is_listed[demand.junction] { written.push(demand) }
   }
 
-  written.retain(demand => demand.number != decimal.Unbounded.of_int(0))
   places = written.map(demand => demand.number.size().1).max() else 0
   entries = written.map(demand => Demand {
     junction: demand.junction,
@@ -88,11 +91,15 @@ pub fn gather(entries: [Demand], home: [Size]) -> List<Demand> {
   }
 
   claim every demand in result { home.has(demand.junction) }
+  claim every demand in entries { has_entry_like(result, demand, home[demand.junction]) }
 
   var gathered = List<Demand>(), position = Map<(Size, Text, Text), Size>()
   for demand in entries {
     invariant every key, at in position {
-      at < gathered.size and gathered[at].junction == key.0 and gathered[at].pattern == key.1
+      at < gathered.size
+        and gathered[at].junction == key.0
+        and gathered[at].pattern == key.1
+        and gathered[at].category == key.2
     }
 
     junction = home[demand.junction]
@@ -106,6 +113,15 @@ pub fn gather(entries: [Demand], home: [Size]) -> List<Demand> {
   }
 
   gathered
+}
+
+// This junction has an entry with the demand's pattern and category, even if its amount is 0.
+pub spec fn has_entry_like(entries: [Demand], demand: Demand, junction: Int) -> Bool {
+  any other in entries {
+    other.junction == junction
+      and other.pattern == demand.pattern
+      and other.category == demand.category
+  }
 }
 
 // The demand under one pattern at a set of junctions.

@@ -27,6 +27,12 @@ test "[DEMANDS] replaces the demand on a junction's own line" {
   expect demands_of(model) == ["B|2|night|school", "B|0.25||", "B|3|day|clinic", "A|1.5|day|"]
 }
 
+test "a zero only counts if it's in [DEMANDS], and has a pattern or a category" {
+  listed = "B 0\nB 0 \"\" ;\nB -0.0 fire\nB 0e-999 ;hydrant\nB 0 \"\" school"
+  expect demands_of("[JUNCTIONS]\nA 10 0 fire ;corner\nB 10 7\n[DEMANDS]\n{listed}")
+    == ["B|0|fire|", "B|0||hydrant", "B|0||school"]
+}
+
 test "an amount keeps every digit" {
   (written, expected) = each(
     ("1.2345678901234567e-25", "0.00000000000000000000000012345678901234567"),

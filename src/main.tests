@@ -383,3 +383,15 @@ test "a placeholder has its row in the map, and isn't demand for --max-distance"
     expect (read_file("map") else "").lines()[1..] == ["Tip,Hub,0,FIRE,school"]
   })
 }
+
+test "--inline-demands drops a placeholder only with its junction's other lines" with scenarios {
+  demands = "[DEMANDS]\nHub 1 DAY\nTip 0 FIRE ;school\n"
+  with_model("{bare_junctions}{demands}{homes}", () => {
+    hub = " Hub             10              1               DAY"
+    expect inlined() == "[JUNCTIONS]\n{hub}\n{dam}[DEMANDS]\n{homes}"
+
+    write_file("in", "{bare_junctions}{demands}Tip 2 NIGHT\n{homes}")
+    output = inlined()
+    expect output == read_file("plain") and output.contains("FIRE")
+  })
+}

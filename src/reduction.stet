@@ -53,6 +53,13 @@ pub fn reduce(network: Network, before: [Demand], plan: Plan, formula: Formula) 
     }
   }
 
+  // So do its pattern and its category, which totals wouldn't show of a placeholder.
+  claim if succeeds {
+    every demand in before {
+      demands.has_entry_like(result.demands, demand, result.contraction.home[demand.junction])
+    }
+  }
+
   // No demand is left at a junction that's gone.
   claim if succeeds {
     every demand in result.demands {

@@ -79,6 +79,12 @@ test "demands are added exactly, and those of other junctions are left as writte
   ]
 }
 
+test "a junction that gains only placeholders keeps its own demand, and they're added up" {
+  more = "[JUNCTIONS]\nc 5 1.5 day\n[PIPES]\n1 T c 9 50 140\n2 c b 9 50 140\n[DEMANDS]\nb 0 fire\nb 0.0 fire"
+  expect changes("b-d", more).filter(line => line.starts_with("+"))
+    == ["+c 5 0", "+c 0 fire", "+c 1.5 day"]
+}
+
 test "a [DEMANDS] section is added before [END] if it's needed" {
   text = """
     [JUNCTIONS]

@@ -711,6 +711,7 @@ test "any name, pattern or category survives both read-backs" (picks: [List<u8>;
     2 "{home}" "{tip}" 9 2 140
     [DEMANDS]
     "{tip}" 1.5 "{odd_name(picks[2])}" ;{odd_name(picks[3])}
+    "{tip}" 0 "{odd_name(picks[3])}" ;{odd_name(picks[2])}
     """
   for inline_demands in [false, true] {
     expect simplify(text, Settings { inline_demands }).summary.starts_with("junctions: 2 -> 1")

@@ -35,12 +35,12 @@ pub data Town {
   tanks: [Position?; 2],
   has_reservoir: Bool,  // in place of the first tank
   watched: Position?,
-  metered: Position?,   // A rule reads its demand.
-  uses: List<Use>,      // in [DEMANDS]
-  supply: Use?,         // also there, with a minus sign
-  inflow: Use?,         // also there, under a pattern that goes below 0
+  metered: Position?,       // A rule reads its demand.
+  uses: List<Use>,          // in [DEMANDS]
+  supply: Use?,             // also there, with a minus sign
+  inflow: Use?,             // also there, under a pattern that goes below 0
   placeholders: [Use?; 2],  // also there, as 0
-  own_uses: List<Use>,  // on a junction's own line, which holds the first of them
+  own_uses: List<Use>,      // on a junction's own line, which holds the first of them
   is_metric: Bool,
   head_loss: HeadLoss,
 }
