@@ -316,6 +316,20 @@ test "a main with a short narrow part loses the same head once it's joined" {
   expect (after / before - 1.0).abs() <= 0.02
 }
 
+// Returns the diameter of the pipe that replaces two, each given as a length, a diameter and a
+// roughness.
+fn joined_diameter(first: Str, second: Str, options: Str = "") -> Text {
+  pipes = "[PIPES]\n1 a b {first}\n2 b c {second}"
+  text = "[JUNCTIONS]\na\nb\nc\n{pipes}\n[OPTIONS]\nUnits LPS\nHeadloss D-W\n{options}"
+  output = simplify(text, Settings { max_diameter: 0.0 })
+  rows_in(output.model.utf8_lossy(), ["PIPES"])[0][4]
+}
+
+test "a main that's joined to a service pipe is sized for a flow that isn't turbulent" {
+  expect real(joined_diameter("3000 315 3", "0.3 15 0.01")).to_fixed(1) == "95.4"
+  expect joined_diameter("3000 315 3", "0.3 12 0.01") == "77.52653"
+}
+
 // Returns the map's rows for a model in litres per second that has a reservoir called Dam.
 fn moves_in(junctions: Str, pipes: Str, more: Str = "") -> List<Text> {
   nodes = "[JUNCTIONS]\n{junctions}\n[RESERVOIRS]\nDam 60"
