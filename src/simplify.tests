@@ -205,11 +205,33 @@ test "each link is drawn through the bends and junctions of those that it replac
   }
 }
 
-// The textbook's head loss with Swamee and Jain's friction factor, in metres and seconds.
+// The cubic is drawn as a Bezier curve, with slopes that are measured and not derived.
+fn friction_factor(reynolds: F64, roughness: F64) -> F64 {
+  if reynolds <= 2000.0 { return 64.0 / reynolds }
+  if reynolds >= 4000.0 { return swamee_jain(reynolds, roughness) }
+
+  (start, end) = (64.0 / 2000.0, swamee_jain(4000.0, roughness))
+  start_slope = 64.0 / 2000.5 - 64.0 / 1999.5
+  end_slope = swamee_jain(4000.5, roughness) - swamee_jain(3999.5, roughness)
+  var points = [start, start + start_slope * 2000.0 / 3.0, end - end_slope * 2000.0 / 3.0, end]
+  for count in reverse 1..4 {
+    for at in 0..count {
+      points[at] += (points[at + 1] - points[at]) * (reynolds - 2000.0) / 2000.0
+    }
+  }
+
+  points[0]
+}
+
+fn swamee_jain(reynolds: F64, roughness: F64) -> F64 {
+  0.25 / (roughness / 3.7 + 5.74 / reynolds.pow(0.9)).log10().powi(2)
+}
+
+// The textbook's head loss, in metres and seconds.
 fn darcy_weisbach_loss(length: F64, diameter: F64, roughness: F64, flow: F64) -> F64 {
   velocity = flow / (pi * diameter * diameter / 4.0)
   reynolds = velocity * diameter / 1.022e-6
-  friction = 0.25 / (roughness / (3.7 * diameter) + 5.74 / reynolds.pow(0.9)).log10().powi(2)
+  friction = friction_factor(reynolds, roughness / diameter)
   friction * length / diameter * velocity * velocity / (2.0 * 9.81)
 }
 
@@ -314,6 +336,45 @@ test "a main with a short narrow part loses the same head once it's joined" {
     darcy_weisbach_loss(1000.0, 0.315, 1.5e-6, flow) + darcy_weisbach_loss(20.0, 0.11, 1.5e-6, flow)
   after = darcy_weisbach_loss(real(joined[3]), real(joined[4]) / 1000.0, 1.5e-6, flow)
   expect (after / before - 1.0).abs() <= 0.02
+}
+
+// From a service pipe to a trunk main, so that the flow may be laminar, turbulent or in between.
+type Bore = Int where 0 <= it <= 40
+data Piece { decimetres: u16, bore: Bore, roughness: u8 }
+
+fn Piece.in_metres(self) -> Stretch {
+  Stretch {
+    length: (F64(@decimetres) + 1.0) / 10.0,
+    diameter: 0.008 * 1.13.powi(@bore),
+    roughness: F64(@roughness) * 2e-5,
+  }
+}
+
+test "any Darcy-Weisbach run loses the same head once it's joined, at 1 m/s in its narrowest pipe" (
+  pieces: [Piece; 3],
+  is_metric: Bool,
+) {
+  run = pieces.map(piece => piece.in_metres())
+  (unit, bore_unit) = if is_metric { (1.0, 0.001) } else { (0.3048, 0.0254) }
+  var text = "[JUNCTIONS]\n0\n1\n2\n3\n[PIPES]\n"
+  for at, pipe in run {
+    sizes = "{pipe.length / unit} {pipe.diameter / bore_unit} {pipe.roughness * 1000.0 / unit}"
+    text.add("{at} {at} {at + 1} {sizes}\n")
+  }
+
+  text.add("[OPTIONS]\nUnits {if is_metric { "LPS" } else { "GPM" }}\nHeadloss D-W\n")
+  output = simplify(text, Settings { max_diameter: 0.0 })
+  [row] = rows_in(output.model.utf8_lossy(), ["PIPES"]) else panic("the run is joined")
+  narrowest = run.map(pipe => pipe.diameter).min() else panic("it has pipes")
+  flow = pi * narrowest * narrowest / 4.0
+  before = run.sum(pipe => darcy_weisbach_loss(pipe.length, pipe.diameter, pipe.roughness, flow))
+  after = darcy_weisbach_loss(
+    real(row[3]) * unit,
+    real(row[4]) * bore_unit,
+    real(row[5]) * unit / 1000.0,
+    flow,
+  )
+  expect (after / before - 1.0).abs() <= 1.001e-5
 }
 
 // Returns the diameter of the pipe that replaces two, each given as a length, a diameter and a
