@@ -16,13 +16,15 @@
 13. `--inline-demands` changes neither the map nor the summary, nor any section but `[JUNCTIONS]` and `[DEMANDS]`.
 14. No supply is removed, or has demand moved to it.
 15. Without `--inline-demands`, every pattern and category that `[DEMANDS]` gave a junction is still at that junction or its home.
+16. A pipe that's joined by the built-in Darcy-Weisbach formula loses its run's head at 1 m/s in the narrowest pipe.
 
 ## Other rules
 - The format that's read and written is EPANET's `.inp`.
 - The formula is the user's `--formula`, or else the head-loss formula that the model names.
 - "Small" is a diameter. Unless a limit is given, a dead end's length and demand don't count, so 8 km of 100 mm pipe to a village is trimmed.
 - Runs of any diameter are joined.
-- A Darcy-Weisbach run is matched at 1 m/s in its narrowest pipe. At 0.3 or 2 m/s the head loss is typically off by up to 2%, but by as much as 30% where rough and smooth pipes of very different widths are joined.
+- A Darcy-Weisbach run is matched at one flow only. At any other, there's no bound on the error in head loss.
+- For the old pipes and the joined one alike, the friction factor is 64/Re up to a Reynolds number of 2,000, and Swamee and Jain's from 4,000. Between them, it's the cubic in Re that meets both in value and slope.
 - As in EPANET, names are case-sensitive, and a junction's lines in `[DEMANDS]` replace the demand in `[JUNCTIONS]`.
 - A junction that gains demand has all of its demands listed in `[DEMANDS]`, and 0 on its own line, unless `--inline-demands` puts them there. In `[DEMANDS]`, demands are added up only if they share a pattern and a category. No pattern is kept apart from every named one, even the default.
 - A line of 0 in `[DEMANDS]` that has a pattern or a category is a placeholder, and a junction that it moves to has gained demand. Any other demand of 0 is dropped if its junction is removed or gains demand.

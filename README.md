@@ -99,7 +99,8 @@ A run that's refused, or that can't write an output, creates and changes neither
 - A supply stays, and takes no other demand. That's a junction with a negative demand, or with a demand whose pattern has a negative multiplier.
 - A junction that's linked directly to a tank, a reservoir, a supply or another node that can't take demand always stays, and runs end there.
 - Moving demand changes pressures, and nothing limits by how much. A large demand that's moved along a long run can change them by many metres, so use `--max-demand`, or name its junction with `--keep`.
-- A joined pipe has the run's total length, its longest pipe's roughness, and whatever diameter gives it the run's resistance. With Darcy-Weisbach, that's exact at one flow only: 1 m/s in the run's narrowest pipe. Its minor loss is equivalent too, and it's drawn along the old route.
+- A joined pipe has the run's total length, its longest pipe's roughness, and whatever diameter gives it the run's resistance. Its minor loss is equivalent too, and it's drawn along the old route.
+- With Darcy-Weisbach, that's exact at one flow only: 1 m/s in the run's narrowest pipe, whether the flow in the others is laminar or turbulent. **At other flows one pipe can't match, and there's no bound on the error.** It's worst where rough and smooth pipes of very different widths are joined, so name the junction between them with `--keep` if that matters.
 - Tanks, reservoirs, pumps, valves, check valves and closed pipes stay, and so does anything that a control or a rule names. The junctions at the ends of those links stay too.
 - Lines that aren't affected are copied as they are. NOTES.md has the finer rules.
 

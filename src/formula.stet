@@ -59,15 +59,46 @@ table in_metres(units: Units) -> (F64, F64) {
   :us     => (0.0254, 0.0003048)
 }
 
-// Swamee and Jain's friction factor depends on the flow, and pipes in series all carry the same
-// one. It's taken to be what gives the narrowest of them the usual velocity.
+// The friction factor depends on the flow, and pipes in series all carry the same one. It's
+// taken to be what gives the narrowest of them the usual velocity.
 fn darcy_weisbach(pipe: Pipe, narrowest: F64, units: Units) -> F64 {
   (diameter_unit, roughness_unit) = in_metres(units)
   diameter = pipe.diameter * diameter_unit
   reynolds = velocity * (narrowest / pipe.diameter).powi(2) * diameter / viscosity
   relative_roughness = pipe.roughness * roughness_unit / diameter
-  friction = 0.25 / (relative_roughness / 3.7 + 5.74 / reynolds.pow(0.9)).log10().powi(2)
-  friction * pipe.length / diameter.powi(5)
+  friction_factor(reynolds, relative_roughness) * pipe.length / diameter.powi(5)
+}
+
+// The Reynolds numbers at which laminar flow ends, and turbulent flow begins.
+const laminar_limit = 2000.0
+const turbulent_limit = 4000.0
+
+// A friction factor, and how fast it changes with the Reynolds number.
+data Friction { factor: F64, slope: F64 }
+
+fn friction_factor(reynolds: F64, relative_roughness: F64) -> F64 {
+  if reynolds <= laminar_limit { return laminar(reynolds).factor }
+  if reynolds >= turbulent_limit { return swamee_jain(reynolds, relative_roughness).factor }
+
+  // Hermite's cubic, which meets both in value and in slope.
+  (start, end) = (laminar(laminar_limit), swamee_jain(turbulent_limit, relative_roughness))
+  span = turbulent_limit - laminar_limit
+  done = (reynolds - laminar_limit) / span
+  left = 1.0 - done
+  left * left * (start.factor * (1.0 + 2.0 * done) + start.slope * span * done)
+    + done * done * (end.factor * (1.0 + 2.0 * left) - end.slope * span * left)
+}
+
+fn laminar(reynolds: F64) -> Friction {
+  factor = 64.0 / reynolds
+  Friction { factor, slope: -factor / reynolds }
+}
+
+fn swamee_jain(reynolds: F64, relative_roughness: F64) -> Friction {
+  viscous = 5.74 / reynolds.pow(0.9)
+  sum = relative_roughness / 3.7 + viscous
+  factor = 0.25 / sum.log10().powi(2)
+  Friction { factor, slope: 1.8 * factor * viscous / (reynolds * sum * sum.ln()) }
 }
 
 fn Function.apply(self, x: F64) -> F64 {
