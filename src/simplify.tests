@@ -391,6 +391,11 @@ test "a main that's joined to a service pipe is sized for a flow that isn't turb
   expect joined_diameter("3000 315 3", "0.3 12 0.01") == "77.52653"
 }
 
+test "a Darcy-Weisbach run is sized for the model's viscosity" {
+  expect joined_diameter("20 50 3", "1000 315 0.01") == "86.5369"
+  expect joined_diameter("20 50 3", "1000 315 0.01", "Viscosity 1.5") == "88.21535"
+}
+
 // Returns the map's rows for a model in litres per second that has a reservoir called Dam.
 fn moves_in(junctions: Str, pipes: Str, more: Str = "") -> List<Text> {
   nodes = "[JUNCTIONS]\n{junctions}\n[RESERVOIRS]\nDam 60"
