@@ -227,10 +227,18 @@ fn swamee_jain(reynolds: F64, roughness: F64) -> F64 {
   0.25 / (roughness / 3.7 + 5.74 / reynolds.pow(0.9)).log10().powi(2)
 }
 
+const water = 1.022e-6  // its viscosity at 20 degrees
+
 // The textbook's head loss, in metres and seconds.
-fn darcy_weisbach_loss(length: F64, diameter: F64, roughness: F64, flow: F64) -> F64 {
+fn darcy_weisbach_loss(
+  length: F64,
+  diameter: F64,
+  roughness: F64,
+  flow: F64,
+  viscosity: F64 = water,
+) -> F64 {
   velocity = flow / (pi * diameter * diameter / 4.0)
-  reynolds = velocity * diameter / 1.022e-6
+  reynolds = velocity * diameter / viscosity
   friction = friction_factor(reynolds, roughness / diameter)
   friction * length / diameter * velocity * velocity / (2.0 * 9.81)
 }
@@ -350,8 +358,13 @@ fn Piece.in_metres(self) -> Stretch {
   }
 }
 
+// A viscosity in tenths of water's, and whether the model gives it as a multiple of that.
+data Fluid { tenths: Tenths, is_relative: Bool }
+type Tenths = Int where 1 <= it <= 500
+
 test "any Darcy-Weisbach run loses the same head once it's joined, at 1 m/s in its narrowest pipe" (
   pieces: [Piece; 3],
+  fluid: Fluid?,
   is_metric: Bool,
 ) {
   run = pieces.map(piece => piece.in_metres())
@@ -363,16 +376,27 @@ test "any Darcy-Weisbach run loses the same head once it's joined, at 1 m/s in i
   }
 
   text.add("[OPTIONS]\nUnits {if is_metric { "LPS" } else { "GPM" }}\nHeadloss D-W\n")
+  var viscosity = water
+  if fluid is some(given) {
+    ratio = F64(given.tenths) / 10.0
+    viscosity *= ratio
+    text.add("Viscosity {if given.is_relative { ratio } else { viscosity / (unit * unit) }}\n")
+  }
+
   output = simplify(text, Settings { max_diameter: 0.0 })
   [row] = rows_in(output.model.utf8_lossy(), ["PIPES"]) else panic("the run is joined")
   narrowest = run.map(pipe => pipe.diameter).min() else panic("it has pipes")
   flow = pi * narrowest * narrowest / 4.0
-  before = run.sum(pipe => darcy_weisbach_loss(pipe.length, pipe.diameter, pipe.roughness, flow))
+  before = run.sum(pipe => {
+    darcy_weisbach_loss(pipe.length, pipe.diameter, pipe.roughness, flow, viscosity)
+  })
+
   after = darcy_weisbach_loss(
     real(row[3]) * unit,
     real(row[4]) * bore_unit,
     real(row[5]) * unit / 1000.0,
     flow,
+    viscosity,
   )
   expect (after / before - 1.0).abs() <= 1.001e-5
 }
