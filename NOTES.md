@@ -25,6 +25,7 @@
 - Runs of any diameter are joined.
 - A Darcy-Weisbach run is matched at one flow only. At any other, there's no bound on the error in head loss.
 - For the old pipes and the joined one alike, the friction factor is 64/Re up to a Reynolds number of 2,000, and Swamee and Jain's from 4,000. Between them, it's the cubic in Re that meets both in value and slope.
+- The last `Viscosity` option counts, and may be cut to `VISC`. A value over 0.001 multiplies 1.022e-6 square metres a second, which is the default. Any other is the viscosity itself, in square metres a second, or square feet in a US model. One that's missing, or isn't a positive finite number as a float, makes the model invalid. It's only read when the built-in Darcy-Weisbach formula applies, so never with `--formula`.
 - As in EPANET, names are case-sensitive, and a junction's lines in `[DEMANDS]` replace the demand in `[JUNCTIONS]`.
 - A junction that gains demand has all of its demands listed in `[DEMANDS]`, and 0 on its own line, unless `--inline-demands` puts them there. In `[DEMANDS]`, demands are added up only if they share a pattern and a category. No pattern is kept apart from every named one, even the default.
 - A line of 0 in `[DEMANDS]` that has a pattern or a category is a placeholder, and a junction that it moves to has gained demand. Any other demand of 0 is dropped if its junction is removed or gains demand.

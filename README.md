@@ -24,7 +24,7 @@ The map has a row for each demand of each removed junction:
 | `-o`, `--out FILE` | Where to write the reduced model. Required. |
 | `-m`, `--map FILE` | Where to write the map. Required. |
 | `-d`, `--max-diameter N` | The widest dead-end pipe to trim, in the model's units. The default is 100 mm, or 4 inches in a US model. With 0, runs are joined and nothing is trimmed. |
-| `-f`, `--formula TEXT` | A pipe's resistance. The default follows the model's `Headloss` option: H-W, D-W or C-M. |
+| `-f`, `--formula TEXT` | A pipe's resistance. The default follows the model's `Headloss` option: H-W, D-W or C-M. D-W also follows its `Viscosity`. |
 | `-k`, `--keep ID` | Keep the node or link with this name, as for a logger. May be repeated. |
 | `--max-demand N` | Remove no junction whose own demand is over N. That's its base demands in the original, added up over all patterns and categories, with no multiplier. |
 | `--max-height N` | Remove no junction that would be more than N above or below its home, which is where the map sends it. |

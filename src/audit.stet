@@ -19,7 +19,7 @@ pub fn is_faithful(
   may_inline: Bool = false,
 ) -> Bool {
   text = encoding.text_of(bytes) else return false
-  written = Model.parse(text, encoding.charset)
+  written = Model.parse(text, encoding.charset, copy original.formula)
   changes = Changes { network: original.network, reduction, may_inline }
   has_same_nodes(written.network, original.network, reduction)
     and has_same_links(written.network, original.network, reduction)

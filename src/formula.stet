@@ -12,7 +12,7 @@ pub type Formula =
   | negative(Formula)
   | call(Function, Formula)
   | binary(Operator, Formula, Formula)
-  | darcy_weisbach(Units)
+  | darcy_weisbach(units: Units, viscosity: F64)
 
 pub type Function = sqrt | ln | log10
 pub type Operator = add | subtract | multiply | divide | power
@@ -21,14 +21,36 @@ pub type Operator = add | subtract | multiply | divide | power
 const hazen_williams = "L / (C^1.852 * D^4.871)"
 const chezy_manning = "L * C^2 / D^5.333"
 
-// Returns the formula that the model's options name. EPANET's default is Hazen-Williams.
-pub fn Formula.from_lines(lines: [Line], units: Units) -> Formula {
+// Returns the formula that was given, or else the one that the model's options name. EPANET's
+// default is Hazen-Williams. The viscosity is only read if it's needed.
+pub fn Formula.from_lines(lines: [Line], units: Units, given: Formula? = none) -> Formula {
+  claim if succeeds and given is some(formula) { identical(result, formula) }
+
   line = lines.last_where(line => line.section == :options and line.has_keyword(0, "HEADL"))
-    else return built_in(hazen_williams)
-  if line.has_keyword(1, "H-W") { return built_in(hazen_williams) }
-  if line.has_keyword(1, "C-M") { return built_in(chezy_manning) }
-  if line.has_keyword(1, "D-W") { return :darcy_weisbach(units) }
+    else return given else built_in(hazen_williams)
+  if line.has_keyword(1, "H-W") { return given else built_in(hazen_williams) }
+  if line.has_keyword(1, "C-M") { return given else built_in(chezy_manning) }
+  if line.has_keyword(1, "D-W") {
+    return given else Formula.darcy_weisbach(units, viscosity_in(lines, units))
+  }
+
   fail line.invalid("the head-loss formula has to be H-W, D-W or C-M")
+}
+
+const water_viscosity = 1.022e-6  // at 20 degrees, in square metres a second
+const foot = 0.3048               // in metres
+
+// In square metres a second. As in EPANET, a value over 0.001 is a multiple of water's.
+fn viscosity_in(lines: [Line], units: Units) -> F64 {
+  line = lines.last_where(line => line.section == :options and line.has_keyword(0, "VISC"))
+    else return water_viscosity
+  value = line.float(1, "viscosity")
+  if value <= 0.0 { fail line.invalid("the viscosity has to be above 0") }
+  if value > 0.001 { return value * water_viscosity }
+  match units {
+    :metric => value
+    :us => value * foot * foot
+  }
 }
 
 fn built_in(text: Str) -> Formula {
@@ -46,12 +68,11 @@ pub fn Formula.resistance(self, pipe: Pipe, narrowest: F64) -> F64 {
     :call(function, argument) => function.apply(argument.resistance(pipe, narrowest))
     :binary(operator, left, right) =>
       operator.apply(left.resistance(pipe, narrowest), right.resistance(pipe, narrowest))
-    :darcy_weisbach(units) => darcy_weisbach(pipe, narrowest, units)
+    :darcy_weisbach(units, viscosity) => darcy_weisbach(pipe, narrowest, units, viscosity)
   }
 }
 
-const viscosity = 1.022e-6  // of water at 20 degrees, in square metres a second
-const velocity = 1.0        // in metres a second, which is usual for a main
+const velocity = 1.0  // in metres a second, which is usual for a main
 
 // The units of diameter and of roughness. A US model's are inches, and thousandths of a foot.
 table in_metres(units: Units) -> (F64, F64) {
@@ -59,9 +80,9 @@ table in_metres(units: Units) -> (F64, F64) {
   :us     => (0.0254, 0.0003048)
 }
 
-// The friction factor depends on the flow, and pipes in series all carry the same one. It's
-// taken to be what gives the narrowest of them the usual velocity.
-fn darcy_weisbach(pipe: Pipe, narrowest: F64, units: Units) -> F64 {
+// The friction factor depends on the flow, and pipes in series all carry the same one. It's taken
+// to be what gives the narrowest of them the usual velocity.
+fn darcy_weisbach(pipe: Pipe, narrowest: F64, units: Units, viscosity: F64) -> F64 {
   (diameter_unit, roughness_unit) = in_metres(units)
   diameter = pipe.diameter * diameter_unit
   reynolds = velocity * (narrowest / pipe.diameter).powi(2) * diameter / viscosity

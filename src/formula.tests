@@ -49,3 +49,17 @@ test "the model's options choose the formula" {
   expect growth("Headloss D-W\nUnits GPM", 12.0, 1.0) == "40.8"
   expect growth("Headloss X", 1.0, 1.0) fails inp.Invalid { line: 2, .. }
 }
+
+fn viscosity_of(options: Str, units: Units = :metric) -> F64 {
+  formula = Formula.from_lines(inp.split_lines("[OPTIONS]\nHeadloss D-W\n{options}"), units)
+  :darcy_weisbach(_, viscosity) = formula else panic("that's what the options name")
+  viscosity
+}
+
+test "the last viscosity counts, and is a multiple of water's if it's over 0.001" {
+  expect viscosity_of("[TITLE]\nViscosity 2") == 1.022e-6
+  expect viscosity_of("Viscosity thick\nvisc 2", each(Units.all)) == 2.044e-6
+  expect viscosity_of("Viscosity 0.0011") == 0.0011 * 1.022e-6
+  expect viscosity_of("Viscosity 0.001") == 0.001
+  expect viscosity_of("Viscosity 0.001", :us).to_fixed(12) == "0.000092903040"
+}

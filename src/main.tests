@@ -395,3 +395,24 @@ test "--inline-demands drops a placeholder only with its junction's other lines"
     expect output == read_file("plain") and output.contains("FIRE")
   })
 }
+
+test "a bad viscosity is refused, but only if the built-in Darcy-Weisbach formula applies"
+    with scenarios {
+  (value, message) = each(
+    ("", "is missing"),
+    ("thick", "isn't a number: thick"),
+    ("nan", "isn't a number: nan"),
+    ("1e999", "isn't a number: 1e999"),
+    ("0", "has to be above 0"),
+    ("-1", "has to be above 0"),
+  )
+  model = "{hub_and_tip}[OPTIONS]\nViscosity 1\nViscosity {value}\n"
+  with_model("{model}Headloss D-W", () => {
+    expect run_command("in -o out -m map") == refusal(1, "in:11: the viscosity {message}")
+    expect run_command("in -o out -m map -f L/D").exit_code == 0
+    for other in ["", "Headloss H-W", "Headloss D-W\nHeadloss C-M"] {
+      write_file("in", "{model}{other}")
+      expect run_command("in -o out -m map").exit_code == 0
+    }
+  })
+}

@@ -15,8 +15,8 @@ pub data Model {
   formula: Formula,
 }
 
-// `charset` is what the text was decoded from.
-pub fn Model.parse(text: Str, charset: Charset = :utf8) -> Model {
+// `charset` is what the text was decoded from. A formula that's given replaces the model's own.
+pub fn Model.parse(text: Str, charset: Charset = :utf8, given: Formula? = none) -> Model {
   claim if succeeds {
     protect.keeps_what_is_controlled(result.network, result.lines)
       and protect.has_takers_all_round(result.network)
@@ -34,5 +34,5 @@ pub fn Model.parse(text: Str, charset: Charset = :utf8) -> Model {
   protect.mark_inflows(edit network, demands.entries, lines)
   protect.mark_neighbours(edit network)
   units = Units.from_lines(lines)
-  Model { lines, network, demands, units, formula: Formula.from_lines(lines, units) }
+  Model { lines, network, demands, units, formula: Formula.from_lines(lines, units, given) }
 }

@@ -50,8 +50,9 @@ pub fn simplify(input: [u8], settings: Settings) -> Simplified {
 
   // The reduction's own claims take these as given, so they have to be the user's and the model's.
   claim before reduction.reduce(_, demands, proposed, chosen) {
-    any Model.parse(_) returned parsed {
-      identical(demands, parsed.demands.entries[..])
+    any Model.parse(_, _, given) returned parsed {
+      identical(given, settings.formula)
+        and identical(demands, parsed.demands.entries[..])
         and identical(proposed.max_diameter, settings.max_diameter else parsed.units.small_diameter)
         and identical(chosen, settings.formula else parsed.formula)
     }
@@ -68,7 +69,7 @@ pub fn simplify(input: [u8], settings: Settings) -> Simplified {
   }
 
   (text, style) = encoding.decode(input)
-  var model = Model.parse(text, style.charset)
+  var model = Model.parse(text, style.charset, settings.formula)
   if not model.network.nodes.any(node => node.kind == :junction) { fail Refusal.no_junctions }
   for id in settings.keep {
     if not protect.keep_named(edit model.network, id) { fail Refusal.nothing_to_keep(id) }
@@ -85,8 +86,7 @@ pub fn simplify(input: [u8], settings: Settings) -> Simplified {
 
   network = model.network
   plan = Plan.find(network, max_diameter)
-  formula = settings.formula else model.formula
-  reduced = reduction.reduce(network, model.demands.entries, plan, formula) catch e {
+  reduced = reduction.reduce(network, model.demands.entries, plan, model.formula) catch e {
     fail match e {
       :bad_resistance(pipe) => Refusal.bad_resistance(pipe)
       :no_diameter(pipe) => Refusal.no_diameter(pipe)
