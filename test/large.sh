@@ -51,6 +51,15 @@ check $junctions --inline-demands --max-diameter 0
 test "$(tail -n 1 out)" = '[DEMANDS]'
 check 1 --inline-demands  # The hub gains all three patterns.
 
+# Each junction of the star has a placeholder too, with a category of its own. The hub gains them
+# all, until it becomes a supply, when all that's linked to it stays.
+awk -v n=$junctions 'BEGIN { for (i = 0; i < n; i++) printf "J%d 0 FIRE ;hydrant%d\n", i, i }' >> in
+timeout 60 "$PROGRAM" in -o out -m map 2> summary
+test "$(grep -c '^ J0 .*;hydrant' out) $(grep -c hydrant map)" = "$junctions $((junctions - 1))"
+printf 'J0 1 METER\n[PATTERNS]\nMETER 1 -1\n' >> in
+timeout 60 "$PROGRAM" in -o out -m map 2> summary
+cmp in out
+
 # A main that has a wide side street, of four pipes, at each of its junctions. The last street
 # becomes part of the main.
 generate '(i % 5 ? i - 1 : i - 5)' '110 + i % 3 * 50'
