@@ -1,5 +1,8 @@
 # Notes
 
+## Open questions about the spec
+- **Should a heading in the middle of a line be refused too?** If a file of controls is appended to a model whose last line has no ending, that line becomes, say, `Units LPS[CONTROLS]`, with or without a byte-order mark. The controls are then read as options, and what they name may be trimmed. Only a mark that begins a line is refused, since a name may hold a bracket.
+
 ## Rules that must always hold
 1. The total demand under each pattern is exactly what it was, to the last digit.
 2. No demand moves across a pump or a valve.

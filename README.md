@@ -135,7 +135,7 @@ Writing the two files isn't proved. So both are read back, and **checked on ever
 
 **Only tested:**
 - Reading the file and the options. The read-back uses the same reader, so it would repeat that reader's mistakes.
-- The formulas, and a joined pipe's length, minor loss and route.
+- The formulas, and a joined pipe's length, minor loss and route. Separate code judges Darcy-Weisbach's head loss on generated runs, in laminar, transitional and turbulent flow and at many viscosities.
 - That every dead end and run is found, that demand goes to the nearer end, and that a valid model isn't refused.
 - That the limits keep just the junctions that the rounds give, that the summary counts them, and that limits which are already met change neither file. A slow model of the rounds judges these on generated suburbs.
 - Marking the other things that stay, such as closed pipes, check valves, emitters and what `--keep` names. So the proof that no demand crosses a valve only covers a closed pipe or a check valve once it's marked.
