@@ -102,7 +102,15 @@ A run that's refused, or that can't write an output, creates and changes neither
 - A joined pipe has the run's total length, its longest pipe's roughness, and whatever diameter gives it the run's resistance. Its minor loss is equivalent too, and it's drawn along the old route.
 - With Darcy-Weisbach, that's exact at one flow only: 1 m/s in the run's narrowest pipe, whether the flow in the others is laminar or turbulent. **At other flows one pipe can't match, and there's no bound on the error.** It's worst where rough and smooth pipes of very different widths are joined, so name the junction between them with `--keep` if that matters.
 - Tanks, reservoirs, pumps, valves, check valves and closed pipes stay, and so does anything that a control or a rule names. The junctions at the ends of those links stay too.
+- Unless a limit is given, a dead end's length and demand don't count, so 8 km of 100 mm pipe to a village is trimmed. Runs of any diameter are joined.
 - Lines that aren't affected are copied as they are. NOTES.md has the finer rules.
+
+## Known limits
+The program gives no warning of the first three.
+- Two runs at once to the same outputs can leave one's model beside the other's map.
+- A heading only counts at the start of a line. If controls are appended to a model whose last line has no ending, as in `Units LPS[CONTROLS]`, they aren't seen, and what they name may be removed.
+- A semicolon always begins a comment. So a label with a semicolon in its text is copied as it is, even if its anchor was removed.
+- A formula has to be positive at every diameter, so `L/(D-30)^5` may be refused.
 
 ## How sure it is
 The program reads the model, marks what has to stay, works out the reduction and writes it. Reading is only tested, so all that follows is about the model and the options as they were read.
