@@ -2,7 +2,7 @@ import ./encoding as encodings
 import ./inp
 import ./plan { Plan }
 import ./reduction as reducing
-import ./sketch
+import ./helpers/sketch
 
 fn reduction_of(model: Model) -> Reduction {
   plan = Plan.find(model.network, 100.0)

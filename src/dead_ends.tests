@@ -1,5 +1,5 @@
 import ./model { Model }
-import ./sketch
+import ./helpers/sketch
 
 fn trimmed(links: Str, more: Str = "") -> Text {
   text = sketch.model_text(links, more)

@@ -1,5 +1,6 @@
 // The owner's own cases, and some odd ones, through the real main.
 import server/scenarios { CommandResult, read_file, run_command }
+import ./helpers/sketch
 import ./main
 
 fn model_of(junctions: Str, pipes: Str, more: Str = "") -> Text {
@@ -124,6 +125,6 @@ test "the limits work with --keep, --max-diameter and --formula" with scenarios 
   expect_map(model, "--max-height 5 -d 300 -k B", ["A,Hub,1,,", "C,B,1,,", "D,B,1,,"], (0, 0, 0))
   scenarios.run(main.main, autostart: false, files: [("in", model)], () => {
     expect run_command("in -o out -m map --max-height 5 -d 300 -f L/D").exit_code == 0
-    expect (read_file("out") else "").words().list().join(" ").contains("Hub C 30 257.1429 140")
+    expect sketch.squeezed(read_file("out") else "").contains("Hub C 30 257.1429 140")
   })
 }

@@ -5,7 +5,7 @@ import server/scenarios {
   CommandResult, check_all_or_nothing, main_host, read_file, read_file_bytes, run_command,
   write_file,
 }
-import ./sketch
+import ./helpers/sketch
 
 fn with_model(model: Str, scene: fn()) {
   scenarios.run(main, autostart: false, files: [("in", model)], scene)
@@ -19,7 +19,7 @@ fn refusal(exit_code: Int, message: Str) -> CommandResult {
 fn junctions_left(options: Str) -> Text {
   expect run_command("in -o out -m map {options}").exit_code == 0
   output = read_file("out") else panic("it succeeded")
-  output.cut_text("[RESERVOIRS]").0.trim_prefix("[JUNCTIONS]").words().list().join(" ")
+  sketch.squeezed(output.cut_text("[RESERVOIRS]").0.trim_prefix("[JUNCTIONS]"))
 }
 
 test "the options choose what goes" with scenarios {
@@ -235,7 +235,7 @@ test "a supplied formula sizes the joined pipe" with scenarios {
 
       """
     expect run_command("in -o out -m map -f L/D") == CommandResult { stderr: summary }
-    expect (read_file("out") else "").words().list().join(" ").contains("bc a c 20 240 140 0 Open")
+    expect sketch.squeezed(read_file("out") else "").contains("bc a c 20 240 140 0 Open")
 
     expect run_command("in -o out -m map -f L/Q")
       == refusal(2, "--formula, column 3: expected a number, L, D, C, sqrt, ln or log10")

@@ -1,5 +1,5 @@
 import ./model { Model }
-import ./sketch
+import ./helpers/sketch
 
 fn node_named(network: Network, id: Str) -> Size {
   network.node_by_id.get(id) else panic("no {id}")

@@ -1,5 +1,5 @@
 import ./simplify
-import ./sketch
+import ./helpers/sketch
 
 fn reduced(text: Str) -> List<Text> {
   simplified = simplify.simplify(text, simplify.Settings { max_diameter: 100.0 })
@@ -14,7 +14,7 @@ fn changes(links: Str, more: Str) -> List<Text> {
   before: List<Text> = text.lines().map(line => "{line}")
   gone = before.filter(line => not after.has(line)).map(line => "-{line}")
   added = after.filter(line => not before.has(line) and not line.is_empty())
-  gone + added.map(line => "+{line.words().list().join(" ")}")
+  gone + added.map(line => "+{sketch.squeezed(line)}")
 }
 
 test "every section forgets a trimmed junction and its pipe" {
@@ -99,7 +99,7 @@ test "a [DEMANDS] section is added before [END] if it's needed" {
     b
     """
   lines = reduced(text)
-  expect lines.map(line => line.words().list().join(" ")) == [
+  expect lines.map(line => sketch.squeezed(line)) == [
     "[JUNCTIONS]", "a 12 0 ;corner", "[TANKS]", "T", "[PIPES]", "1 T a 5 50 140",
     "[DEMANDS]", "a 1 day", "a 2 night", "", "[END]", "b",
   ]
@@ -149,7 +149,7 @@ test "a joined pipe is drawn along its run, whichever way the old pipes pointed"
     2 5 0
     """
   expect reduced(text)
-    .map(line => line.words().list().join(" "))
+    .map(line => sketch.squeezed(line))
     .join("|")
     .ends_with("a 0 0|d 9 0|[VERTICES]|2 1 0|2 2 0|2 3 0|2 4 0|2 5 0|2 7 0|[DEMANDS]|a 1|")
 }
@@ -197,7 +197,7 @@ test "in a model that was put together from two zones, a junction comes before i
     2 b c 9 200 140
     [END]
     """
-  expect reduced(text).map(line => line.words().list().join(" ")) == [
+  expect reduced(text).map(line => sketch.squeezed(line)) == [
     "[TITLE]",
     "Two zones",
     "[JUNCTIONS]",

@@ -1,6 +1,6 @@
 import ./dead_ends
 import ./model { Model }
-import ./sketch
+import ./helpers/sketch
 
 // Shows each run's nodes, with a bar where its surviving pipe is. Pipes up to 40 mm are trimmed.
 fn runs_in(links: Str, more: Str = "") -> List<Text> {

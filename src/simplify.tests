@@ -5,8 +5,8 @@ import math { pi }
 import random
 import ./inp { Section }
 import ./limits { Written }
-import ./sketch
-import ./towns { Demand, Town, is_ordinary }
+import ./helpers/sketch
+import ./helpers/towns { Demand, Town, is_ordinary }
 
 fn rows_in(model: Str, sections: [Str]) -> List<List<Text>> {
   var rows = List<List<Text>>(), is_inside = false

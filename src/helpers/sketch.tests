@@ -1,4 +1,4 @@
-// Builds small models for tests.
+// Builds small models for tests, and shortens what comes back.
 
 // Each word is a pipe, such as "a-b", or "a-b/200/35" with a diameter and a length, or else a pump,
 // such as "a>b". A link is named after its ends, as "ab" is. R is a reservoir, T is a tank, and any
@@ -34,3 +34,6 @@ pub fn model_text(links: Str, more: Str = "") -> Text {
     {more}
     """
 }
+
+// Leaves one space between words, so that a test doesn't depend on how columns are laid out.
+pub fn squeezed(text: Str) -> Text { text.words().list().join(" ") }
