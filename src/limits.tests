@@ -1,12 +1,8 @@
 // The owner's own cases, and some odd ones, through the real main.
 import server/scenarios { CommandResult, read_file, run_command }
+import ./helpers/dam
 import ./helpers/sketch
 import ./main
-
-fn model_of(junctions: Str, pipes: Str, more: Str = "") -> Text {
-  nodes = "[JUNCTIONS]\n{junctions}\n[RESERVOIRS]\nDam 1500"
-  "{nodes}\n[PIPES]\n{pipes}\n{more}\n[OPTIONS]\nUnits LPS\n"
-}
 
 // `counts` is how many are kept for demand, for height and for distance.
 fn expect_map(model: Str, options: Str, rows: [Str], counts: (Int, Int, Int)) {
@@ -18,11 +14,10 @@ fn expect_map(model: Str, options: Str, rows: [Str], counts: (Int, Int, Int)) {
   })
 }
 
-const inlet = "P1 Dam Hub 100 160 140"
 const patterns = "[PATTERNS]\nDAY 1\nNIGHT 1"
 
 test "a high point is kept, and the pipe that shares its name isn't" with scenarios {
-  model = model_of(
+  model = dam.model(
     "1 1400 1\n2 1403 0.2\n3 1409 0.3\n4 1407 0.4\n5 1402 0.5",
     "1 Dam 1 100 160 140\n2 1 2 40 50 140\n3 2 3 60 50 140\n4 3 4 30 50 140\n5 2 5 20 50 140",
   )
@@ -40,25 +35,35 @@ test "a tie in height goes to the farthest, whose new neighbours may break the l
     P5 C D 450 160 140
     P6 D East 100 160 140
     """
-  expect_map(model_of(junctions, pipes), "--max-height 5", ["A,B,0.1,,", "D,East,0.4,,"], (0, 2, 0))
+  expect_map(
+    dam.model(junctions, pipes),
+    "--max-height 5",
+    ["A,B,0.1,,", "D,East,0.4,,"],
+    (0, 2, 0),
+  )
 }
 
 test "a far village is kept, but not a far junction with no demand" with scenarios {
   junctions = "Hub 1400 1\nA 1400 1\nB 1400 2\nC 1400\nVillage 1400 18"
   pipes = """
-    {inlet}
+    {dam.to_hub}
     P2 Hub A 500 100 140
     P3 A B 2000 100 140
     P4 B C 1500 100 140
     P5 C Village 2000 100 140
     """
-  expect_map(model_of(junctions, pipes), "--max-distance 1000", ["A,Hub,1,,", "C,B,0,,"], (0, 0, 2))
+  expect_map(
+    dam.model(junctions, pipes),
+    "--max-distance 1000",
+    ["A,Hub,1,,", "C,B,0,,"],
+    (0, 0, 2),
+  )
 }
 
 test "a big consumer is kept before any high point in its group" with scenarios {
-  model = model_of(
+  model = dam.model(
     "Hub 1400 9\nSchool 1406 0.1\nHill 1408 0.2\nShop 1401 7",
-    "{inlet}\nP2 Hub School 80 75 140\nP3 School Hill 40 50 140\nP4 Hub Shop 30 50 140",
+    "{dam.to_hub}\nP2 Hub School 80 75 140\nP3 School Hill 40 50 140\nP4 Hub Shop 30 50 140",
     "[DEMANDS]\nSchool 0.7 DAY\nSchool 0.6 NIGHT\nShop 0.5 DAY\n{patterns}",
   )
   rows: List<Str> = ["Hill,School,0.2,,", "Shop,Hub,0.5,DAY,"]
@@ -66,9 +71,9 @@ test "a big consumer is kept before any high point in its group" with scenarios 
 }
 
 test "exactly at a limit is within it, and any more isn't" with scenarios {
-  model = model_of(
+  model = dam.model(
     "Hub 1019.4 1\nA 1020 0.1\nTip 1024.4",
-    "{inlet}\nP2 Hub A 100.4 50 140\nP3 A Tip 200.3 50 140",
+    "{dam.to_hub}\nP2 Hub A 100.4 50 140\nP3 A Tip 200.3 50 140",
     "[DEMANDS]\nTip 0.1 DAY\nTip 0.2 NIGHT\n{patterns}",
   )
   rows: List<Str> = ["A,Hub,0.1,,", "Tip,Hub,0.1,DAY,", "Tip,Hub,0.2,NIGHT,"]
@@ -79,25 +84,25 @@ test "exactly at a limit is within it, and any more isn't" with scenarios {
 
 test "a loop that has a kept junction doesn't need its middle one" with scenarios {
   pipes = """
-    {inlet}
+    {dam.to_hub}
     P2 Hub A 100 110 140
     P3 A B 150 110 140
     P4 B C 150 110 140
     P5 C Hub 100 110 140
     """
-  model = model_of("Hub 1400 1\nA 1408 0.1\nB 1404 0.2\nC 1401 0.3", pipes)
+  model = dam.model("Hub 1400 1\nA 1408 0.1\nB 1404 0.2\nC 1401 0.3", pipes)
   expect_map(model, "--max-height 5", ["B,A,0.2,,", "C,Hub,0.3,,"], (0, 1, 0))
 }
 
 test "a wide pipe's tip may go once what's beyond it is kept, unless it's big" with scenarios {
-  pipes = "{inlet}\nP2 Hub End 10 160 140\nP3 End Hill 90 50 140"
-  model = model_of("Hub 0 1\nEnd 0 3\nHill 9 1", pipes)
+  pipes = "{dam.to_hub}\nP2 Hub End 10 160 140\nP3 End Hill 90 50 140"
+  model = dam.model("Hub 0 1\nEnd 0 3\nHill 9 1", pipes)
   expect_map(model, "--max-height 5", ["End,Hub,3,,"], (0, 1, 0))
   expect_map(model, "--max-height 5 --max-demand 2", [], (1, 1, 0))
 }
 
 test "a junction with no elevation is at 0" with scenarios {
-  model = model_of("Hub -3\nTip", "{inlet}\nP2 Hub Tip 30 50 140")
+  model = dam.model("Hub -3\nTip", dam.to_tip)
   expect_map(model, "--max-height 3", ["Tip,Hub,0,,"], (0, 0, 0))
   expect_map(model, "--max-height 2.9", [], (0, 1, 0))
 }
@@ -110,7 +115,7 @@ test "a bad elevation is refused, but only with --max-height" with scenarios {
     ("1e309", "isn't a number: 1e309"),
     ("1e-999999999", "has over 400 digits before or after its point"),
   )
-  model = model_of("Hub 1400 1\nTip {elevation} 0.5", "{inlet}\nP2 Hub Tip 30 50 140")
+  model = dam.model("Hub 1400 1\nTip {elevation} 0.5", dam.to_tip)
   expect_map(model, "--max-demand 1 --max-distance 30", ["Tip,Hub,0.5,,"], (0, 0, 0))
   scenarios.run(main.main, autostart: false, files: [("in", model)], () => {
     expect run_command("in -o out -m map --max-height 5")
@@ -120,8 +125,9 @@ test "a bad elevation is refused, but only with --max-height" with scenarios {
 }
 
 test "the limits work with --keep, --max-diameter and --formula" with scenarios {
-  pipes = "{inlet}\nP2 Hub A 10 200 140\nP3 A B 10 300 140\nP4 B C 10 300 140\nP5 B D 10 300 140"
-  model = model_of("Hub 0 1\nA 1 1\nB 8 1\nC 9 1\nD 9 1", pipes)
+  pipes =
+    "{dam.to_hub}\nP2 Hub A 10 200 140\nP3 A B 10 300 140\nP4 B C 10 300 140\nP5 B D 10 300 140"
+  model = dam.model("Hub 0 1\nA 1 1\nB 8 1\nC 9 1\nD 9 1", pipes)
   expect_map(model, "--max-height 5 -d 300 -k B", ["A,Hub,1,,", "C,B,1,,", "D,B,1,,"], (0, 0, 0))
   scenarios.run(main.main, autostart: false, files: [("in", model)], () => {
     expect run_command("in -o out -m map --max-height 5 -d 300 -f L/D").exit_code == 0

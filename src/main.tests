@@ -5,6 +5,7 @@ import server/scenarios {
   CommandResult, check_all_or_nothing, main_host, read_file, read_file_bytes, run_command,
   write_file,
 }
+import ./helpers/dam
 import ./helpers/sketch
 
 fn with_model(model: Str, scene: fn()) {
@@ -264,26 +265,24 @@ fn inlined(options: Str = "") -> Text {
   read_file("out") else panic("it succeeded")
 }
 
-const dam = "[RESERVOIRS]\nDam 1500\n[PIPES]\nP1 Dam Hub 100 160 140\n"
-const tip = "P2 Hub Tip 30 50 140\n"
-const homes = "[PATTERNS]\nHOMES 0.5 1.5\n[OPTIONS]\nUnits LPS\n"
+const homes = "[PATTERNS]\nHOMES 0.5 1.5"
 
 test "--inline-demands shows gained demand on the junction's line, and adds no section"
     with scenarios {
-  junctions = "[JUNCTIONS]\nHub 1400.50 0.1 HOMES ;corner\nTip 1402 0.2 HOMES\n"
-  with_model("{junctions}{dam}{tip}{homes}", () => {
+  junctions = "Hub 1400.50 0.1 HOMES ;corner\nTip 1402 0.2 HOMES"
+  with_model(dam.model(junctions, dam.to_tip, homes), () => {
     hub = " Hub             1400.50         0.3             HOMES           ;corner"
-    expect inlined() == "[JUNCTIONS]\n{hub}\n{dam}{homes}"
+    expect inlined() == dam.model(hub, dam.to_hub, homes)
   })
 }
 
 test "--inline-demands adds up the categories, which the map still shows" with scenarios {
-  junctions = "[JUNCTIONS]\nHub 1400 9 HOMES\nTip 1402\n"
+  junctions = "Hub 1400 9 HOMES\nTip 1402"
   heading = "[DEMANDS]\n;Junction Demand Pattern Category\nMULTIPLY 1.2\n"
   demands = "Hub 0.25 HOMES ;flats\nTip 1.5 HOMES ;houses\nTip 2.5e-1 HOMES ;flats\n"
-  with_model("{junctions}{dam}{tip}{heading}{demands}{homes}", () => {
+  with_model(dam.model(junctions, dam.to_tip, "{heading}{demands}{homes}"), () => {
     hub = " Hub             1400            2               HOMES"
-    expect inlined() == "[JUNCTIONS]\n{hub}\n{dam}{heading}{homes}"
+    expect inlined() == dam.model(hub, dam.to_hub, "{heading}{homes}")
     rows = "Tip,Hub,1.5,HOMES,houses\nTip,Hub,0.25,HOMES,flats\n"
     expect read_file("map") == "removed_junction,moved_to,demand,pattern,category\n{rows}"
   })
@@ -291,30 +290,29 @@ test "--inline-demands adds up the categories, which the map still shows" with s
 
 test "--inline-demands writes 0 for a missing elevation, and nothing for a missing pattern"
     with scenarios {
-  units = "[OPTIONS]\nUnits LPS\n"
-  with_model("[JUNCTIONS]\nHub\nTip 3 0.75\n{dam}{tip}{units}", () => {
-    expect inlined() == "[JUNCTIONS]\n Hub             0               0.75\n{dam}{units}"
+  with_model(dam.model("Hub\nTip 3 0.75", dam.to_tip), () => {
+    expect inlined() == dam.model(" Hub             0               0.75", dam.to_hub)
   })
 }
 
 test "--inline-demands shows a supply and a zero, and leaves other junctions alone" with scenarios {
-  hub = "[JUNCTIONS]\nHub   1400  0.40  HOMES\n"
-  rest = "{dam}P2 Hub Bore 30 160 140\nP3 Hub Idle 30 160 140\n[DEMANDS]\n"
-  demands = "Bore -2 HOMES ;borehole\nBore 0.5 HOMES ;site\nIdle 0 HOMES\n"
-  with_model("{hub}Bore 1390\nIdle 1395 7 HOMES\n{rest}{demands}{homes}", () => {
+  hub = "Hub   1400  0.40  HOMES"
+  pipes = "{dam.to_hub}\nP2 Hub Bore 30 160 140\nP3 Hub Idle 30 160 140"
+  demands = "[DEMANDS]\nBore -2 HOMES ;borehole\nBore 0.5 HOMES ;site\nIdle 0 HOMES\n"
+  with_model(dam.model("{hub}\nBore 1390\nIdle 1395 7 HOMES", pipes, "{demands}{homes}"), () => {
     bore = " Bore            1390            -1.5            HOMES"
     idle = " Idle            1395            0"
-    expect inlined() == "{hub}{bore}\n{idle}\n{rest}{homes}"
+    expect inlined() == dam.model("{hub}\n{bore}\n{idle}", pipes, "[DEMANDS]\n{homes}")
   })
 }
 
 test "--inline-demands works with a limit" with scenarios {
-  hub = "[JUNCTIONS]\nHub 1400 1 HOMES\n"
-  pipes = "{dam}P2 Hub Hill 30 50 140\n"
-  others = "Hill 1420 0.2 HOMES\nTip 1418 0.05 HOMES\n"
-  with_model("{hub}{others}{pipes}P3 Hill Tip 30 50 140\n{homes}", () => {
+  hub = "Hub 1400 1 HOMES"
+  pipes = "{dam.to_hub}\nP2 Hub Hill 30 50 140"
+  others = "Hill 1420 0.2 HOMES\nTip 1418 0.05 HOMES"
+  with_model(dam.model("{hub}\n{others}", "{pipes}\nP3 Hill Tip 30 50 140", homes), () => {
     hill = " Hill            1420            0.25            HOMES"
-    expect inlined("--max-height 5") == "{hub}{hill}\n{pipes}{homes}"
+    expect inlined("--max-height 5") == dam.model("{hub}\n{hill}", pipes, homes)
     expect run_command("in -o out -m map --inline-demands --max-height 5").stderr
       .contains("0 for demand, 1 for height, 0 for distance")
   })
@@ -327,9 +325,7 @@ test "--inline-demands leaves a junction with two patterns as it is without it" 
     "Hub 1400 9 HOMES\nTip 1402\n[DEMANDS]\nHub 1.0 HOMES ;flats\nHub 0 FARMS\nHub 2 SHOPS",
     "Hub 1400\nTip 1402\n[DEMANDS]\nHub 1 HOMES\nHub -1 SHOPS",
   )
-  with_model("[JUNCTIONS]\n{lines}\n{dam}{tip}{homes}", () => {
-    expect inlined() == read_file("plain")
-  })
+  with_model(dam.model(lines, dam.to_tip, homes), () => { expect inlined() == read_file("plain") })
 }
 
 test "--inline-demands saves no sum that couldn't be read back" with scenarios {
@@ -341,11 +337,9 @@ test "--inline-demands saves no sum that couldn't be read back" with scenarios {
   })
 }
 
-const hub_and_tip = "[JUNCTIONS]\nHub 10 1\nTip 10 2\n{dam}{tip}"
-
 test "appended controls that begin with a byte-order mark are refused" with scenarios {
   controls = "\u{feff}[CONTROLS]\nLINK P2 CLOSED IF NODE Tip BELOW 3\n"
-  with_model("{hub_and_tip}[OPTIONS]\nUnits LPS\n{controls}", () => {
+  with_model(dam.model("Hub 10 1\nTip 10 2", dam.to_tip) + controls, () => {
     expect run_command("in -o out -m map")
       == refusal(1, "in:11: a byte-order mark may only begin the file")
     expect read_file("out") is none and read_file("map") is none
@@ -353,31 +347,30 @@ test "appended controls that begin with a byte-order mark are refused" with scen
 }
 
 test "a status that has words after it is refused" with scenarios {
-  with_model("{hub_and_tip}[STATUS]\nP2 Closed for repair\n[OPTIONS]\nUnits LPS\n", () => {
+  with_model(dam.model("Hub 10 1\nTip 10 2", dam.to_tip, "[STATUS]\nP2 Closed for repair"), () => {
     expect run_command("in -o out -m map")
       == refusal(1, "in:10: only a comment may follow the status Closed")
     expect read_file("out") is none and read_file("map") is none
   })
 }
 
-const bare_junctions = "[JUNCTIONS]\nHub 10\nTip 10\n{dam}{tip}"
-
 test "a fire-flow placeholder stays or moves like any demand" with scenarios {
   demands = "Hub 0 FIRE ;hydrant\nHub 1 DAY\nTip 2 DAY\nTip 0 FIRE ;school\nTip 0\n"
-  with_model("{bare_junctions}[DEMANDS]\n{demands}{homes}", () => {
+  with_model(dam.model("Hub 10\nTip 10", dam.to_tip, "[DEMANDS]\n{demands}{homes}"), () => {
     expect run_command("in -o out -m map").exit_code == 0
     listed = """
        Hub             0               FIRE            ;hydrant
        Hub             3               DAY
        Hub             0               FIRE            ;school
       """
-    expect read_file("out") == "[JUNCTIONS]\nHub 10\n{dam}[DEMANDS]\n{listed}\n{homes}"
+    expect read_file("out") == dam.model("Hub 10", dam.to_hub, "[DEMANDS]\n{listed}\n{homes}")
     expect (read_file("map") else "").lines()[1..] == ["Tip,Hub,2,DAY,", "Tip,Hub,0,FIRE,school"]
   })
 }
 
 test "a placeholder has its row in the map, and isn't demand for --max-distance" with scenarios {
-  with_model("{hub_and_tip}[DEMANDS]\nTip 0 FIRE ;school\n{homes}", () => {
+  demands = "[DEMANDS]\nTip 0 FIRE ;school\n"
+  with_model(dam.model("Hub 10 1\nTip 10 2", dam.to_tip, "{demands}{homes}"), () => {
     expect run_command("in -o out -m map --max-distance 10").stderr
       .contains("0 for demand, 0 for height, 0 for distance")
     expect (read_file("map") else "").lines()[1..] == ["Tip,Hub,0,FIRE,school"]
@@ -385,12 +378,13 @@ test "a placeholder has its row in the map, and isn't demand for --max-distance"
 }
 
 test "--inline-demands drops a placeholder only with its junction's other lines" with scenarios {
+  junctions = "Hub 10\nTip 10"
   demands = "[DEMANDS]\nHub 1 DAY\nTip 0 FIRE ;school\n"
-  with_model("{bare_junctions}{demands}{homes}", () => {
+  with_model(dam.model(junctions, dam.to_tip, "{demands}{homes}"), () => {
     hub = " Hub             10              1               DAY"
-    expect inlined() == "[JUNCTIONS]\n{hub}\n{dam}[DEMANDS]\n{homes}"
+    expect inlined() == dam.model(hub, dam.to_hub, "[DEMANDS]\n{homes}")
 
-    write_file("in", "{bare_junctions}{demands}Tip 2 NIGHT\n{homes}")
+    write_file("in", dam.model(junctions, dam.to_tip, "{demands}Tip 2 NIGHT\n{homes}"))
     output = inlined()
     expect output == read_file("plain") and output.contains("FIRE")
   })
@@ -406,7 +400,7 @@ test "a bad viscosity is refused, but only if the built-in Darcy-Weisbach formul
     ("0", "has to be above 0"),
     ("-1", "has to be above 0"),
   )
-  model = "{hub_and_tip}[OPTIONS]\nViscosity 1\nViscosity {value}\n"
+  model = dam.model("Hub 10 1\nTip 10 2", dam.to_tip, options: "Viscosity 1\nViscosity {value}")
   with_model("{model}Headloss D-W", () => {
     expect run_command("in -o out -m map") == refusal(1, "in:11: the viscosity {message}")
     expect run_command("in -o out -m map -f L/D").exit_code == 0

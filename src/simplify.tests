@@ -5,6 +5,7 @@ import math { pi }
 import random
 import ./inp { Section }
 import ./limits { Written }
+import ./helpers/dam
 import ./helpers/sketch
 import ./helpers/towns { Demand, Town, is_ordinary }
 
@@ -420,11 +421,9 @@ test "a Darcy-Weisbach run is sized for the model's viscosity" {
   expect joined_diameter("20 50 3", "1000 315 0.01", "Viscosity 1.5") == "88.21535"
 }
 
-// Returns the map's rows for a model in litres per second that has a reservoir called Dam.
-fn moves_in(junctions: Str, pipes: Str, more: Str = "") -> List<Text> {
-  nodes = "[JUNCTIONS]\n{junctions}\n[RESERVOIRS]\nDam 60"
-  text = "{nodes}\n[PIPES]\n{pipes}\n{more}\n[OPTIONS]\nUnits LPS\n"
-  simplify(text, Settings {}).map.lines()[1..].map(row => "{row}")
+// Returns the map's rows, without its heading.
+fn moves_in(model: Str) -> List<Text> {
+  simplify(model, Settings {}).map.lines()[1..].map(row => "{row}")
 }
 
 test "each flow unit gives a model its unit of diameter, and the default for a small pipe" {
@@ -442,17 +441,17 @@ test "each flow unit gives a model its unit of diameter, and the default for a s
     ("IMGD", false),
     ("AFD", false),
   )
-  nodes = "[JUNCTIONS]\nHub 10 0.2\nTip 10 0.01\n[RESERVOIRS]\nDam 60"
-  pipes = "[PIPES]\nP1 Dam Hub 100 160 140\nP2 Hub Tip 30 75 140"
+  pipes = "{dam.to_hub}\nP2 Hub Tip 30 75 140"
   spelling: Text = each(unit, unit.lower_ascii())
-  output = simplify("{nodes}\n{pipes}\n[OPTIONS]\nUnits {spelling}\n", Settings {})
+  model = dam.model("Hub 10 0.2\nTip 10 0.01", pipes, options: "Units {spelling}")
+  output = simplify(model, Settings {})
   expect output.summary.contains(if is_metric { "up to 100 mm" } else { "up to 4 in" })
   expect output.map.lines()[1..].join("|") == if is_metric { "Tip,Hub,0.01,," } else { "" }
 }
 
 test "demand beside a reservoir stays there" {
   pipes = "P1 Dam Works 10 160 140\nP2 Works Farm 1000 160 140\nP3 Farm Town 2000 160 140"
-  expect moves_in("Works 10 20\nFarm 10 0.5\nTown 10 1", pipes) == ["Farm,Works,0.5,,"]
+  expect moves_in(dam.model("Works 10 20\nFarm 10 0.5\nTown 10 1", pipes)) == ["Farm,Works,0.5,,"]
 }
 
 test "a main from a reservoir to a tank keeps the junction beside each" {
@@ -464,14 +463,16 @@ test "a main from a reservoir to a tank keeps the junction beside each" {
     P5 D E 100 160 140
     P6 E Tower 10 160 140
     """
-  expect moves_in("A 10 1\nB 10 2\nC 10 3\nD 10 4\nE 10 5", pipes, "[TANKS]\nTower 50 3 0 5 8 0")
-    == ["B,A,2,,", "C,A,3,,", "D,E,4,,"]
+  expect moves_in(
+    dam.model("A 10 1\nB 10 2\nC 10 3\nD 10 4\nE 10 5", pipes, "[TANKS]\nTower 50 3 0 5 8 0")
+  ) == ["B,A,2,,", "C,A,3,,", "D,E,4,,"]
 }
 
 test "the junction beside a supply stays, and its dead end is trimmed" {
   junctions = "Hub 10 1\nB 10 2\nC 10 3\nLane 10 0.25\nBore 10 -3"
   pipes = "P1 Hub B 400 160 140\nP2 B C 100 160 140\nP3 C Bore 10 160 140\nP4 C Lane 30 50 140"
-  expect moves_in(junctions, pipes, "[PUMPS]\nPump Dam Hub POWER 5") == ["B,C,2,,", "Lane,C,0.25,,"]
+  expect moves_in(dam.model(junctions, pipes, "[PUMPS]\nPump Dam Hub POWER 5"))
+    == ["B,C,2,,", "Lane,C,0.25,,"]
 }
 
 const borehole_pipes = """
@@ -484,19 +485,20 @@ const borehole_pipes = """
 
 test "a demand whose pattern goes below 0 is a supply, unless it's 0" {
   junctions = "Hub 10 1\nA 10 0.5\nBore 10 2 METER\nLane 10 0.25\nIdle 10 0 METER"
-  expect moves_in(junctions, borehole_pipes, "[PATTERNS]\nMETER 0.5 0\nMETER -1 -1")
+  expect moves_in(dam.model(junctions, borehole_pipes, "[PATTERNS]\nMETER 0.5 0\nMETER -1 -1"))
     == ["Lane,A,0.25,,", "Idle,Hub,0,,"]
 }
 
 test "a demand with no pattern is a supply if the default pattern goes below 0" {
   junctions = "Hub 10 1 HOMES\nA 10 0.5 HOMES\nBore 10 2\nLane 10 0.25 HOMES\nIdle 10 0.1 1"
   more = "[PATTERNS]\n1 1\nHOMES 0 2\nMETER -1\n[OPTIONS]\nPattern METER"
-  expect moves_in(junctions, borehole_pipes, more) == ["Lane,A,0.25,HOMES,", "Idle,Hub,0.1,1,"]
+  expect moves_in(dam.model(junctions, borehole_pipes, more))
+    == ["Lane,A,0.25,HOMES,", "Idle,Hub,0.1,1,"]
 }
 
 test "a loop through a reservoir keeps the junctions beside it, and not its middle one" {
   pipes = "P1 Dam A 50 160 140\nP2 A B 300 160 140\nP3 B C 100 160 140\nP4 C Dam 50 160 140"
-  expect moves_in("A 10 1\nB 10 2\nC 10 3", pipes) == ["B,C,2,,"]
+  expect moves_in(dam.model("A 10 1\nB 10 2\nC 10 3", pipes)) == ["B,C,2,,"]
 }
 
 // A dead end's routes all lead through the junction that it hung from, so this covers it too.
@@ -711,13 +713,11 @@ test "with just one section out of order, nothing is named before it's defined" 
 }
 
 test "a label isn't anchored to a junction that's defined below it" {
-  rest = "[RESERVOIRS]\nDam 60\n[PIPES]\nP1 Dam Hub 100 160 140\n"
-  options = "[OPTIONS]\nUnits LPS\n"
-  start = "[JUNCTIONS]\nTip 10\n[LABELS]\n5 5 \"Clinic\" Tip\n[JUNCTIONS]\nHub 10\n"
-  output = simplify("{start}{rest}P2 Hub Tip 30 50 140\n{options}", Settings {})
-  label = " 5               5               Clinic          Hub\n"
-  expect output.model.utf8_lossy()
-    == "[JUNCTIONS]\n[JUNCTIONS]\nHub 10\n{rest}[LABELS]\n{label}{options}"
+  hub = "[JUNCTIONS]\nHub 10"
+  model = dam.model("Tip 10\n[LABELS]\n5 5 \"Clinic\" Tip\n{hub}", dam.to_tip)
+  label = " 5               5               Clinic          Hub"
+  expect simplify(model, Settings {}).model.utf8_lossy()
+    == dam.model(hub, dam.to_hub, "[LABELS]\n{label}")
 }
 
 // Every link of a town has bends, so there the last [VERTICES] is always below the last link.
