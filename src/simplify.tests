@@ -6,33 +6,9 @@ import random
 import ./inp { Section }
 import ./limits { Written }
 import ./helpers/dam
+import ./helpers/listing { Listing, Row, real, thousandths, whole }
 import ./helpers/sketch
 import ./helpers/towns { Demand, Town, is_ordinary }
-
-fn rows_in(model: Str, sections: [Str]) -> List<List<Text>> {
-  var rows = List<List<Text>>(), is_inside = false
-  for line in model.lines() {
-    if line.starts_with("[") {
-      is_inside = sections.any(section => line == "[{section}]")
-    } else if is_inside and not line.is_blank() {
-      rows.push(line.words().map(word => "{word}"))
-    }
-  }
-
-  rows
-}
-
-fn whole(text: Str) -> Int { text.to_int() else panic("{text} isn't a whole number") }
-fn real(text: Str) -> F64 { text.to_float() else panic("{text} isn't a number") }
-
-fn thousandths(text: Str) -> Int {
-  (units, fraction) = text.trim_suffix("e-3").cut('.')
-  if text.ends_with("e-3") {
-    whole(units)
-  } else {
-    whole("{units}{(fraction else "").pad_end(3, '0')}")
-  }
-}
 
 // Reads an amount, and then perhaps a pattern, and a category after a semicolon.
 fn demand_from(at: Str, words: [Text]) -> Demand {
@@ -44,9 +20,9 @@ fn demand_from(at: Str, words: [Text]) -> Demand {
   }
 }
 
-fn demands_in(model: Str) -> List<Demand> {
-  listed = rows_in(model, ["DEMANDS"])
-  own = rows_in(model, ["JUNCTIONS"])
+fn demands_in(model: Listing) -> List<Demand> {
+  listed = model.under(["DEMANDS"])
+  own = model.under(["JUNCTIONS"])
     .filter(row => row.size > 2 and not listed.any(other => other[0] == row[0]))
   listed.map(row => demand_from(row[0], row[1..])) + own.map(row => demand_from(row[0], row[2..]))
 }
@@ -62,13 +38,13 @@ fn totals(demands: [Demand]) -> Map<(Int, Text, Text), Int> {
   sums
 }
 
-data Outcome { model: Text, map: List<List<Text>>, remains: List<Bool>, home: List<Int> }
+data Outcome { model: Listing, map: List<List<Text>>, remains: List<Bool>, home: List<Int> }
 
 fn outcome_for(town: Town, settings: Settings = Settings {}) -> Outcome {
   output = simplify(town.text(), settings)
-  model = output.model.utf8_lossy()
+  model = Listing.of(output.model)
   var remains = List.filled(12, false), home: List<Int> = List.filled_by(12, at => at)
-  for row in rows_in(model, ["JUNCTIONS", "TANKS", "RESERVOIRS"]) { remains[whole(row[0])] = true }
+  for row in model.under(["JUNCTIONS", "TANKS", "RESERVOIRS"]) { remains[whole(row[0])] = true }
   map = output.map.lines()[1..].map(line => line.split(',').map(cell => "{cell}"))
   for row in map { home[whole(row[0])] = whole(row[1]) }
   Outcome { model, map, remains, home }
@@ -108,7 +84,7 @@ test "each demand goes whole to where the map says, by ordinary pipes alone" (to
   expect outcome.map.all(row => whole(row[1]) == outcome.home[whole(row[0])])
 
   // A program that adds a junction's own line to [DEMANDS] wouldn't count a moved demand twice.
-  for row in rows_in(outcome.model, ["JUNCTIONS"]) {
+  for row in outcome.model.under(["JUNCTIONS"]) {
     at = whole(row[0])
     has_gained = demands.any(demand => {
       demand.at != at and outcome.home[demand.at] == at and demand.thousandths != 0
@@ -121,7 +97,7 @@ test "each demand goes whole to where the map says, by ordinary pipes alone" (to
 // Totals don't show these, since a line of 0 adds nothing to them.
 test "each pattern and category in [DEMANDS] is still at its junction or its home" (town: Town) {
   outcome = outcome_for(town)
-  listed = rows_in(outcome.model, ["DEMANDS"]).map(row => demand_from(row[0], row[1..]))
+  listed = outcome.model.under(["DEMANDS"]).map(row => demand_from(row[0], row[1..]))
   for demand in town.listed_demands() {
     if demand.pattern.is_empty() and demand.category.is_empty() { continue }
     expect listed.any(other => {
@@ -138,11 +114,11 @@ test "each pattern and category in [DEMANDS] is still at its junction or its hom
 
 test "tanks, their neighbours, pumps, valves and whatever a control names stay" (town: Town) {
   outcome = outcome_for(town)
-  text = town.text()
+  original = Listing.of(town.text())
   for section in [
     "TANKS", "RESERVOIRS", "PUMPS", "VALVES", "CONTROLS", "RULES", "PATTERNS", "OPTIONS",
   ] {
-    expect rows_in(outcome.model, [section]) == rows_in(text, [section])
+    expect outcome.model.under([section]) == original.under([section])
   }
 
   if town.watched is some(at) { expect outcome.remains[at] }
@@ -152,19 +128,17 @@ test "tanks, their neighbours, pumps, valves and whatever a control names stay" 
     expect outcome.remains[link.from] and outcome.remains[link.to]
   }
 
-  for row in rows_in(text, ["PIPES"]) {
-    if not is_ordinary(links[whole(row[0])].kind) {
-      expect rows_in(outcome.model, ["PIPES"]).has(row)
-    }
+  for row in original.under(["PIPES"]) {
+    if not is_ordinary(links[whole(row[0])].kind) { expect outcome.model.under(["PIPES"]).has(row) }
   }
 }
 
 test "each section loses the lines of what was removed, and no others" (town: Town) {
   outcome = outcome_for(town)
-  text = town.text()
-  links = rows_in(outcome.model, ["PIPES", "PUMPS", "VALVES"]).map(row => row[0])
+  original = Listing.of(town.text())
+  links = outcome.model.under(["PIPES", "PUMPS", "VALVES"]).map(row => row[0])
   for section in ["COORDINATES", "QUALITY", "EMITTERS", "STATUS", "LEAKAGE", "TAGS", "REACTIONS"] {
-    expect rows_in(outcome.model, [section]) == rows_in(text, [section]).filter(row => {
+    expect outcome.model.under([section]) == original.under([section]).filter(row => {
       match (section, row[0][..]) {
         ("COORDINATES" | "QUALITY" | "EMITTERS", id) => outcome.remains[whole(id)]
         ("STATUS" | "LEAKAGE", _) => links.has(row[0])
@@ -175,9 +149,9 @@ test "each section loses the lines of what was removed, and no others" (town: To
     })
   }
 
-  expect rows_in(outcome.model, ["VERTICES"]).all(row => links.has(row[0]))
+  expect outcome.model.under(["VERTICES"]).all(row => links.has(row[0]))
 
-  labels = rows_in(outcome.model, ["LABELS"]).map(row => row.join(" ").replace("\"", ""))
+  labels = outcome.model.under(["LABELS"]).map(row => row.join(" ").replace("\"", ""))
   for at, home in outcome.home {
     expect labels[2 * at] == "{at} 0 3 {home}" and labels[2 * at + 1] == "{at} 1 4"
   }
@@ -188,8 +162,8 @@ test "each section loses the lines of what was removed, and no others" (town: To
 test "each link is drawn through the bends and junctions of those that it replaces" (town: Town) {
   outcome = outcome_for(town)
   links = town.links()
-  vertices = rows_in(outcome.model, ["VERTICES"])
-  for row in rows_in(outcome.model, ["PIPES", "PUMPS", "VALVES"]) {
+  vertices = outcome.model.under(["VERTICES"])
+  for row in outcome.model.under(["PIPES", "PUMPS", "VALVES"]) {
     points = vertices.filter(vertex => vertex[0] == row[0]).map(vertex => vertex[1..].join(" "))
     var node = whole(row[1]), expected = List<Text>(), followed = List<Int>()
     for at in 0..points.size by 3 {
@@ -304,8 +278,8 @@ fn routes_onward(route: Route, unused: [Route], remains: [Bool]) -> List<Route> 
   routes
 }
 
-fn direct_routes(town: Town, model: Str, from: Int, remains: [Bool]) -> List<Route> {
-  pipes = rows_in(model, ["PIPES"]).map(row => route_of(town, row))
+fn direct_routes(town: Town, model: Listing, from: Int, remains: [Bool]) -> List<Route> {
+  pipes = model.under(["PIPES"]).map(row => route_of(town, row))
   routes_onward(Route { from, to: from }, pipes, remains)
 }
 
@@ -313,10 +287,11 @@ test "the remaining nodes have the same routes between them, which lose the same
   town: Town,
 ) {
   outcome = outcome_for(town)
+  original = Listing.of(town.text())
   for at in 0..12 {
     if not outcome.remains[at] { continue }
     var unmatched = direct_routes(town, outcome.model, at, outcome.remains)
-    for before in direct_routes(town, town.text(), at, outcome.remains) {
+    for before in direct_routes(town, original, at, outcome.remains) {
       // The water moves at 1 m/s in the narrowest pipe.
       narrowest = before.pipes.map(pipe => pipe.diameter).min() else panic("a route has a pipe")
       flow = pi * narrowest * narrowest / 4.0
@@ -339,7 +314,7 @@ test "the remaining nodes have the same routes between them, which lose the same
 test "a main with a short narrow part loses the same head once it's joined" {
   pipes = "1 a b 1000 315 0.0015\n2 b c 20 110 0.0015"
   text = "[JUNCTIONS]\na\nb\nc\n[PIPES]\n{pipes}\n[OPTIONS]\nUnits LPS\nHeadloss D-W"
-  joined = rows_in(simplify(text, Settings {}).model.utf8_lossy(), ["PIPES"])[0]
+  joined = Listing.of(simplify(text, Settings {}).model).under(["PIPES"])[0]
   flow = each(0.005, 0.01, 0.02)
   before =
     darcy_weisbach_loss(1000.0, 0.315, 1.5e-6, flow) + darcy_weisbach_loss(20.0, 0.11, 1.5e-6, flow)
@@ -385,7 +360,7 @@ test "any Darcy-Weisbach run loses the same head once it's joined, at 1 m/s in i
   }
 
   output = simplify(text, Settings { max_diameter: 0.0 })
-  [row] = rows_in(output.model.utf8_lossy(), ["PIPES"]) else panic("the run is joined")
+  [row] = Listing.of(output.model).under(["PIPES"]) else panic("the run is joined")
   narrowest = run.map(pipe => pipe.diameter).min() else panic("it has pipes")
   flow = pi * narrowest * narrowest / 4.0
   before = run.sum(pipe => {
@@ -408,7 +383,7 @@ fn joined_diameter(first: Str, second: Str, options: Str = "") -> Text {
   pipes = "[PIPES]\n1 a b {first}\n2 b c {second}"
   text = "[JUNCTIONS]\na\nb\nc\n{pipes}\n[OPTIONS]\nUnits LPS\nHeadloss D-W\n{options}"
   output = simplify(text, Settings { max_diameter: 0.0 })
-  rows_in(output.model.utf8_lossy(), ["PIPES"])[0][4]
+  Listing.of(output.model).under(["PIPES"])[0][4]
 }
 
 test "a main that's joined to a service pipe is sized for a flow that isn't turbulent" {
@@ -504,9 +479,10 @@ test "a loop through a reservoir keeps the junctions beside it, and not its midd
 // A dead end's routes all lead through the junction that it hung from, so this covers it too.
 test "a junction goes to the nearest end, whatever that is, and a tie to the first" (town: Town) {
   outcome = outcome_for(town)
+  original = Listing.of(town.text())
   for at in 0..12 {
     if outcome.remains[at] { continue }
-    routes = direct_routes(town, town.text(), at, outcome.remains)
+    routes = direct_routes(town, original, at, outcome.remains)
     expect routes.min_by(route => (route.length, route.to))?.to == outcome.home[at]
   }
 }
@@ -522,9 +498,10 @@ test "with limits, a junction goes to the nearest end, and is within them" (
   }
 
   outcome = outcome_for(town, Settings { limits: given })
+  original = Listing.of(town.text())
   for at in 0..12 {
     if outcome.remains[at] { continue }
-    routes = direct_routes(town, town.text(), at, outcome.remains)
+    routes = direct_routes(town, original, at, outcome.remains)
     route = routes.min_by(route => (route.length, route.to)) else panic("it has a home")
     demand = town.demands().filter(demand => demand.at == at).sum(demand => demand.thousandths)
     expect route.to == outcome.home[at] and demand <= most_demand
@@ -535,10 +512,10 @@ test "with limits, a junction goes to the nearest end, and is within them" (
 test "only small pipes are trimmed, and nothing is left that should have gone" (town: Town) {
   outcome = outcome_for(town)
   links = town.links()
-  remaining = rows_in(outcome.model, ["PIPES", "PUMPS", "VALVES"])
+  remaining = outcome.model.under(["PIPES", "PUMPS", "VALVES"])
 
   // A removed pipe is a dead end, and not part of a run, unless it leads two ways to what remains.
-  pipes = rows_in(town.text(), ["PIPES"])
+  pipes = Listing.of(town.text()).under(["PIPES"])
   for row in pipes {
     if real(row[4]) <= town.widest_small_pipe() { continue }
     others = pipes.filter(other => other != row).map(other => route_of(town, other))
@@ -577,7 +554,7 @@ fn own_fields(demands: [Demand]) -> List<Text>? {
 
 // A slow model of --inline-demands, which edits the model that was written without it.
 fn inlined_by_hand(plain: Str) -> Text {
-  listed = rows_in(plain, ["DEMANDS"]).map(row => demand_from(row[0], row[1..]))
+  listed = Listing.of(plain).under(["DEMANDS"]).map(row => demand_from(row[0], row[1..]))
   var text = "", heading = ""
   for line in plain.lines() {
     if line.starts_with("[") { heading = line }
@@ -623,21 +600,6 @@ test "with --inline-demands, no demand changes its pattern or leaves its home" (
   expect totals(after) == totals(before)
 }
 
-data Row { heading: Text, words: List<Text> }
-
-fn rows_of(model: Str) -> List<Row> {
-  var rows = List<Row>(), heading = ""
-  for line in model.lines() {
-    if line.starts_with("[") {
-      heading = line
-    } else if not line.is_blank() {
-      rows.push(Row { heading, words: line.words().map(word => "{word}") })
-    }
-  }
-
-  rows
-}
-
 fn Row.defines(self) -> Text? {
   match @heading[..] {
     "[JUNCTIONS]" | "[TANKS]" | "[RESERVOIRS]" => "node {@words[0]}"
@@ -678,7 +640,7 @@ fn arranged(rows: [Row], places: [Int]) -> Text {
 
 fn expect_definitions_first(input: Str) {
   var defined = Set<Text>()
-  for row in rows_of(simplify(input, Settings {}).model.utf8_lossy()) {
+  for row in Listing.of(simplify(input, Settings {}).model).rows {
     for name in row.names() { expect defined.has(name) }
     if row.defines() is some(name) { _ = defined.add(name) }
   }
@@ -688,7 +650,7 @@ test "in any order that EPANET accepts, nothing is named before it's defined" (
   town: Town,
   seed: u64,
 ) {
-  rows = rows_of(town.text())
+  rows = Listing.of(town.text()).rows
   var rng = random.new(seed), places = List<Int>()
   for _ in rows { places.push(rng.below(100)) }
   expect_definitions_first(arranged(rows, places))
@@ -696,7 +658,7 @@ test "in any order that EPANET accepts, nothing is named before it's defined" (
 
 // A shuffled model is out of order in many ways, so it doesn't show whether each one is noticed.
 test "with just one section out of order, nothing is named before it's defined" (town: Town) {
-  rows = rows_of(town.text())
+  rows = Listing.of(town.text()).rows
   for early in Set.of(rows.map(row => row.heading)) {
     places: List<Int> = List.filled_by(rows.size, at => {
       if rows[at].defines() is not none {
@@ -739,8 +701,8 @@ test "shortening every heading changes nothing else" (town: Town, letters: Lette
 
   (expected, actual) = (simplify(town.text(), Settings {}), simplify(short.join("\n"), Settings {}))
   expect actual.map == expected.map
-  expect rows_of(actual.model.utf8_lossy()).map(row => row.words)
-    == rows_of(expected.model.utf8_lossy()).map(row => row.words)
+  expect Listing.of(actual.model).rows.map(row => row.words)
+    == Listing.of(expected.model).rows.map(row => row.words)
 }
 
 // What Windows shows for each byte from 0x80 to 0x9f. It agrees with Unicode's numbers after that.
