@@ -1,12 +1,12 @@
 // The owner's own cases, and some odd ones, through the real main.
-import server/scenarios { CommandResult, read_file, run_command }
+import server/scenarios { read_file, run_command }
+import ./helpers/command { refusal, with_model }
 import ./helpers/dam
 import ./helpers/sketch
-import ./main
 
 // `counts` is how many are kept for demand, for height and for distance.
 fn expect_map(model: Str, options: Str, rows: [Str], counts: (Int, Int, Int)) {
-  scenarios.run(main.main, autostart: false, files: [("in", model)], () => {
+  with_model(model, () => {
     result = run_command("in -o out -m map {options}")
     tally = "{counts.0} for demand, {counts.1} for height, {counts.2} for distance"
     expect result.exit_code == 0 and result.stderr.ends_with("\nkept by limits: {tally}\n")
@@ -117,9 +117,9 @@ test "a bad elevation is refused, but only with --max-height" with scenarios {
   )
   model = dam.model("Hub 1400 1\nTip {elevation} 0.5", dam.to_tip)
   expect_map(model, "--max-demand 1 --max-distance 30", ["Tip,Hub,0.5,,"], (0, 0, 0))
-  scenarios.run(main.main, autostart: false, files: [("in", model)], () => {
+  with_model(model, () => {
     expect run_command("in -o out -m map --max-height 5")
-      == CommandResult { exit_code: 1, stderr: "pipetrim: in:3: the elevation {message}\n" }
+      == refusal(1, "in:3: the elevation {message}")
     expect read_file("out") is none and read_file("map") is none
   })
 }
@@ -129,7 +129,7 @@ test "the limits work with --keep, --max-diameter and --formula" with scenarios 
     "{dam.to_hub}\nP2 Hub A 10 200 140\nP3 A B 10 300 140\nP4 B C 10 300 140\nP5 B D 10 300 140"
   model = dam.model("Hub 0 1\nA 1 1\nB 8 1\nC 9 1\nD 9 1", pipes)
   expect_map(model, "--max-height 5 -d 300 -k B", ["A,Hub,1,,", "C,B,1,,", "D,B,1,,"], (0, 0, 0))
-  scenarios.run(main.main, autostart: false, files: [("in", model)], () => {
+  with_model(model, () => {
     expect run_command("in -o out -m map --max-height 5 -d 300 -f L/D").exit_code == 0
     expect sketch.squeezed(read_file("out") else "").contains("Hub C 30 257.1429 140")
   })

@@ -5,16 +5,9 @@ import server/scenarios {
   CommandResult, check_all_or_nothing, main_host, read_file, read_file_bytes, run_command,
   write_file,
 }
+import ./helpers/command { refusal, with_model }
 import ./helpers/dam
 import ./helpers/sketch
-
-fn with_model(model: Str, scene: fn()) {
-  scenarios.run(main, autostart: false, files: [("in", model)], scene)
-}
-
-fn refusal(exit_code: Int, message: Str) -> CommandResult {
-  CommandResult { exit_code, stderr: "pipetrim: {message}\n" }
-}
 
 // Returns the junctions that are left after a run with these options.
 fn junctions_left(options: Str) -> Text {

@@ -3,61 +3,14 @@
 import csv
 import math { pi }
 import random
-import ./inp { Section }
-import ./limits { Written }
 import ./helpers/dam
-import ./helpers/listing { Listing, Row, real, thousandths, whole }
+import ./helpers/listing { Listing, Row, real, whole }
+import ./helpers/outcomes { demand_from, demands_in, moves_in, outcome_for, totals }
+import ./helpers/routes { Route, Stretch, direct_routes, route_of, routes_onward }
 import ./helpers/sketch
 import ./helpers/towns { Demand, Town, is_ordinary }
-
-// Reads an amount, and then perhaps a pattern, and a category after a semicolon.
-fn demand_from(at: Str, words: [Text]) -> Demand {
-  Demand {
-    at: whole(at),
-    pattern: words[1..].filter(word => not word.starts_with(";")).join(" "),
-    category: words.filter(word => word.starts_with(";")).join(" ").trim_prefix(";"),
-    thousandths: thousandths(words[0]),
-  }
-}
-
-fn demands_in(model: Listing) -> List<Demand> {
-  listed = model.under(["DEMANDS"])
-  own = model.under(["JUNCTIONS"])
-    .filter(row => row.size > 2 and not listed.any(other => other[0] == row[0]))
-  listed.map(row => demand_from(row[0], row[1..])) + own.map(row => demand_from(row[0], row[2..]))
-}
-
-// Adds up the demands at each junction, by pattern and category.
-fn totals(demands: [Demand]) -> Map<(Int, Text, Text), Int> {
-  var sums = Map<(Int, Text, Text), Int>()
-  for demand in demands {
-    sums.get_or_insert((demand.at, demand.pattern, demand.category), 0) += demand.thousandths
-  }
-
-  sums.retain((_, sum) => sum != 0)
-  sums
-}
-
-data Outcome { model: Listing, map: List<List<Text>>, remains: List<Bool>, home: List<Int> }
-
-fn outcome_for(town: Town, settings: Settings = Settings {}) -> Outcome {
-  output = simplify(town.text(), settings)
-  model = Listing.of(output.model)
-  var remains = List.filled(12, false), home: List<Int> = List.filled_by(12, at => at)
-  for row in model.under(["JUNCTIONS", "TANKS", "RESERVOIRS"]) { remains[whole(row[0])] = true }
-  map = output.map.lines()[1..].map(line => line.split(',').map(cell => "{cell}"))
-  for row in map { home[whole(row[0])] = whole(row[1]) }
-  Outcome { model, map, remains, home }
-}
-
-fn Outcome.mapped(self) -> List<Demand> {
-  @map.map(row => Demand {
-    at: whole(row[0]),
-    pattern: row[3],
-    category: row[4],
-    thousandths: thousandths(row[2]),
-  })
-}
+import ./inp { Section }
+import ./limits { Written }
 
 test "each demand goes whole to where the map says, by ordinary pipes alone" (town: Town) {
   outcome = outcome_for(town)
@@ -218,31 +171,6 @@ fn darcy_weisbach_loss(
   friction * length / diameter * velocity * velocity / (2.0 * 9.81)
 }
 
-// In metres, apart from a roughness that has no unit.
-data Stretch { length: F64, diameter: F64, roughness: F64 }
-
-// The length is in thousandths. The minor loss is in proportion to the head that's lost.
-data Route { from: Int, to: Int, length: Int = 0, pipes: List<Stretch> = [], minor_loss: F64 = 0.0 }
-
-fn route_of(town: Town, row: [Text]) -> Route {
-  (length_unit, diameter_unit) = if town.is_metric { (1.0, 0.001) } else { (0.3048, 0.0254) }
-  roughness_unit = if town.head_loss == :darcy_weisbach { length_unit / 1000.0 } else { 1.0 }
-  pipe = Stretch {
-    length: real(row[3]) * length_unit,
-    diameter: real(row[4]) * diameter_unit,
-    roughness: real(row[5]) * roughness_unit,
-  }
-
-  coefficient = if row.size == 6 or row[6] == "Closed" { 0.0 } else { real(row[6]) }
-  Route {
-    from: whole(row[1]),
-    to: whole(row[2]),
-    length: thousandths(row[3]),
-    pipes: [pipe],
-    minor_loss: coefficient / pipe.diameter.powi(4),
-  }
-}
-
 // The head that friction takes when the same flow passes through each of a route's pipes.
 fn head_loss(town: Town, route: Route, flow: F64) -> F64 {
   route.pipes.sum(pipe => {
@@ -253,34 +181,6 @@ fn head_loss(town: Town, route: Route, flow: F64) -> F64 {
       :darcy_weisbach => darcy_weisbach_loss(length, diameter, roughness, flow)
     }
   })
-}
-
-// Extends a route through removed junctions in every way, up to the nodes that remain.
-fn routes_onward(route: Route, unused: [Route], remains: [Bool]) -> List<Route> {
-  var routes = List<Route>()
-  for at, pipe in unused {
-    if pipe.from != route.to and pipe.to != route.to { continue }
-    longer = Route {
-      from: route.from,
-      to: if pipe.from == route.to { pipe.to } else { pipe.from },
-      length: route.length + pipe.length,
-      pipes: route.pipes + pipe.pipes,
-      minor_loss: route.minor_loss + pipe.minor_loss,
-    }
-
-    if remains[longer.to] {
-      routes.push(longer)
-    } else {
-      routes.append(routes_onward(longer, unused[..at] + unused[at + 1..], remains))
-    }
-  }
-
-  routes
-}
-
-fn direct_routes(town: Town, model: Listing, from: Int, remains: [Bool]) -> List<Route> {
-  pipes = model.under(["PIPES"]).map(row => route_of(town, row))
-  routes_onward(Route { from, to: from }, pipes, remains)
 }
 
 test "the remaining nodes have the same routes between them, which lose the same head" (
@@ -394,11 +294,6 @@ test "a main that's joined to a service pipe is sized for a flow that isn't turb
 test "a Darcy-Weisbach run is sized for the model's viscosity" {
   expect joined_diameter("20 50 3", "1000 315 0.01") == "86.5369"
   expect joined_diameter("20 50 3", "1000 315 0.01", "Viscosity 1.5") == "88.21535"
-}
-
-// Returns the map's rows, without its heading.
-fn moves_in(model: Str) -> List<Text> {
-  simplify(model, Settings {}).map.lines()[1..].map(row => "{row}")
 }
 
 test "each flow unit gives a model its unit of diameter, and the default for a small pipe" {
