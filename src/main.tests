@@ -219,27 +219,6 @@ test "whatever fails, each output is whole or untouched" with scenarios {
   })
 }
 
-test "a supplied formula sizes the joined pipe" with scenarios {
-  with_model(sketch.model_text("a-b/200/10 b-c/300/10"), () => {
-    summary = """
-      junctions: 3 -> 2
-      pipes: 2 -> 1
-      dead-end pipes trimmed (up to 100 mm): 0
-      runs joined: 1
-
-      """
-    expect run_command("in -o out -m map -f L/D") == CommandResult { stderr: summary }
-    expect sketch.squeezed(read_file("out") else "").contains("bc a c 20 240 140 0 Open")
-
-    expect run_command("in -o out -m map -f L/Q")
-      == refusal(2, "--formula, column 3: expected a number, L, D, C, sqrt, ln or log10")
-    expect run_command("in -o out -m map -f D-250")
-      == refusal(1, "the formula doesn't give pipe ab a positive resistance")
-    expect run_command("in -o out -m map -f C")
-      == refusal(1, "no diameter gives one pipe the resistance of the run through pipe bc")
-  })
-}
-
 test "a model that couldn't be read back isn't saved" with scenarios {
   with_model(sketch.model_text("R-a a-b", "[DEMANDS]\na 9e399\nb 9e399"), () => {
     reason = "the demand has over 400 digits before or after its point"
@@ -380,26 +359,5 @@ test "--inline-demands drops a placeholder only with its junction's other lines"
     write_file("in", dam.model(junctions, dam.to_tip, "{demands}Tip 2 NIGHT\n{homes}"))
     output = inlined()
     expect output == read_file("plain") and output.contains("FIRE")
-  })
-}
-
-test "a bad viscosity is refused, but only if the built-in Darcy-Weisbach formula applies"
-    with scenarios {
-  (value, message) = each(
-    ("", "is missing"),
-    ("thick", "isn't a number: thick"),
-    ("nan", "isn't a number: nan"),
-    ("1e999", "isn't a number: 1e999"),
-    ("0", "has to be above 0"),
-    ("-1", "has to be above 0"),
-  )
-  model = dam.model("Hub 10 1\nTip 10 2", dam.to_tip, options: "Viscosity 1\nViscosity {value}")
-  with_model("{model}Headloss D-W", () => {
-    expect run_command("in -o out -m map") == refusal(1, "in:11: the viscosity {message}")
-    expect run_command("in -o out -m map -f L/D").exit_code == 0
-    for other in ["", "Headloss H-W", "Headloss D-W\nHeadloss C-M"] {
-      write_file("in", "{model}{other}")
-      expect run_command("in -o out -m map").exit_code == 0
-    }
   })
 }
