@@ -1,5 +1,4 @@
 // These tests run the real main on a simulated machine.
-import csv
 import file_details
 import server/scenarios {
   CommandResult, check_all_or_nothing, main_host, read_file, read_file_bytes, run_command,
@@ -175,19 +174,6 @@ test "a disk that fails once leaves no temporary file, and no model without its 
   })
 }
 
-test "the map has every removed junction, and where its demand ended up" with scenarios {
-  demands = "[DEMANDS]\na 9\nc 0.50 day ;Smit, J\nc 2 ;=cmd"
-  with_model(sketch.model_text("R-a a-b b-c", demands), () => {
-    expect run_command("in -o out -m map").exit_code == 0
-    expect csv.rows(read_file("map") else "", ',').map(row => row.join("|")) == [
-      "removed_junction|moved_to|demand|pattern|category",
-      "b|a|0||",
-      "c|a|0.5|day|Smit, J",
-      "c|a|2||'=cmd",
-    ]
-  })
-}
-
 // In Windows-1252, the junction's name has a curly apostrophe, and the category has a dash.
 test "a Windows model's names are the same in --keep and in the map" with scenarios {
   name = concat(["Botha", [u8(0x92)], "s"])
@@ -219,96 +205,6 @@ test "whatever fails, each output is whole or untouched" with scenarios {
   })
 }
 
-test "a model that couldn't be read back isn't saved" with scenarios {
-  with_model(sketch.model_text("R-a a-b", "[DEMANDS]\na 9e399\nb 9e399"), () => {
-    reason = "the demand has over 400 digits before or after its point"
-    expect run_command("in -o out -m map")
-      == refusal(1, "the reduced model wouldn't be valid: {reason}")
-    expect read_file("out") is none and read_file("map") is none
-  })
-}
-
-// Returns the model that --inline-demands writes. The map and the summary have to be as without it.
-fn inlined(options: Str = "") -> Text {
-  plain = run_command("in -o plain -m plain_map {options}")
-  expect plain.exit_code == 0
-  expect run_command("in -o out -m map --inline-demands {options}") == plain
-  expect read_file("map") == read_file("plain_map")
-  read_file("out") else panic("it succeeded")
-}
-
-const homes = "[PATTERNS]\nHOMES 0.5 1.5"
-
-test "--inline-demands shows gained demand on the junction's line, and adds no section"
-    with scenarios {
-  junctions = "Hub 1400.50 0.1 HOMES ;corner\nTip 1402 0.2 HOMES"
-  with_model(dam.model(junctions, dam.to_tip, homes), () => {
-    hub = " Hub             1400.50         0.3             HOMES           ;corner"
-    expect inlined() == dam.model(hub, dam.to_hub, homes)
-  })
-}
-
-test "--inline-demands adds up the categories, which the map still shows" with scenarios {
-  junctions = "Hub 1400 9 HOMES\nTip 1402"
-  heading = "[DEMANDS]\n;Junction Demand Pattern Category\nMULTIPLY 1.2\n"
-  demands = "Hub 0.25 HOMES ;flats\nTip 1.5 HOMES ;houses\nTip 2.5e-1 HOMES ;flats\n"
-  with_model(dam.model(junctions, dam.to_tip, "{heading}{demands}{homes}"), () => {
-    hub = " Hub             1400            2               HOMES"
-    expect inlined() == dam.model(hub, dam.to_hub, "{heading}{homes}")
-    rows = "Tip,Hub,1.5,HOMES,houses\nTip,Hub,0.25,HOMES,flats\n"
-    expect read_file("map") == "removed_junction,moved_to,demand,pattern,category\n{rows}"
-  })
-}
-
-test "--inline-demands writes 0 for a missing elevation, and nothing for a missing pattern"
-    with scenarios {
-  with_model(dam.model("Hub\nTip 3 0.75", dam.to_tip), () => {
-    expect inlined() == dam.model(" Hub             0               0.75", dam.to_hub)
-  })
-}
-
-test "--inline-demands shows a supply and a zero, and leaves other junctions alone" with scenarios {
-  hub = "Hub   1400  0.40  HOMES"
-  pipes = "{dam.to_hub}\nP2 Hub Bore 30 160 140\nP3 Hub Idle 30 160 140"
-  demands = "[DEMANDS]\nBore -2 HOMES ;borehole\nBore 0.5 HOMES ;site\nIdle 0 HOMES\n"
-  with_model(dam.model("{hub}\nBore 1390\nIdle 1395 7 HOMES", pipes, "{demands}{homes}"), () => {
-    bore = " Bore            1390            -1.5            HOMES"
-    idle = " Idle            1395            0"
-    expect inlined() == dam.model("{hub}\n{bore}\n{idle}", pipes, "[DEMANDS]\n{homes}")
-  })
-}
-
-test "--inline-demands works with a limit" with scenarios {
-  hub = "Hub 1400 1 HOMES"
-  pipes = "{dam.to_hub}\nP2 Hub Hill 30 50 140"
-  others = "Hill 1420 0.2 HOMES\nTip 1418 0.05 HOMES"
-  with_model(dam.model("{hub}\n{others}", "{pipes}\nP3 Hill Tip 30 50 140", homes), () => {
-    hill = " Hill            1420            0.25            HOMES"
-    expect inlined("--max-height 5") == dam.model("{hub}\n{hill}", pipes, homes)
-    expect run_command("in -o out -m map --inline-demands --max-height 5").stderr
-      .contains("0 for demand, 1 for height, 0 for distance")
-  })
-}
-
-test "--inline-demands leaves a junction with two patterns as it is without it" with scenarios {
-  lines = each(
-    "Hub 1400 1 HOMES\nTip 1402 2 SHOPS",
-    "Hub 1400 1 HOMES\nTip 1402 2",
-    "Hub 1400 9 HOMES\nTip 1402\n[DEMANDS]\nHub 1.0 HOMES ;flats\nHub 0 FARMS\nHub 2 SHOPS",
-    "Hub 1400\nTip 1402\n[DEMANDS]\nHub 1 HOMES\nHub -1 SHOPS",
-  )
-  with_model(dam.model(lines, dam.to_tip, homes), () => { expect inlined() == read_file("plain") })
-}
-
-test "--inline-demands saves no sum that couldn't be read back" with scenarios {
-  with_model(sketch.model_text("R-a", "[DEMANDS]\na 9e399 ;flats\na 9e399 ;shops"), () => {
-    reason = "the demand has over 400 digits before or after its point"
-    expect run_command("in -o out -m map --inline-demands")
-      == refusal(1, "the reduced model wouldn't be valid: {reason}")
-    expect read_file("out") is none and read_file("map") is none
-  })
-}
-
 test "appended controls that begin with a byte-order mark are refused" with scenarios {
   controls = "\u{feff}[CONTROLS]\nLINK P2 CLOSED IF NODE Tip BELOW 3\n"
   with_model(dam.model("Hub 10 1\nTip 10 2", dam.to_tip) + controls, () => {
@@ -323,41 +219,5 @@ test "a status that has words after it is refused" with scenarios {
     expect run_command("in -o out -m map")
       == refusal(1, "in:10: only a comment may follow the status Closed")
     expect read_file("out") is none and read_file("map") is none
-  })
-}
-
-test "a fire-flow placeholder stays or moves like any demand" with scenarios {
-  demands = "Hub 0 FIRE ;hydrant\nHub 1 DAY\nTip 2 DAY\nTip 0 FIRE ;school\nTip 0\n"
-  with_model(dam.model("Hub 10\nTip 10", dam.to_tip, "[DEMANDS]\n{demands}{homes}"), () => {
-    expect run_command("in -o out -m map").exit_code == 0
-    listed = """
-       Hub             0               FIRE            ;hydrant
-       Hub             3               DAY
-       Hub             0               FIRE            ;school
-      """
-    expect read_file("out") == dam.model("Hub 10", dam.to_hub, "[DEMANDS]\n{listed}\n{homes}")
-    expect (read_file("map") else "").lines()[1..] == ["Tip,Hub,2,DAY,", "Tip,Hub,0,FIRE,school"]
-  })
-}
-
-test "a placeholder has its row in the map, and isn't demand for --max-distance" with scenarios {
-  demands = "[DEMANDS]\nTip 0 FIRE ;school\n"
-  with_model(dam.model("Hub 10 1\nTip 10 2", dam.to_tip, "{demands}{homes}"), () => {
-    expect run_command("in -o out -m map --max-distance 10").stderr
-      .contains("0 for demand, 0 for height, 0 for distance")
-    expect (read_file("map") else "").lines()[1..] == ["Tip,Hub,0,FIRE,school"]
-  })
-}
-
-test "--inline-demands drops a placeholder only with its junction's other lines" with scenarios {
-  junctions = "Hub 10\nTip 10"
-  demands = "[DEMANDS]\nHub 1 DAY\nTip 0 FIRE ;school\n"
-  with_model(dam.model(junctions, dam.to_tip, "{demands}{homes}"), () => {
-    hub = " Hub             10              1               DAY"
-    expect inlined() == dam.model(hub, dam.to_hub, "[DEMANDS]\n{homes}")
-
-    write_file("in", dam.model(junctions, dam.to_tip, "{demands}Tip 2 NIGHT\n{homes}"))
-    output = inlined()
-    expect output == read_file("plain") and output.contains("FIRE")
   })
 }

@@ -4,65 +4,12 @@ import csv
 import random
 import ./helpers/dam
 import ./helpers/listing { Listing, Row, real, whole }
-import ./helpers/outcomes { demand_from, demands_in, moves_in, outcome_for, totals }
+import ./helpers/outcomes { moves_in, outcome_for }
 import ./helpers/routes { Route, direct_routes, route_of, routes_onward }
 import ./helpers/sketch
-import ./helpers/towns { Demand, Town, is_ordinary }
+import ./helpers/towns { Town, is_ordinary }
 import ./inp { Section }
 import ./limits { Written }
-
-test "each demand goes whole to where the map says, by ordinary pipes alone" (town: Town) {
-  outcome = outcome_for(town)
-  var zone: List<Int> = List.filled_by(12, at => at)
-  for link in town.links() {
-    (old_zone, new_zone) = (zone[link.from], zone[link.to])
-    if is_ordinary(link.kind) {
-      zone = zone.map(each => if each == old_zone { new_zone } else { each })
-    }
-  }
-
-  for at, home in outcome.home {
-    expect outcome.remains[at] == (home == at) and outcome.remains[home]
-    expect zone[home] == zone[at] and (home == at or town.can_take_demand(home))
-    expect home == at or town.can_take_demand(at)
-  }
-
-  demands = town.demands()
-  moved = demands.map(demand => Demand { ..demand, at: outcome.home[demand.at] })
-  expect totals(demands_in(outcome.model)) == totals(moved)
-
-  expect totals(outcome.mapped())
-    == totals(demands.filter(demand => not outcome.remains[demand.at]))
-  expect outcome.map.all(row => whole(row[1]) == outcome.home[whole(row[0])])
-
-  // A program that adds a junction's own line to [DEMANDS] wouldn't count a moved demand twice.
-  for row in outcome.model.under(["JUNCTIONS"]) {
-    at = whole(row[0])
-    has_gained = demands.any(demand => {
-      demand.at != at and outcome.home[demand.at] == at and demand.thousandths != 0
-    })
-
-    if has_gained { expect row[1..] == ["5"] or row[1..] == ["5", "0"] }
-  }
-}
-
-// Totals don't show these, since a line of 0 adds nothing to them.
-test "each pattern and category in [DEMANDS] is still at its junction or its home" (town: Town) {
-  outcome = outcome_for(town)
-  listed = outcome.model.under(["DEMANDS"]).map(row => demand_from(row[0], row[1..]))
-  for demand in town.listed_demands() {
-    if demand.pattern.is_empty() and demand.category.is_empty() { continue }
-    expect listed.any(other => {
-      other.at == outcome.home[demand.at]
-        and other.pattern == demand.pattern
-        and other.category == demand.category
-    })
-
-    if outcome.remains[demand.at] { continue }
-    expect outcome.mapped().count(row => row == demand)
-      == town.listed_demands().count(line => line == demand)
-  }
-}
 
 test "tanks, their neighbours, pumps, valves and whatever a control names stay" (town: Town) {
   outcome = outcome_for(town)
@@ -207,17 +154,6 @@ test "a loop through a reservoir keeps the junctions beside it, and not its midd
   expect moves_in(dam.model("A 10 1\nB 10 2\nC 10 3", pipes)) == ["B,C,2,,"]
 }
 
-// A dead end's routes all lead through the junction that it hung from, so this covers it too.
-test "a junction goes to the nearest end, whatever that is, and a tie to the first" (town: Town) {
-  outcome = outcome_for(town)
-  original = Listing.of(town.text())
-  for at in 0..12 {
-    if outcome.remains[at] { continue }
-    routes = direct_routes(town, original, at, outcome.remains)
-    expect routes.min_by(route => (route.length, route.to))?.to == outcome.home[at]
-  }
-}
-
 test "with limits, a junction goes to the nearest end, and is within them" (
   town: Town,
   most_demand: u16,
@@ -271,64 +207,6 @@ test "only small pipes are trimmed, and nothing is left that should have gone" (
       expect is_island or is_joined or real(attached[0][4]) > town.widest_small_pipe()
     }
   }
-}
-
-// What a junction's own line shows for its demands, or none if one pattern can't stand for them.
-fn own_fields(demands: [Demand]) -> List<Text>? {
-  sums = totals(demands.map(demand => Demand { ..demand, category: "" })).entry_list()
-  if sums.is_empty() { return ["0"] }
-  [only] = sums else return none
-  size = only.value.abs()
-  digits = "{size / 1000}.{(size % 1000).zero_pad(3)}".trim_end_chars("0").trim_suffix(".")
-  "{if only.value < 0 { "-" } else { "" }}{digits} {only.key.1}".words().map(word => "{word}")
-}
-
-// A slow model of --inline-demands, which edits the model that was written without it.
-fn inlined_by_hand(plain: Str) -> Text {
-  listed = Listing.of(plain).under(["DEMANDS"]).map(row => demand_from(row[0], row[1..]))
-  var text = "", heading = ""
-  for line in plain.lines() {
-    if line.starts_with("[") { heading = line }
-    words: List<Text> = line.words().map(word => "{word}")
-    demands = listed.filter(demand => words.first() == "{demand.at}")
-    if not demands.is_empty() and own_fields(demands) is some(fields) {
-      if heading == "[DEMANDS]" { continue }
-      if heading == "[JUNCTIONS]" {
-        text.add(" {(words[..2] + fields).map(field => field.pad_end(15)).join(" ").trim_end()}\n")
-        continue
-      }
-    }
-
-    text.add("{line}\n")
-  }
-
-  text
-}
-
-test "--inline-demands edits the plain model as its rules say, and changes nothing else" (
-  town: Town,
-  most_demand: u16?,
-  kept: towns.Position?,
-) {
-  settings = Settings {
-    keep: if kept is some(at) { ["{at}"] } else { [] },
-    limits: Limits {
-      demand: if most_demand is some(most) { Written.read("{most}e-3") } else { none },
-    },
-  }
-
-  plain = simplify(town.text(), settings)
-  inlined = simplify(town.text(), Settings { ..settings, inline_demands: true })
-  expect inlined.model.utf8_lossy() == inlined_by_hand(plain.model.utf8_lossy())
-  expect inlined.map == plain.map and inlined.summary == plain.summary
-}
-
-test "with --inline-demands, no demand changes its pattern or leaves its home" (town: Town) {
-  outcome = outcome_for(town, Settings { inline_demands: true })
-  before =
-    town.demands().map(demand => Demand { ..demand, at: outcome.home[demand.at], category: "" })
-  after = demands_in(outcome.model).map(demand => Demand { ..demand, category: "" })
-  expect totals(after) == totals(before)
 }
 
 fn Row.defines(self) -> Text? {

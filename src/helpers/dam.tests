@@ -2,6 +2,7 @@
 
 pub const to_hub = "P1 Dam Hub 100 160 140"
 pub const to_tip = "{to_hub}\nP2 Hub Tip 30 50 140"  // Tip is a small dead end.
+pub const homes = "[PATTERNS]\nHOMES 0.5 1.5"
 
 // `more` holds any other sections, with their headings.
 pub fn model(junctions: Str, pipes: Str, more: Str = "", options: Str = "Units LPS") -> Text {
