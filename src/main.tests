@@ -4,16 +4,8 @@ import server/scenarios {
   CommandResult, check_all_or_nothing, main_host, read_file, read_file_bytes, run_command,
   write_file,
 }
-import ./helpers/command { refusal, with_model }
-import ./helpers/dam
+import ./helpers/command { junctions_left, refusal, with_model }
 import ./helpers/sketch
-
-// Returns the junctions that are left after a run with these options.
-fn junctions_left(options: Str) -> Text {
-  expect run_command("in -o out -m map {options}").exit_code == 0
-  output = read_file("out") else panic("it succeeded")
-  sketch.squeezed(output.cut_text("[RESERVOIRS]").0.trim_prefix("[JUNCTIONS]"))
-}
 
 test "the options choose what goes" with scenarios {
   with_model(sketch.model_text("R>a a-b/75 a-c/110"), () => {
@@ -49,12 +41,6 @@ test "a bad limit is refused as a bad --max-diameter is" with scenarios {
 
     expect run_command("in -o out -m map {option} -1e-999").exit_code == 2
     expect run_command("in -o out -m map {option} -0").exit_code == 0
-  })
-}
-
-test "a US model's default is 4 inches" with scenarios {
-  with_model(sketch.model_text("R>a a-b/4 a-c/6", "Units GPM"), () => {
-    expect junctions_left("") == "a c"
   })
 }
 
@@ -202,22 +188,5 @@ test "whatever fails, each output is whole or untouched" with scenarios {
   other_output = each("map", "out")
   with_model(sketch.model_text("R-a a-b"), () => {
     check_all_or_nothing("in -o out -m map", ignored_files: [other_output])
-  })
-}
-
-test "appended controls that begin with a byte-order mark are refused" with scenarios {
-  controls = "\u{feff}[CONTROLS]\nLINK P2 CLOSED IF NODE Tip BELOW 3\n"
-  with_model(dam.model("Hub 10 1\nTip 10 2", dam.to_tip) + controls, () => {
-    expect run_command("in -o out -m map")
-      == refusal(1, "in:11: a byte-order mark may only begin the file")
-    expect read_file("out") is none and read_file("map") is none
-  })
-}
-
-test "a status that has words after it is refused" with scenarios {
-  with_model(dam.model("Hub 10 1\nTip 10 2", dam.to_tip, "[STATUS]\nP2 Closed for repair"), () => {
-    expect run_command("in -o out -m map")
-      == refusal(1, "in:10: only a comment may follow the status Closed")
-    expect read_file("out") is none and read_file("map") is none
   })
 }

@@ -3,34 +3,13 @@
 import csv
 import random
 import ./helpers/dam
-import ./helpers/listing { Listing, Row, real, whole }
-import ./helpers/outcomes { moves_in, outcome_for }
-import ./helpers/routes { Route, direct_routes, route_of, routes_onward }
+import ./helpers/listing { Listing, Row, whole }
+import ./helpers/outcomes { outcome_for }
+import ./helpers/routes { direct_routes }
 import ./helpers/sketch
-import ./helpers/towns { Town, is_ordinary }
+import ./helpers/towns { Town }
 import ./inp { Section }
 import ./limits { Written }
-
-test "tanks, their neighbours, pumps, valves and whatever a control names stay" (town: Town) {
-  outcome = outcome_for(town)
-  original = Listing.of(town.text())
-  for section in [
-    "TANKS", "RESERVOIRS", "PUMPS", "VALVES", "CONTROLS", "RULES", "PATTERNS", "OPTIONS",
-  ] {
-    expect outcome.model.under([section]) == original.under([section])
-  }
-
-  if town.watched is some(at) { expect outcome.remains[at] }
-  links = town.links()
-  for link in links {
-    if town.can_take_demand(link.from) and town.can_take_demand(link.to) { continue }
-    expect outcome.remains[link.from] and outcome.remains[link.to]
-  }
-
-  for row in original.under(["PIPES"]) {
-    if not is_ordinary(links[whole(row[0])].kind) { expect outcome.model.under(["PIPES"]).has(row) }
-  }
-}
 
 test "each section loses the lines of what was removed, and no others" (town: Town) {
   outcome = outcome_for(town)
@@ -79,81 +58,6 @@ test "each link is drawn through the bends and junctions of those that it replac
   }
 }
 
-test "each flow unit gives a model its unit of diameter, and the default for a small pipe" {
-  (unit, is_metric) = each(
-    ("LPS", true),
-    ("LPM", true),
-    ("MLD", true),
-    ("CMH", true),
-    ("CMD", true),
-    ("CMS", true),
-    ("SI", true),
-    ("CFS", false),
-    ("GPM", false),
-    ("MGD", false),
-    ("IMGD", false),
-    ("AFD", false),
-  )
-  pipes = "{dam.to_hub}\nP2 Hub Tip 30 75 140"
-  spelling: Text = each(unit, unit.lower_ascii())
-  model = dam.model("Hub 10 0.2\nTip 10 0.01", pipes, options: "Units {spelling}")
-  output = simplify(model, Settings {})
-  expect output.summary.contains(if is_metric { "up to 100 mm" } else { "up to 4 in" })
-  expect output.map.lines()[1..].join("|") == if is_metric { "Tip,Hub,0.01,," } else { "" }
-}
-
-test "demand beside a reservoir stays there" {
-  pipes = "P1 Dam Works 10 160 140\nP2 Works Farm 1000 160 140\nP3 Farm Town 2000 160 140"
-  expect moves_in(dam.model("Works 10 20\nFarm 10 0.5\nTown 10 1", pipes)) == ["Farm,Works,0.5,,"]
-}
-
-test "a main from a reservoir to a tank keeps the junction beside each" {
-  pipes = """
-    P1 Dam A 10 160 140
-    P2 A B 100 160 140
-    P3 B C 100 160 140
-    P4 C D 300 160 140
-    P5 D E 100 160 140
-    P6 E Tower 10 160 140
-    """
-  expect moves_in(
-    dam.model("A 10 1\nB 10 2\nC 10 3\nD 10 4\nE 10 5", pipes, "[TANKS]\nTower 50 3 0 5 8 0")
-  ) == ["B,A,2,,", "C,A,3,,", "D,E,4,,"]
-}
-
-test "the junction beside a supply stays, and its dead end is trimmed" {
-  junctions = "Hub 10 1\nB 10 2\nC 10 3\nLane 10 0.25\nBore 10 -3"
-  pipes = "P1 Hub B 400 160 140\nP2 B C 100 160 140\nP3 C Bore 10 160 140\nP4 C Lane 30 50 140"
-  expect moves_in(dam.model(junctions, pipes, "[PUMPS]\nPump Dam Hub POWER 5"))
-    == ["B,C,2,,", "Lane,C,0.25,,"]
-}
-
-const borehole_pipes = """
-  P1 Dam Hub 100 160 140
-  P2 Hub A 30 75 140
-  P3 A Bore 30 75 140
-  P4 A Lane 30 50 140
-  P5 Hub Idle 30 50 140
-  """
-
-test "a demand whose pattern goes below 0 is a supply, unless it's 0" {
-  junctions = "Hub 10 1\nA 10 0.5\nBore 10 2 METER\nLane 10 0.25\nIdle 10 0 METER"
-  expect moves_in(dam.model(junctions, borehole_pipes, "[PATTERNS]\nMETER 0.5 0\nMETER -1 -1"))
-    == ["Lane,A,0.25,,", "Idle,Hub,0,,"]
-}
-
-test "a demand with no pattern is a supply if the default pattern goes below 0" {
-  junctions = "Hub 10 1 HOMES\nA 10 0.5 HOMES\nBore 10 2\nLane 10 0.25 HOMES\nIdle 10 0.1 1"
-  more = "[PATTERNS]\n1 1\nHOMES 0 2\nMETER -1\n[OPTIONS]\nPattern METER"
-  expect moves_in(dam.model(junctions, borehole_pipes, more))
-    == ["Lane,A,0.25,HOMES,", "Idle,Hub,0.1,1,"]
-}
-
-test "a loop through a reservoir keeps the junctions beside it, and not its middle one" {
-  pipes = "P1 Dam A 50 160 140\nP2 A B 300 160 140\nP3 B C 100 160 140\nP4 C Dam 50 160 140"
-  expect moves_in(dam.model("A 10 1\nB 10 2\nC 10 3", pipes)) == ["B,C,2,,"]
-}
-
 test "with limits, a junction goes to the nearest end, and is within them" (
   town: Town,
   most_demand: u16,
@@ -173,39 +77,6 @@ test "with limits, a junction goes to the nearest end, and is within them" (
     demand = town.demands().filter(demand => demand.at == at).sum(demand => demand.thousandths)
     expect route.to == outcome.home[at] and demand <= most_demand
     expect demand == 0 or route.length <= 1000 * Int(most_distance)
-  }
-}
-
-test "only small pipes are trimmed, and nothing is left that should have gone" (town: Town) {
-  outcome = outcome_for(town)
-  links = town.links()
-  remaining = outcome.model.under(["PIPES", "PUMPS", "VALVES"])
-
-  // A removed pipe is a dead end, and not part of a run, unless it leads two ways to what remains.
-  pipes = Listing.of(town.text()).under(["PIPES"])
-  for row in pipes {
-    if real(row[4]) <= town.widest_small_pipe() { continue }
-    others = pipes.filter(other => other != row).map(other => route_of(town, other))
-    for end in [whole(row[1]), whole(row[2])] {
-      start = Route { from: end, to: end }
-      expect outcome.remains[end] or not routes_onward(start, others, outcome.remains).is_empty()
-    }
-  }
-
-  for at in 0..12 {
-    if not outcome.remains[at] or not town.can_take_demand(at) or town.watched == at { continue }
-    attached = remaining.filter(row => row[1] == "{at}" or row[2] == "{at}")
-    expect attached.is_empty() == not links.any(link => link.from == at or link.to == at)
-    if not attached.all(row => is_ordinary(links[whole(row[0])].kind)) { continue }
-
-    neighbours = attached.map(row => whole(row[1]) + whole(row[2]) - at)
-    if not neighbours.all(neighbour => town.can_take_demand(neighbour)) { continue }
-    if neighbours is [one, other] { expect one == other }
-    if neighbours is [only] {
-      is_island = remaining.count(row => row[1] == "{only}" or row[2] == "{only}") == 1
-      is_joined = not pipes.has(attached[0])
-      expect is_island or is_joined or real(attached[0][4]) > town.widest_small_pipe()
-    }
   }
 }
 
@@ -431,53 +302,6 @@ test "a damaged model is simplified or refused" (damage: [(u16, u8?); 3]) {
   }
 
   expect_no_failed_read_back(input)
-}
-
-// Each of these keeps the dead end from a to b.
-const protections: List<Text> = [
-  "[CONTROLS]\nLINK ab CLOSED IF NODE b BELOW 3",
-  "[RULES]\nRULE 1\nIF SYSTEM TIME > 3\nTHEN PIPE ab STATUS IS CLOSED",
-  "[STATUS]\nab Closed",
-  "[STATUS]\nab active",
-  "[STATUS]\naa az Closed",
-  "[EMITTERS]\nb 1",
-  "[LEAKAGE]\nab 1 1",
-  "[SOURCES]\nb MASS 2",
-  "[REPORT]\nLinks ab",
-]
-
-// What may stray in front of a line, and after it.
-const slips: List<(Text, Text)> = [
-  ("", ""),
-  ("\u{feff}", ""),
-  (" \t\u{feff}", ""),
-  ("\u{feff} ", ""),
-  ("", " 2024"),
-  ("", " for repair"),
-]
-
-// A heading that isn't seen leaves its lines in the section above, so every section has a turn.
-test "a slip in a line that protects a pipe is refused at that line, or the pipe still stays" {
-  lines = protections[each(0..protections.size)].lines()
-  (front, back) = slips[each(0..slips.size)]
-  last_letter: List<u8> = each(copy "\u{eb}".bytes, [0xeb])
-  for above in Section.all.filter(section => section != :end) {
-    for at, line in lines {
-      start = sketch.model_text("R-a a-b", "[{above.name}]\n{lines[..at].join("\n")}\n")
-      rest = "{front}{line}{back}\n{lines[at + 1..].join("\n")}"
-      output = simplify(concat([start, rest, "\n;", last_letter]), Settings {}) catch e {
-        expect e is inp.Invalid(problem) and problem.line == start.count("\n") + 1
-        continue
-      }
-
-      expect output.summary.contains("pipes: 2 -> 2")
-    }
-  }
-}
-
-test "a link that's named like a status stays, even if the range that it ends is empty" {
-  text = sketch.model_text("R-a a-b", "[STATUS]\nab Closed Open\n").replace("ab a b", "Closed a b")
-  expect simplify(text, Settings {}).model.utf8_lossy() == text
 }
 
 // The model is Windows-1252 if its title isn't valid UTF-8.
