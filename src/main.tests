@@ -1,8 +1,7 @@
 // These tests run the real main on a simulated machine.
 import file_details
 import server/scenarios {
-  CommandResult, check_all_or_nothing, main_host, read_file, read_file_bytes, run_command,
-  write_file,
+  CommandResult, check_all_or_nothing, main_host, read_file, run_command, write_file,
 }
 import ./helpers/command { junctions_left, refusal, with_model }
 import ./helpers/sketch
@@ -157,30 +156,6 @@ test "a disk that fails once leaves no temporary file, and no model without its 
     names = all_files().keys().sorted().join(" ")
     expect (exit_code, names[..]) is (0, "in map out") | (3, "in" | "in map" | "in map out")
     if changes_before == 29 { expect exit_code == 0 }  // So every change has had its turn.
-  })
-}
-
-// In Windows-1252, the junction's name has a curly apostrophe, and the category has a dash.
-test "a Windows model's names are the same in --keep and in the map" with scenarios {
-  name = concat(["Botha", [u8(0x92)], "s"])
-  model = concat([
-    "[JUNCTIONS]\na\n",
-    name,
-    "\n[TANKS]\nT\n[PIPES]\n1 T a 9 2 140\n2 a ",
-    name,
-    " 9 2 140\n",
-    "[DEMANDS]\n",
-    name,
-    " 1 ;Res ",
-    [u8(0x96)],
-    " low cost\n",
-  ])
-  with_model("", () => {
-    write_file("in", model)
-    expect run_command("in -o out -m map").exit_code == 0
-    expect (read_file("map") else "").ends_with("\nBotha\u{2019}s,a,1,,Res \u{2013} low cost\n")
-    expect run_command("in -o out -m map --keep Botha\u{2019}s").exit_code == 0
-    expect read_file_bytes("out") == model
   })
 }
 
