@@ -1,8 +1,14 @@
-// The owner's own cases, and some odd ones, through the real main.
-import server/scenarios { read_file, run_command }
-import ./helpers/command { refusal, with_model }
-import ./helpers/dam
-import ./helpers/sketch
+// --max-demand, --max-height and --max-distance. ../rounds.tests has a slow model of their rounds.
+import server/scenarios { CommandResult, read_file, run_command }
+import ../helpers/command { junctions_left, refusal, with_model }
+import ../helpers/dam
+import ../helpers/listing { Listing }
+import ../helpers/outcomes { outcome_for }
+import ../helpers/routes { direct_routes }
+import ../helpers/sketch
+import ../helpers/towns { Demand, Town }
+import ../limits { Limits, Written }
+import ../simplify { Settings }
 
 // `counts` is how many are kept for demand, for height and for distance.
 fn expect_map(model: Str, options: Str, rows: [Str], counts: (Int, Int, Int)) {
@@ -133,4 +139,53 @@ test "the limits work with --keep, --max-diameter and --formula" with scenarios 
     expect run_command("in -o out -m map --max-height 5 -d 300 -f L/D").exit_code == 0
     expect sketch.squeezed(read_file("out") else "").contains("Hub C 30 257.1429 140")
   })
+}
+
+test "--max-demand keeps a junction whose demands add up to more" with scenarios {
+  demands = "Demand Multiplier 9\n[DEMANDS]\nb 0.1 day\nb 0.2 night ;school\nc 0.2"
+  with_model(sketch.model_text("R>a a-b a-c a-d", demands), () => {
+    expect junctions_left("--max-demand 0.3") == "a"
+    expect junctions_left("--max-demand 0.29999999999999999999") == "a b"
+    expect junctions_left("--max-demand 0") == "a b c"
+    expect junctions_left("--max-demand 1e-999999999") == "a b c"
+    expect junctions_left("--max-demand 1e308") == "a"
+    expect run_command("in -o out -m map --max-demand 0 -k b").stderr
+      .ends_with("runs joined: 0\nkept by limits: 1 for demand, 0 for height, 0 for distance\n")
+  })
+}
+
+test "a bad limit is refused as a bad --max-diameter is" with scenarios {
+  option = each("--max-demand", "--max-height", "--max-distance")
+  with_model(sketch.model_text("R-a a-b"), () => {
+    for bad in ["-1", "five", "nan", "inf", "1e999", "1,5"] {
+      stderr = run_command("in -o out -m map --max-diameter {bad}").stderr
+      expect run_command("in -o out -m map {option} {bad}")
+        == CommandResult { exit_code: 2, stderr: stderr.replace("--max-diameter", option) }
+    }
+
+    expect run_command("in -o out -m map {option} -1e-999").exit_code == 2
+    expect run_command("in -o out -m map {option} -0").exit_code == 0
+  })
+}
+
+test "with limits, a junction goes to the nearest end, and is within them" (
+  town: Town,
+  most_demand: u16,
+  most_distance: u8,
+) {
+  given = Limits {
+    demand: Written.read("{most_demand}e-3"),
+    distance: Written.read("{most_distance}"),
+  }
+
+  outcome = outcome_for(town, Settings { limits: given })
+  original = Listing.of(town.text())
+  for at in 0..12 {
+    if outcome.remains[at] { continue }
+    routes = direct_routes(town, original, at, outcome.remains)
+    route = routes.min_by(route => (route.length, route.to)) else panic("it has a home")
+    demand = town.demands().filter(demand => demand.at == at).sum(demand => demand.thousandths)
+    expect route.to == outcome.home[at] and demand <= most_demand
+    expect demand == 0 or route.length <= 1000 * Int(most_distance)
+  }
 }
