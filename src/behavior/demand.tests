@@ -4,7 +4,7 @@ import server/scenarios { read_file, run_command }
 import ../helpers/command { refusal, with_model }
 import ../helpers/dam
 import ../helpers/listing { Listing, whole }
-import ../helpers/outcomes { demand_from, demands_in, outcome_for, totals }
+import ../helpers/outcomes { demand_from, demands_in, moves_in, outcome_for, totals }
 import ../helpers/routes { direct_routes }
 import ../helpers/sketch
 import ../helpers/towns { Demand, Town, is_ordinary }
@@ -66,6 +66,12 @@ test "the map has every removed junction, and where its demand ended up" with sc
       "c|a|2||'=cmd",
     ]
   })
+}
+
+test "the map's cells are quoted for a spreadsheet" {
+  more = "[DEMANDS]\nTip 0.50 DAY ;Smit, J\nTip 2e-3 DAY ;=A1\n[PATTERNS]\nDAY 1"
+  expect moves_in(dam.model("Hub 10 1\nTip 10 9", dam.to_tip, more))
+    == [`Tip,Hub,0.5,DAY,"Smit, J"`, `"Tip","Hub","0.002","DAY","'=A1"`]
 }
 
 // Totals don't show these, since a line of 0 adds nothing to them.

@@ -215,3 +215,55 @@ test "a supplied formula sizes the joined pipe" with scenarios {
       == refusal(1, "no diameter gives one pipe the resistance of the run through pipe bc")
   })
 }
+
+const short_run =
+  "[JUNCTIONS]\nA 10\nB 10 0.5\nC 10\n[PIPES]\nP1 A B 10 200 0.1 2\nP2 B C 30 300 0.5\n"
+
+// The viscosity isn't read with a supplied formula, even when the output is read back.
+test "a run that a supplied formula joins is brought up to date in every section" with scenarios {
+  tags = "[TAGS]\nNODE B corner\nLINK P1 AC\nLINK P2 uPVC\n"
+  drawing = "[COORDINATES]\nA 0 0\nB 10 0\nC 10 30\n[VERTICES]\nP1 5 1\n"
+  options = "[OPTIONS]\nUnits LPS\nHeadloss D-W\nViscosity thick\n"
+  with_model("{short_run}{tags}{drawing}{options}", () => {
+    result = run_command("in -o out -m map -f L/D")
+    expect result.exit_code == 0 and result.stderr.ends_with("runs joined: 1\n")
+    sizes = "40              266.6667        0.5             6.320991"
+    expect read_file("out") == """
+      [JUNCTIONS]
+      A 10
+      C 10
+      [PIPES]
+       P2              A               C               {sizes}        Open
+      [TAGS]
+      LINK P2 uPVC
+      [COORDINATES]
+      A 0 0
+      C 10 30
+      [VERTICES]
+       P2              5               1
+       P2              10              0
+      {options}[DEMANDS]
+       A               0.5
+
+
+      """
+  })
+}
+
+test "a formula's refusal names the pipe at fault, or else the run's survivor" with scenarios {
+  with_model("{short_run}[OPTIONS]\nUnits LPS\n", () => {
+    expect run_command("in -o out -m map -f D-250")
+      == refusal(1, "the formula doesn't give pipe P1 a positive resistance")
+    expect run_command("in -o out -m map -f 250-D")
+      == refusal(1, "the formula doesn't give pipe P2 a positive resistance")
+    expect run_command("in -o out -m map -f C")
+      == refusal(1, "no diameter gives one pipe the resistance of the run through pipe P2")
+  })
+}
+
+test "a bad Headloss option is refused even with a supplied formula" with scenarios {
+  with_model("{short_run}[OPTIONS]\nUnits LPS\nHeadloss X\n", () => {
+    expect run_command("in -o out -m map -f L/D")
+      == refusal(1, "in:10: the head-loss formula has to be H-W, D-W or C-M")
+  })
+}

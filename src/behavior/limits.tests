@@ -6,7 +6,7 @@ import ../helpers/listing { Listing }
 import ../helpers/outcomes { outcome_for }
 import ../helpers/routes { direct_routes }
 import ../helpers/sketch
-import ../helpers/towns { Demand, Town }
+import ../helpers/towns { Town }
 import ../limits { Limits, Written }
 import ../simplify { Settings }
 

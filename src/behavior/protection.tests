@@ -3,7 +3,7 @@ import server/scenarios { read_file, run_command }
 import ../helpers/command { refusal, with_model }
 import ../helpers/dam
 import ../helpers/listing { Listing, whole }
-import ../helpers/outcomes { outcome_for }
+import ../helpers/outcomes { moves_in, outcome_for }
 import ../helpers/sketch
 import ../helpers/towns { Town, is_ordinary }
 import ../inp { Section }
@@ -28,6 +28,35 @@ test "tanks, their neighbours, pumps, valves and whatever a control names stay" 
   for row in original.under(["PIPES"]) {
     if not is_ordinary(links[whole(row[0])].kind) { expect outcome.model.under(["PIPES"]).has(row) }
   }
+}
+
+test "demand stays on its own side of a valve, and moves to a junction that a control names" {
+  junctions = "Hub 10 1\nLow 5 0.2\nEnd 5 0.4\nClinic 10 0.6\nYard 10 0.1"
+  pipes = "{dam.to_hub}\nP2 Low End 30 50 140\nP3 Hub Clinic 30 50 140\nP4 Clinic Yard 30 50 140"
+  more = "[VALVES]\nV1 Hub Low 100 PRV 25 0\n[CONTROLS]\nLINK V1 CLOSED IF NODE Clinic BELOW 20"
+  output = simplify.simplify(dam.model(junctions, pipes, more), Settings {})
+  expect output.map.lines()[1..] == ["End,Low,0.4,,", "Yard,Clinic,0.1,,"]
+  expect output.summary.starts_with("junctions: 5 -> 3\n")
+}
+
+test "no demand moves to a junction whose demand a rule reads, or across a check valve" {
+  junctions = "Hub 10 1\nMeter 10 2\nNext 10 0.3\nTip 10 0.4\nBack 10 0.5\nShed 10 0.6"
+  pipes = """
+    {dam.to_hub}
+    P2 Hub Meter 30 50 140
+    P3 Meter Next 30 50 140
+    P4 Next Tip 30 50 140
+    P5 Hub Back 30 50 140 0 CV
+    P6 Back Shed 30 50 140
+    """
+  rule = "[RULES]\nRULE 1\nIF JUNCTION Meter DEMAND > 3\nTHEN PIPE P1 STATUS IS OPEN"
+  expect moves_in(dam.model(junctions, pipes, rule)) == ["Tip,Next,0.4,,", "Shed,Back,0.6,,"]
+}
+
+// This is one of README.md's known limits.
+test "controls whose heading is in the middle of a line aren't seen" {
+  options = "Units LPS[CONTROLS]\nLINK P2 CLOSED IF NODE Tip BELOW 3"
+  expect moves_in(dam.model("Hub 10 1\nTip 10 2", dam.to_tip, options: options)) == ["Tip,Hub,2,,"]
 }
 
 test "appended controls that begin with a byte-order mark are refused" with scenarios {

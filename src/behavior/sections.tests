@@ -53,6 +53,13 @@ test "each link is drawn through the bends and junctions of those that it replac
   }
 }
 
+// This is one of README.md's known limits.
+test "a label with a semicolon in its text is copied, though its anchor is removed" {
+  label = "[LABELS]\n1 2 \"School; east\" Tip"
+  output = simplify.simplify(dam.model("Hub 10\nTip 10", dam.to_tip, label), Settings {})
+  expect output.model.utf8_lossy() == dam.model("Hub 10", dam.to_hub, label)
+}
+
 type Letters = Int where 4 <= it <= 11
 
 test "shortening every heading changes nothing else" (town: Town, letters: Letters) {

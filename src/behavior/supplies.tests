@@ -1,7 +1,6 @@
 // No demand moves to where water comes in, and the junction beside such a place stays.
 import ../helpers/dam
 import ../helpers/outcomes { moves_in }
-import ../helpers/towns { Town }
 
 test "demand beside a reservoir stays there" {
   pipes = "P1 Dam Works 10 160 140\nP2 Works Farm 1000 160 140\nP3 Farm Town 2000 160 140"

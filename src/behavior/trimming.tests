@@ -70,3 +70,10 @@ test "a US model's default is 4 inches" with scenarios {
     expect junctions_left("") == "a c"
   })
 }
+
+test "a model that names no flow unit is a US one" {
+  pipes = "P1 Dam Hub 100 12 140\nP2 Hub Thin 30 4 140\nP3 Hub Wide 30 6 140"
+  model = dam.model("Hub 10 1\nThin 10 2\nWide 10 3", pipes, options: "")
+  output = simplify.simplify(model, Settings {})
+  expect output.map.lines()[1..] == ["Thin,Hub,2,,"] and output.summary.contains("up to 4 in")
+}
