@@ -7,8 +7,8 @@ import ./runs { Run }
 // The formula doesn't give this pipe a positive resistance, or no diameter gives the run's.
 pub type Unsolvable = bad_resistance(Size) | no_diameter
 
-// The same, with the name of the pipe that's at fault, or of the run's survivor.
-pub type Unjoinable = bad_resistance(pipe: Text) | no_diameter(pipe: Text)
+// `pipe` is the name of the pipe that's at fault, or else of the run's survivor.
+pub data Unjoinable { pipe: Text, reason: Unsolvable }
 
 // Returns the new sizes of each run's surviving pipe.
 pub fn join(network: Network, pipe_runs: [Run], formula: Formula) -> Map<Size, Pipe> {
@@ -23,11 +23,9 @@ pub fn join(network: Network, pipe_runs: [Run], formula: Formula) -> Map<Size, P
     survivor = run.pipes[run.survivor]
     pipes = run.pipes.map(link => network.pipe(link))
     prove identical(pipes, run.pipes.map(link => sizes_of(network.links, link)))
-    joined[survivor] = pipe_for(pipes, formula) catch e {
-      fail match e {
-        :bad_resistance(at) => Unjoinable.bad_resistance(network.links[run.pipes[at]].id)
-        :no_diameter => Unjoinable.no_diameter(network.links[survivor].id)
-      }
+    joined[survivor] = pipe_for(pipes, formula) catch reason {
+      blamed = if reason is :bad_resistance(at) { run.pipes[at] } else { survivor }
+      fail Unjoinable { pipe: network.links[blamed].id, reason }
     }
   }
 

@@ -4,6 +4,7 @@ import file_changes
 import file_details
 import io
 import system
+import ./equivalent { Unjoinable }
 import ./formula { Formula }
 import ./inp
 import ./limits { Limit, Limits }
@@ -104,6 +105,7 @@ fn run(options: Options) {
         message: "{name}:{invalid.line}: {invalid.message}",
       }
       Refusal(refusal) => explain(refusal, name)
+      Unjoinable(unjoinable) => explain_unjoinable(unjoinable)
     }
   }
 
@@ -124,13 +126,20 @@ fn explain(refusal: Refusal, name: Str) -> Failure {
   (trouble, message): (Trouble, Text) = match refusal {
     :no_junctions => (:bad_model, "{name}: there are no junctions in it")
     :nothing_to_keep(id) => (:bad_usage, "--keep: there's no node or link {id}")
-    :bad_resistance(id) => (:bad_model, "the formula doesn't give pipe {id} a positive resistance")
     :invalid_output(reason) => (:bad_model, "the reduced model wouldn't be valid: {reason}")
-    :no_diameter(id) =>
-      (:bad_model, "no diameter gives one pipe the resistance of the run through pipe {id}")
   }
 
   Failure { trouble, message }
+}
+
+fn explain_unjoinable(unjoinable: Unjoinable) -> Failure {
+  id = unjoinable.pipe
+  message = match unjoinable.reason {
+    :bad_resistance(_) => "the formula doesn't give pipe {id} a positive resistance"
+    :no_diameter => "no diameter gives one pipe the resistance of the run through pipe {id}"
+  }
+
+  Failure { trouble: :bad_model, message }
 }
 
 fn require_different(first: Path, second: Path, message: Str) {

@@ -26,8 +26,6 @@ pub data Simplified { model: List<u8>, map: Text, summary: Text }
 pub type Refusal =
   | no_junctions
   | nothing_to_keep(id: Text)
-  | bad_resistance(pipe: Text)
-  | no_diameter(pipe: Text)
   | invalid_output(message: Text)  // as when demands add up to more digits than can be read
 
 pub fn simplify(input: [u8], settings: Settings) -> Simplified {
@@ -86,13 +84,7 @@ pub fn simplify(input: [u8], settings: Settings) -> Simplified {
 
   network = model.network
   plan = Plan.find(network, max_diameter)
-  reduced = reduction.reduce(network, model.demands.entries, plan, model.formula) catch e {
-    fail match e {
-      :bad_resistance(pipe) => Refusal.bad_resistance(pipe)
-      :no_diameter(pipe) => Refusal.no_diameter(pipe)
-    }
-  }
-
+  reduced = reduction.reduce(network, model.demands.entries, plan, model.formula)
   if survey is some(surveyed)
       and not audit_limits.are_met(
         surveyed,
