@@ -2,14 +2,14 @@
 import ./audit
 import ./audit_limits
 import ./demand_map
-import ./encoding
+import ./encoding { Charset, Encoding }
 import ./formula { Formula }
 import ./inp
-import ./limits { Kept, Limits, Survey }
+import ./limits { Limits, Survey }
 import ./model { Model }
 import ./plan { Plan }
 import ./protect
-import ./reduction
+import ./reduction { Reduction }
 import ./rewrite
 import ./rounds
 
@@ -67,55 +67,89 @@ pub fn simplify(input: [u8], settings: Settings) -> Simplified {
   }
 
   (text, style) = encoding.decode(input)
-  var model = Model.parse(text, style.charset, settings.formula)
+  var model = prepared_model(text, style.charset, settings)
+  max_diameter = settings.max_diameter else model.units.small_diameter
+  reduced = if settings.limits.are_given() {
+    reduce_within(settings.limits, edit model, max_diameter)
+  } else {
+    reduce(model, max_diameter)
+  }
+
+  output = checked_model(model, reduced, style, settings.inline_demands)
+  Simplified { model: output, map: checked_map(model, reduced.reduction), summary: reduced.summary }
+}
+
+// Reads the model, marks what the user wants kept, and puts its sections in the order for writing.
+fn prepared_model(text: Str, charset: Charset, settings: Settings) -> Model {
+  from text, settings
+
+  var model = Model.parse(text, charset, settings.formula)
   if not model.network.nodes.any(node => node.kind == :junction) { fail Refusal.no_junctions }
   for id in settings.keep {
     if not protect.keep_named(edit model.network, id) { fail Refusal.nothing_to_keep(id) }
   }
 
   inp.put_definitions_first(edit model.lines)
-  max_diameter = settings.max_diameter else model.units.small_diameter
-  survey = if settings.limits.are_given() { Survey.of(model, settings.limits) } else { none }
-  var kept = List<Kept>()
-  if survey is some(surveyed) {
-    kept = rounds.junctions_to_keep(model.network, max_diameter, surveyed)
-    for each in kept { protect.keep_junction(edit model.network, each.junction) }
-  }
+  model
+}
 
-  network = model.network
-  plan = Plan.find(network, max_diameter)
-  reduced = reduction.reduce(network, model.demands.entries, plan, model.formula)
-  if survey is some(surveyed)
-      and not audit_limits.are_met(
-        surveyed,
-        network.links,
-        plan.steps(),
-        reduced.contraction.home,
-      ) {
+data Reduced { plan: Plan, reduction: Reduction, summary: Text }
+
+fn reduce(model: Model, max_diameter: F64) -> Reduced {
+  plan = Plan.find(model.network, max_diameter)
+  after = reduction.reduce(model.network, model.demands.entries, plan, model.formula)
+  Reduced { summary: summary_of(model, plan, after), plan, reduction: after }
+}
+
+// First marks the junctions that the limits keep. The summary has one more line, which counts them.
+fn reduce_within(given: Limits, edit model: Model, max_diameter: F64) -> Reduced {
+  survey = Survey.of(model, given)
+  kept = rounds.junctions_to_keep(model.network, max_diameter, survey)
+  for each in kept { protect.keep_junction(edit model.network, each.junction) }
+
+  var reduced = reduce(model, max_diameter)
+  home = reduced.reduction.contraction.home
+  if not audit_limits.are_met(survey, model.network.links, reduced.plan.steps(), home) {
     panic("the reduction isn't within the limits")
   }
 
-  output = style.encode(rewrite.reduced_lines(model, reduced, plan.runs, settings.inline_demands))
-  is_faithful = audit.is_faithful(output, style, model, reduced, settings.inline_demands) catch e {
+  reduced.summary.add("\n{rounds.tally(kept)}")
+  reduced
+}
+
+fn summary_of(model: Model, plan: Plan, after: Reduction) -> Text {
+  junctions = model.network.nodes.count(node => node.kind == :junction)
+  pipes = model.network.links.count(link => link.kind is :pipe(_))
+  removed = after.contraction.is_link_removed.count(is_removed => is_removed)
+  small = "{plan.max_diameter} {model.units.diameter_unit}"
+  """
+    junctions: {junctions} -> {junctions - removed}
+    pipes: {pipes} -> {pipes - removed}
+    dead-end pipes trimmed (up to {small}): {plan.trimmed.size}
+    runs joined: {plan.runs.size}
+    """
+}
+
+// Writes the reduced model, and reads it back.
+fn checked_model(
+  model: Model,
+  reduced: Reduced,
+  style: Encoding,
+  inline_demands: Bool,
+) -> List<u8> {
+  after = reduced.reduction
+  output = style.encode(rewrite.reduced_lines(model, after, reduced.plan.runs, inline_demands))
+  is_faithful = audit.is_faithful(output, style, model, after, inline_demands) catch e {
     fail Refusal.invalid_output(e.message)
   }
 
   if not is_faithful { panic("the reduced model wasn't written as it was planned") }
+  output
+}
 
-  map = demand_map.to_csv(model, reduced.moves)
-  if not audit.is_true_map(map, model, reduced) {
-    panic("the map wasn't written as it was planned")
-  }
-
-  junctions = network.nodes.count(node => node.kind == :junction)
-  pipes = network.links.count(link => link.kind is :pipe(_))
-  removed = reduced.contraction.is_link_removed.count(is_removed => is_removed)
-  var summary = """
-    junctions: {junctions} -> {junctions - removed}
-    pipes: {pipes} -> {pipes - removed}
-    dead-end pipes trimmed (up to {max_diameter} {model.units.diameter_unit}): {plan.trimmed.size}
-    runs joined: {plan.runs.size}
-    """
-  if survey is not none { summary.add("\n{rounds.tally(kept)}") }
-  Simplified { model: output, map, summary }
+// Writes the map, and reads it back.
+fn checked_map(model: Model, after: Reduction) -> Text {
+  map = demand_map.to_csv(model, after.moves)
+  if not audit.is_true_map(map, model, after) { panic("the map wasn't written as it was planned") }
+  map
 }
