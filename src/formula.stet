@@ -1,5 +1,6 @@
 // A formula for a pipe's resistance, in terms of its length L, diameter D and roughness C.
 import scan { Scanner }
+import ./darcy_weisbach { water_viscosity }
 import ./inp { Line }
 import ./network { Pipe }
 import ./units { Units }
@@ -37,9 +38,6 @@ pub fn Formula.from_lines(lines: [Line], units: Units, given: Formula? = none) -
   fail line.invalid("the head-loss formula has to be H-W, D-W or C-M")
 }
 
-const water_viscosity = 1.022e-6  // at 20 degrees, in square metres a second
-const foot = 0.3048               // in metres
-
 // In square metres a second. As in EPANET, a value over 0.001 is a multiple of water's.
 fn viscosity_in(lines: [Line], units: Units) -> F64 {
   line = lines.last_where(line => line.section == :options and line.has_keyword(0, "VISC"))
@@ -47,10 +45,8 @@ fn viscosity_in(lines: [Line], units: Units) -> F64 {
   value = line.float(1, "viscosity")
   if value <= 0.0 { fail line.invalid("the viscosity has to be above 0") }
   if value > 0.001 { return value * water_viscosity }
-  match units {
-    :metric => value
-    :us => value * foot * foot
-  }
+  metres = units.in_metres().length
+  value * metres * metres
 }
 
 fn built_in(text: Str) -> Formula {
@@ -68,58 +64,9 @@ pub fn Formula.resistance(self, pipe: Pipe, narrowest: F64) -> F64 {
     :call(function, argument) => function.apply(argument.resistance(pipe, narrowest))
     :binary(operator, left, right) =>
       operator.apply(left.resistance(pipe, narrowest), right.resistance(pipe, narrowest))
-    :darcy_weisbach(units, viscosity) => darcy_weisbach(pipe, narrowest, units, viscosity)
+    :darcy_weisbach(units, viscosity) =>
+      darcy_weisbach.resistance(pipe, narrowest, units, viscosity)
   }
-}
-
-const velocity = 1.0  // in metres a second, which is usual for a main
-
-// The units of diameter and of roughness. A US model's are inches, and thousandths of a foot.
-table in_metres(units: Units) -> (F64, F64) {
-  :metric => (0.001, 0.001)
-  :us     => (0.0254, 0.0003048)
-}
-
-// The friction factor depends on the flow, and pipes in series all carry the same one. It's taken
-// to be what gives the narrowest of them the usual velocity.
-fn darcy_weisbach(pipe: Pipe, narrowest: F64, units: Units, viscosity: F64) -> F64 {
-  (diameter_unit, roughness_unit) = in_metres(units)
-  diameter = pipe.diameter * diameter_unit
-  reynolds = velocity * (narrowest / pipe.diameter).powi(2) * diameter / viscosity
-  relative_roughness = pipe.roughness * roughness_unit / diameter
-  friction_factor(reynolds, relative_roughness) * pipe.length / diameter.powi(5)
-}
-
-// The Reynolds numbers at which laminar flow ends, and turbulent flow begins.
-const laminar_limit = 2000.0
-const turbulent_limit = 4000.0
-
-// A friction factor, and how fast it changes with the Reynolds number.
-data Friction { factor: F64, slope: F64 }
-
-fn friction_factor(reynolds: F64, relative_roughness: F64) -> F64 {
-  if reynolds <= laminar_limit { return laminar(reynolds).factor }
-  if reynolds >= turbulent_limit { return swamee_jain(reynolds, relative_roughness).factor }
-
-  // Hermite's cubic, which meets both in value and in slope.
-  (start, end) = (laminar(laminar_limit), swamee_jain(turbulent_limit, relative_roughness))
-  span = turbulent_limit - laminar_limit
-  done = (reynolds - laminar_limit) / span
-  left = 1.0 - done
-  left * left * (start.factor * (1.0 + 2.0 * done) + start.slope * span * done)
-    + done * done * (end.factor * (1.0 + 2.0 * left) - end.slope * span * left)
-}
-
-fn laminar(reynolds: F64) -> Friction {
-  factor = 64.0 / reynolds
-  Friction { factor, slope: -factor / reynolds }
-}
-
-fn swamee_jain(reynolds: F64, relative_roughness: F64) -> Friction {
-  viscous = 5.74 / reynolds.pow(0.9)
-  sum = relative_roughness / 3.7 + viscous
-  factor = 0.25 / sum.log10().powi(2)
-  Friction { factor, slope: 1.8 * factor * viscous / (reynolds * sum * sum.ln()) }
 }
 
 fn Function.apply(self, x: F64) -> F64 {
