@@ -19,7 +19,10 @@ pub fn is_faithful(
   may_inline: Bool = false,
 ) -> Bool {
   text = encoding.text_of(bytes) else return false
-  written = Model.parse(text, encoding.charset, copy original.formula)
+
+  // The audit needs no formula, but giving one stops the reader from looking at Viscosity. With
+  // --formula that option may be invalid, and it's copied to the output as it is.
+  written = Model.parse(text, encoding.charset, given: copy original.formula)
   changes = Changes { network: original.network, reduction, may_inline }
   has_same_nodes(written.network, original.network, reduction)
     and has_same_links(written.network, original.network, reduction)

@@ -1,7 +1,6 @@
 // A formula for a pipe's resistance, in terms of its length L, diameter D and roughness C.
 import scan { Scanner }
-import ./darcy_weisbach { water_viscosity }
-import ./inp { Line }
+import ./darcy_weisbach
 import ./network { Pipe }
 import ./units { Units }
 
@@ -19,35 +18,8 @@ pub type Function = sqrt | ln | log10
 pub type Operator = add | subtract | multiply | divide | power
 
 // Constant factors are left out of these, since they cancel.
-const hazen_williams = "L / (C^1.852 * D^4.871)"
-const chezy_manning = "L * C^2 / D^5.333"
-
-// Returns the formula that was given, or else the one that the model's options name. EPANET's
-// default is Hazen-Williams. The viscosity is only read if it's needed.
-pub fn Formula.from_lines(lines: [Line], units: Units, given: Formula? = none) -> Formula {
-  claim if succeeds and given is some(formula) { identical(result, formula) }
-
-  line = lines.last_where(line => line.section == :options and line.has_keyword(0, "HEADL"))
-    else return given else built_in(hazen_williams)
-  if line.has_keyword(1, "H-W") { return given else built_in(hazen_williams) }
-  if line.has_keyword(1, "C-M") { return given else built_in(chezy_manning) }
-  if line.has_keyword(1, "D-W") {
-    return given else Formula.darcy_weisbach(units, viscosity_in(lines, units))
-  }
-
-  fail line.invalid("the head-loss formula has to be H-W, D-W or C-M")
-}
-
-// In square metres a second. As in EPANET, a value over 0.001 is a multiple of water's.
-fn viscosity_in(lines: [Line], units: Units) -> F64 {
-  line = lines.last_where(line => line.section == :options and line.has_keyword(0, "VISC"))
-    else return water_viscosity
-  value = line.float(1, "viscosity")
-  if value <= 0.0 { fail line.invalid("the viscosity has to be above 0") }
-  if value > 0.001 { return value * water_viscosity }
-  metres = units.in_metres().length
-  value * metres * metres
-}
+pub fn Formula.hazen_williams() -> Formula { built_in("L / (C^1.852 * D^4.871)") }
+pub fn Formula.chezy_manning() -> Formula { built_in("L * C^2 / D^5.333") }
 
 fn built_in(text: Str) -> Formula {
   Formula.parse(text) catch _ { panic("a built-in formula is valid") }

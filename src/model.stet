@@ -4,6 +4,7 @@ import ./encoding { Charset }
 import ./formula { Formula }
 import ./inp { Line }
 import ./network { Network }
+import ./options
 import ./protect
 import ./units { Units }
 
@@ -17,6 +18,8 @@ pub data Model {
 
 // `charset` is what the text was decoded from. A formula that's given replaces the model's own.
 pub fn Model.parse(text: Str, charset: Charset = :utf8, given: Formula? = none) -> Model {
+  from text
+
   claim if succeeds {
     protect.keeps_what_is_controlled(result.network, result.lines)
       and protect.has_takers_all_round(result.network)
@@ -33,6 +36,6 @@ pub fn Model.parse(text: Str, charset: Charset = :utf8, given: Formula? = none) 
   protect.mark_dependencies(edit network, lines, charset)
   protect.mark_inflows(edit network, demands.entries, lines)
   protect.mark_neighbours(edit network)
-  units = Units.from_lines(lines)
-  Model { lines, network, demands, units, formula: Formula.from_lines(lines, units, given) }
+  units = options.units_in(lines)
+  Model { lines, network, demands, units, formula: options.formula_in(lines, units, given) }
 }

@@ -4,6 +4,7 @@ import ./demands { Demand }
 import ./encoding { Charset }
 import ./inp { Line }
 import ./network { Network }
+import ./options
 
 pub fn mark_dependencies(edit network: Network, lines: [Line], charset: Charset) {
   claim if succeeds { keeps_what_is_controlled(network, lines) }
@@ -64,7 +65,7 @@ pub fn mark_inflows(edit network: Network, entries: [Demand], lines: [Line]) {
   claim fixes_supplies(network, entries, lines)
 
   inflow_patterns = patterns_below_zero(lines)
-  default = default_pattern(lines)
+  default = options.default_pattern_in(lines)
   for demand in entries {
     pattern = if demand.pattern.is_empty() { default } else { demand.pattern[..] }
     if demand.amount.negative or (not demand.amount.is_zero() and inflow_patterns.has(pattern)) {
@@ -83,15 +84,6 @@ fn patterns_below_zero(lines: [Line]) -> Set<Text> {
   }
 
   patterns
-}
-
-// The pattern that a demand follows if it names none.
-fn default_pattern(lines: [Line]) -> Str {
-  line = lines.last_where(line => {
-    line.section == :options and line.has_keyword(0, "PATT") and line.fields.size > 1
-  }) else return "1"
-
-  line.fields[1]
 }
 
 // This goes by the number as it's written, so -1e-999 is negative and -0 isn't.
@@ -264,7 +256,12 @@ pub spec fn fixes_supplies(network: Network, entries: [Demand], lines: [Line]) -
 }
 
 spec fn may_flow_in(demand: Demand, lines: [Line]) -> Bool {
-  pattern = if demand.pattern.is_empty() { default_pattern(lines) } else { demand.pattern[..] }
+  pattern = if demand.pattern.is_empty() {
+    options.default_pattern_in(lines)
+  } else {
+    demand.pattern[..]
+  }
+
   demand.amount.value() < 0 or (demand.amount.value() != 0 and goes_below_zero(pattern, lines))
 }
 

@@ -81,7 +81,7 @@ pub fn simplify(input: [u8], settings: Settings) -> Simplified {
 
 // Reads the model, marks what the user wants kept, and puts its sections in the order for writing.
 fn prepared_model(text: Str, charset: Charset, settings: Settings) -> Model {
-  from text, settings
+  from text
 
   var model = Model.parse(text, charset, settings.formula)
   if not model.network.nodes.any(node => node.kind == :junction) { fail Refusal.no_junctions }
