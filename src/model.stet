@@ -6,6 +6,7 @@ import ./inp { Line }
 import ./network { Network }
 import ./options
 import ./protect
+import ./supplies
 import ./units { Units }
 
 pub data Model {
@@ -26,7 +27,7 @@ pub fn Model.parse(text: Str, charset: Charset = :utf8, given: Formula? = none) 
   }
 
   claim if succeeds {
-    protect.fixes_supplies(result.network, result.demands.entries, result.lines)
+    supplies.are_marked(result.network, result.demands.entries, result.lines)
   }
 
   lines = inp.split_lines(text)
@@ -34,7 +35,7 @@ pub fn Model.parse(text: Str, charset: Charset = :utf8, given: Formula? = none) 
   var network = Network.from_lines(lines)
   demands = Demands.from_lines(lines, network)
   protect.mark_dependencies(edit network, lines, charset)
-  protect.mark_inflows(edit network, demands.entries, lines)
+  supplies.mark(edit network, demands.entries, lines)
   protect.mark_neighbours(edit network)
   units = options.units_in(lines)
   Model { lines, network, demands, units, formula: options.formula_in(lines, units, given) }

@@ -1,10 +1,7 @@
 // Marks the nodes and links that the rest of the model depends on, so that they're kept.
-import decimal
-import ./demands { Demand }
 import ./encoding { Charset }
 import ./inp { Line }
 import ./network { Network }
-import ./options
 
 pub fn mark_dependencies(edit network: Network, lines: [Line], charset: Charset) {
   claim if succeeds { keeps_what_is_controlled(network, lines) }
@@ -56,39 +53,6 @@ fn mark_line(edit network: Network, line: Line, charset: Charset) {
     :reservoirs | :tanks | :pumps | :valves | :energy | :mixing => {}
     :title | :patterns | :curves | :times | :backdrop | :end => {}
   }
-}
-
-// A supply, such as a borehole, shouldn't be moved or mixed with use. It's written as a negative
-// demand, or as one whose pattern goes below 0.
-pub fn mark_inflows(edit network: Network, entries: [Demand], lines: [Line]) {
-  claim only_gains_marks(old network, network)
-  claim fixes_supplies(network, entries, lines)
-
-  inflow_patterns = patterns_below_zero(lines)
-  default = options.default_pattern_in(lines)
-  for demand in entries {
-    pattern = if demand.pattern.is_empty() { default } else { demand.pattern[..] }
-    if demand.amount.negative or (not demand.amount.is_zero() and inflow_patterns.has(pattern)) {
-      network.nodes[demand.junction].has_fixed_demand = true
-    }
-  }
-}
-
-fn patterns_below_zero(lines: [Line]) -> Set<Text> {
-  claim every pattern: Text { result.has(pattern) == goes_below_zero(pattern, lines) }
-
-  var patterns = Set<Text>()
-  for line in lines {
-    if line.section != :patterns or line.fields.is_empty() { continue }
-    if line.fields[1..].any(field => is_negative(field)) { _ = patterns.add(line.fields[0]) }
-  }
-
-  patterns
-}
-
-// This goes by the number as it's written, so -1e-999 is negative and -0 isn't.
-fn is_negative(field: Str) -> Bool {
-  field.starts_with("-") and decimal.Unbounded.read(field) is some(number) and number.is_negative
 }
 
 // Keeps whatever is linked to a node that can't take demand, once all of those have been marked.
@@ -246,33 +210,6 @@ pub spec fn has_takers_all_round(network: Network) -> Bool {
   }
 }
 
-// Wherever water may enter the network by way of a demand, the junction stays and takes no other.
-pub spec fn fixes_supplies(network: Network, entries: [Demand], lines: [Line]) -> Bool {
-  every demand in entries {
-    if may_flow_in(demand, lines) {
-      network.nodes.get(demand.junction) is some(node) and node.has_fixed_demand
-    }
-  }
-}
-
-spec fn may_flow_in(demand: Demand, lines: [Line]) -> Bool {
-  pattern = if demand.pattern.is_empty() {
-    options.default_pattern_in(lines)
-  } else {
-    demand.pattern[..]
-  }
-
-  demand.amount.value() < 0 or (demand.amount.value() != 0 and goes_below_zero(pattern, lines))
-}
-
-spec fn goes_below_zero(pattern: Str, lines: [Line]) -> Bool {
-  any line in lines {
-    line.section == :patterns
-      and line.fields.first() == pattern
-      and any at in 1..line.fields.size { is_negative(line.fields[at]) }
-  }
-}
-
 // Every node and link that a control or a rule names is marked to be kept.
 pub spec fn keeps_what_is_controlled(network: Network, lines: [Line]) -> Bool {
   every line in lines {
@@ -330,7 +267,7 @@ spec fn is_link_kept(network: Network, line: Line, at: Int) -> Bool {
 }
 
 // No mark is ever taken back.
-spec fn only_gains_marks(before: Network, after: Network) -> Bool {
+pub spec fn only_gains_marks(before: Network, after: Network) -> Bool {
   identical(after.node_by_id, before.node_by_id)
     and identical(after.link_by_id, before.link_by_id)
     and after.nodes.size == before.nodes.size

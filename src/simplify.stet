@@ -12,6 +12,7 @@ import ./protect
 import ./reduction { Reduction }
 import ./rewrite
 import ./rounds
+import ./supplies
 
 pub data Settings {
   max_diameter: F64? = none,
@@ -38,9 +39,9 @@ pub fn simplify(input: [u8], settings: Settings) -> Simplified {
     any Model.parse(_) returned parsed { protect.keeps_what_is_controlled(marked, parsed.lines) }
   }
 
-  // The reduction neither removes a junction that's marked like this, nor moves demand to it.
+  // The reduction neither removes a supply that's marked, nor moves demand to it.
   claim before reduction.reduce(marked, demands, _, _) {
-    any Model.parse(_) returned parsed { protect.fixes_supplies(marked, demands, parsed.lines) }
+    any Model.parse(_) returned parsed { supplies.are_marked(marked, demands, parsed.lines) }
   }
 
   // Nothing that may be removed is linked to a node that couldn't take its demand.
