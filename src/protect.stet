@@ -2,6 +2,7 @@
 import ./encoding { Charset }
 import ./inp { Line }
 import ./network { Network }
+import ./statuses
 
 pub fn mark_dependencies(edit network: Network, lines: [Line], charset: Charset) {
   claim if succeeds { keeps_what_is_controlled(network, lines) }
@@ -145,43 +146,10 @@ fn keep_watched_node(edit network: Network, line: Line, at: Int) {
   if line.has_keyword(at + 1, "DEMA") { network.nodes[node].has_fixed_demand = true }
 }
 
-// A link and its status, or the first and last of a range of links and their status.
 fn mark_status(edit network: Network, line: Line, charset: Charset) {
   claim only_gains_marks(old network, network)
 
-  if line.fields.size < 3 {
-    link = network.link_in(line, 0)
-    if not line.has_keyword(1, "OPEN") { network.links[link].is_kept = true }
-  } else {
-    // A status here only ends a range if it's a link's name. So that link stays, or the reduced
-    // model would be refused.
-    if line.has_any_word(1, ["OPEN", "CLOSED", "ACTIVE"]) {
-      last = network.link_by_id.get(line.fields[1])
-        else fail line.invalid("only a comment may follow the status {line.fields[1]}")
-      network.links[last].is_kept = true
-    }
-
-    for edit link in network.links {
-      if is_in_range(link.id, line.fields[0], line.fields[1], charset) { link.is_kept = true }
-    }
-  }
-}
-
-// EPANET compares names by the numbers that they begin with if both bounds have one, and otherwise
-// as text.
-fn is_in_range(id: Str, first: Str, last: Str, charset: Charset) -> Bool {
-  if leading_number(first) is some(low) and leading_number(last) is some(high) {
-    leading_number(id) is some(number) and low <= number <= high
-  } else {
-    charset.is_in_order(first, id) and charset.is_in_order(id, last)
-  }
-}
-
-const digits = ascii_set("0123456789")
-
-fn leading_number(id: Str) -> Int? {
-  number = try id[..id.skip(0, digits)].to_int()
-  if number > 0 { number } else { none }
+  for link in statuses.links_to_keep(network, line, charset) { network.links[link].is_kept = true }
 }
 
 // NODES or LINKS, and then ALL, NONE or a list of names.
