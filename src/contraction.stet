@@ -98,9 +98,9 @@ pub spec fn spares_protected(contraction: Contraction, nodes: [Node], links: [Li
       if target != node {
         nodes[node].kind == :junction
           and not nodes[node].is_kept
-          and not nodes[node].has_fixed_demand
+          and not nodes[node].refuses_demand
           and nodes[target].kind == :junction
-          and not nodes[target].has_fixed_demand
+          and not nodes[target].refuses_demand
       }
     })
     and every at, link in links {

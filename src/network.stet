@@ -6,12 +6,15 @@ pub type NodeKind = junction | reservoir | tank
 pub data Node {
   id: Text,
   kind: NodeKind,
-  is_kept: Bool = false,           // It has to stay.
-  has_fixed_demand: Bool = false,  // It has to stay, and can't take another junction's demand.
+  is_kept: Bool = false,  // It has to stay.
+
+  // It has to stay, and can't take another junction's demand. That's so of a supply, of a junction
+  // whose demand a rule reads, and of one whose name EPANET may misread in [DEMANDS].
+  refuses_demand: Bool = false,
 }
 
 // Only a junction can have a demand.
-pub fn Node.can_take_demand(self) -> Bool { @kind == :junction and not @has_fixed_demand }
+pub fn Node.can_take_demand(self) -> Bool { @kind == :junction and not @refuses_demand }
 
 pub fn Node.can_be_removed(self) -> Bool { @can_take_demand() and not @is_kept }
 

@@ -40,7 +40,7 @@ fn mark_line(edit network: Network, line: Line, charset: Charset) {
     // EPANET shortens keywords, so it may take this junction's line in [DEMANDS] for MULTIPLY.
     :junctions => if line.has_keyword(0, "MULT") {
       node = network.node_in(line, 0)
-      network.nodes[node].has_fixed_demand = true
+      network.nodes[node].refuses_demand = true
     }
 
     // There's no telling how to update such a section, so nothing that it might name is removed.
@@ -143,7 +143,7 @@ fn keep_watched_node(edit network: Network, line: Line, at: Int) {
   network.nodes[node].is_kept = true
 
   // With a neighbour's demand added, the rule would fire at different times.
-  if line.has_keyword(at + 1, "DEMA") { network.nodes[node].has_fixed_demand = true }
+  if line.has_keyword(at + 1, "DEMA") { network.nodes[node].refuses_demand = true }
 }
 
 fn mark_status(edit network: Network, line: Line, charset: Charset) {
@@ -242,7 +242,7 @@ pub spec fn only_gains_marks(before: Network, after: Network) -> Bool {
     and after.links.size == before.links.size
     and (every at, node in before.nodes { not node.is_kept or after.nodes[at].is_kept })
     and (every at, node in before.nodes {
-      not node.has_fixed_demand or after.nodes[at].has_fixed_demand
+      not node.refuses_demand or after.nodes[at].refuses_demand
     })
     and every at, link in before.links { not link.is_kept or after.links[at].is_kept }
 }

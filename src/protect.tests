@@ -37,16 +37,16 @@ test "every clause of a rule keeps what it names" {
     PRIORITY 2
     """
   expect kept(rule) == "node 1, node 10, link 1, link 10"
-  expect not marked(rule).nodes.any(node => node.has_fixed_demand)
+  expect not marked(rule).nodes.any(node => node.refuses_demand)
 }
 
 test "a name that begins like a keyword doesn't make the next field a name" {
   expect kept("[VALVES]\nValve3 1 2\n[CONTROLS]\nLINK Valve3 10 AT TIME 2") == "link Valve3"
 }
 
-test "a rule that reads a junction's demand fixes it" {
+test "a rule that reads a junction's demand makes it refuse any more" {
   network = marked("[RULES]\nRULE A" + each("\n", " ") + "IF JUNCTION 2 DEMAND > 5")
-  expect network.nodes.map(node => node.has_fixed_demand) == [false, true, false]
+  expect network.nodes.map(node => node.refuses_demand) == [false, true, false]
 }
 
 test "other sections keep what they depend on" {

@@ -3,6 +3,7 @@ import ./groups
 import ./limits { Kept, Reason, Survey }
 import ./network { Network }
 import ./plan { Plan }
+import ./protect
 
 // Some junctions only remain until another is kept: a wide pipe's tip, a loop's middle, a ring's
 // start and the ends of an island's last pipe. Their groups can then merge. A ring may become a
@@ -19,7 +20,7 @@ pub fn junctions_to_keep(take network: Network, max_diameter: F64, survey: Surve
     kept = big_consumers(plan, survey)
       + groups.choose(network, plan, survey, to_the_end: round > unsettled_rounds)
     if kept.is_empty() { return all_kept }
-    for each in kept { network.nodes[each.junction].is_kept = true }
+    for each in kept { protect.keep_junction(edit network, each.junction) }
     all_kept.append(kept)
   }
 }

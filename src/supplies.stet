@@ -16,7 +16,7 @@ pub fn mark(edit network: Network, entries: [Demand], lines: [Line]) {
   for demand in entries {
     pattern = if demand.pattern.is_empty() { default } else { demand.pattern[..] }
     if demand.amount.negative or (not demand.amount.is_zero() and supply_patterns.has(pattern)) {
-      network.nodes[demand.junction].has_fixed_demand = true
+      network.nodes[demand.junction].refuses_demand = true
     }
   }
 }
@@ -42,7 +42,7 @@ fn is_negative(field: Str) -> Bool {
 pub spec fn are_marked(network: Network, entries: [Demand], lines: [Line]) -> Bool {
   every demand in entries {
     if is_supply(demand, lines) {
-      network.nodes.get(demand.junction) is some(node) and node.has_fixed_demand
+      network.nodes.get(demand.junction) is some(node) and node.refuses_demand
     }
   }
 }

@@ -1,7 +1,7 @@
 import ./model { Model }
 
 fn is_marked(demand: Str, sections: Str) -> Bool {
-  Model.parse("[JUNCTIONS]\nBore 5 {demand}\n{sections}").network.nodes[0].has_fixed_demand
+  Model.parse("[JUNCTIONS]\nBore 5 {demand}\n{sections}").network.nodes[0].refuses_demand
 }
 
 test "only a multiplier that's a negative number makes a supply" {
