@@ -132,7 +132,7 @@ The searches for what to remove, and the solver for a diameter, aren't proved. S
 - Each node and link that a control or a rule names is marked to stay (src/protect.stet). A name counts if it's where EPANET expects one, or follows a word such as `JUNCTION` or `PIPE`.
 - So is each junction that's linked directly to a tank, a reservoir, or a junction that's marked as unable to take demand.
 - Each supply is marked to stay and to take no demand, so a reduction that passes the checks neither removes it nor moves demand to it. Finding the default pattern, and telling whether a multiplier is negative, are only tested.
-- The number and the pattern that `--inline-demands` works out for a junction give exactly its total under every pattern. They can be worked out for any junction that has demand under at most one pattern (src/own_demands.stet).
+- The number and the pattern that `--inline-demands` works out for a junction give exactly its total under every pattern. They can be worked out for any junction that has demand under at most one pattern (src/inlining.stet).
 - Nothing is saved to a file until the system has said that it isn't the original. Only a model and a map that passed the checks below are handed over to be saved, each to its own path. No other file is changed, apart from temporary ones (src/main.stet).
 
 Writing the two files isn't proved. So both are read back, and **checked on every run** before either is saved (src/audit.stet):

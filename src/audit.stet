@@ -110,17 +110,18 @@ type Totals = Map<(Text, Text, Text), big.Integer>
 fn as_inlined(planned: Totals, written: Model) -> Totals {
   var sums = Totals()
   for (id, pattern, category), amount in planned {
-    key: (Text, Text, Text) = (id, pattern, if is_listed(written, id) { category } else { "" })
+    key: (Text, Text, Text) =
+      (id, pattern, if has_demand_line(written, id) { category } else { "" })
     edit sum = sums.get_or_insert(key, big.Integer.from_int(0))
     sum = sum.add(amount)
   }
 
-  sums.retain((key, sum) => not sum.is_zero() or is_listed(written, key.0))
+  sums.retain((key, sum) => not sum.is_zero() or has_demand_line(written, key.0))
   sums
 }
 
-fn is_listed(model: Model, id: Str) -> Bool {
-  model.network.node_by_id.get(id) is some(node) and model.demands.is_listed[node]
+fn has_demand_line(model: Model, id: Str) -> Bool {
+  model.network.node_by_id.get(id) is some(node) and model.demands.has_demand_line[node]
 }
 
 fn totals(network: Network, entries: [Demand], scale: big.Integer) -> Totals {

@@ -1,4 +1,4 @@
-import ./limits { Limits, Written }
+import ./limits { Limits, ExactNumber }
 import ./model { Model }
 import ./plan { Plan }
 
@@ -20,9 +20,9 @@ const text = """
 fn passes(demand: Str, height: Str, distance: Str, home: [Size] = [0, 0, 2, 0, 0]) -> Bool {
   model = Model.parse(text)
   given = Limits {
-    demand: Written.read(demand),
-    height: Written.read(height),
-    distance: Written.read(distance),
+    demand: ExactNumber.read(demand),
+    height: ExactNumber.read(height),
+    distance: ExactNumber.read(distance),
   }
 
   are_met(Survey.of(model, given), model.network.links, Plan.find(model.network, 4.0).steps(), home)

@@ -32,9 +32,9 @@ pub fn list_moves(entries: [Demand], home: [Size]) -> List<Move> {
     })
   }
 
-  var moves = List<Move>(), is_listed = List.filled(home.size, false)
+  var moves = List<Move>(), has_move = List.filled(home.size, false)
   for demand in entries {
-    invariant every node, is_in in is_listed {
+    invariant every node, is_in in has_move {
       if is_in {
         any move in moves { move.demand.junction == node }
       }
@@ -43,17 +43,17 @@ pub fn list_moves(entries: [Demand], home: [Size]) -> List<Move> {
     to = home[demand.junction]
     if to == demand.junction { continue }
     moves.push(Move { demand, to })
-    is_listed[demand.junction] = true
+    has_move[demand.junction] = true
   }
 
   for junction, to in home {
     invariant every node, target in home {
-      if is_listed[node] or (node < junction and target != node) {
+      if has_move[node] or (node < junction and target != node) {
         any move in moves { move.demand.junction == node }
       }
     }
 
-    if to == junction or is_listed[junction] { continue }
+    if to == junction or has_move[junction] { continue }
     nothing = Demand { junction, pattern: "", category: "", amount: big.Integer.from_int(0) }
     moves.push(Move { demand: nothing, to })
   }

@@ -13,42 +13,43 @@ pub data Demand {
 }
 
 pub data Demands {
-  entries: List<Demand>,  // A demand of zero has none, unless it's a placeholder.
-  places: Size,           // the most decimal places that any demand is given to
-  is_listed: List<Bool>,  // whether each node has a line in [DEMANDS], even one of zero
+  entries: List<Demand>,        // A demand of zero has none, unless it's a placeholder.
+  places: Size,                 // the most decimal places that any demand is given to
+  has_demand_line: List<Bool>,  // whether each node has a line in [DEMANDS], even one of zero
 }
 
-data Written { junction: Size, pattern: Text, category: Text, number: decimal.Unbounded }
+// A demand as its line gives it, before the model's decimal places are known.
+data ParsedDemand { junction: Size, pattern: Text, category: Text, number: decimal.Unbounded }
 
 pub fn Demands.from_lines(lines: [Line], network: Network) -> Demands {
   zero = decimal.Unbounded.of_int(0)
-  var written = List<Written>(), is_listed = List.filled(network.nodes.size, false)
+  var parsed = List<ParsedDemand>(), has_demand_line = List.filled(network.nodes.size, false)
   for line in lines {
     if not is_demand_line(line) { continue }
     demand = read_demand(line, network, at: 1)
-    is_listed[demand.junction] = true
+    has_demand_line[demand.junction] = true
 
     // A zero with a pattern or a category is a placeholder, as for a fire flow.
     is_labelled = not demand.pattern.is_empty() or not demand.category.is_empty()
-    if demand.number != zero or is_labelled { written.push(demand) }
+    if demand.number != zero or is_labelled { parsed.push(demand) }
   }
 
   // As in EPANET, a junction's lines in [DEMANDS] replace the demand on its own line.
   for line in lines {
     if line.section != :junctions or line.fields.size < 3 { continue }
     demand = read_demand(line, network, at: 2)
-    if demand.number != zero and not is_listed[demand.junction] { written.push(demand) }
+    if demand.number != zero and not has_demand_line[demand.junction] { parsed.push(demand) }
   }
 
-  places = written.map(demand => demand.number.size().1).max() else 0
-  entries = written.map(demand => Demand {
+  places = parsed.map(demand => demand.number.size().1).max() else 0
+  entries = parsed.map(demand => Demand {
     junction: demand.junction,
     pattern: demand.pattern,
     category: demand.category,
     amount: in_units(demand.number, places),
   })
 
-  Demands { entries, places, is_listed }
+  Demands { entries, places, has_demand_line }
 }
 
 pub fn is_demand_line(line: Line) -> Bool {
@@ -59,7 +60,7 @@ pub fn is_demand_line(line: Line) -> Bool {
 pub fn names_multiplier(line: Line) -> Bool { line.has_keyword(0, "MULTIPLY") }
 
 // The junction comes first, the amount is at `at`, and the pattern follows it.
-fn read_demand(line: Line, network: Network, at: Int) -> Written {
+fn read_demand(line: Line, network: Network, at: Int) -> ParsedDemand {
   junction = network.node_in(line, 0)
   if network.nodes[junction].kind != :junction {
     fail line.invalid("{line.fields[0]} has a demand, but isn't a junction")
@@ -76,7 +77,7 @@ fn read_demand(line: Line, network: Network, at: Int) -> Written {
     line.comment
   }
 
-  Written { junction, pattern: line.fields.get(at + 1) else "", category, number }
+  ParsedDemand { junction, pattern: line.fields.get(at + 1) else "", category, number }
 }
 
 // Moves each demand to its junction's home, and adds up those that then share a junction, a

@@ -7,22 +7,22 @@ import ./inp { Line }
 import ./model { Model }
 
 // An option's number, exactly as it's written.
-pub data Written { number: decimal.Unbounded }
+pub data ExactNumber { number: decimal.Unbounded }
 
-pub Written is Shown {
+pub ExactNumber is Shown {
   fn text(self) -> Text { @number.text() }
 }
 
-pub Written is FromText {
+pub ExactNumber is FromText {
   misfit = "has to be a number, such as 0.5 or 1e-8"
 
-  fn read(text: Str) -> Written? {
+  fn read(text: Str) -> ExactNumber? {
     _ = try text.to_float()
-    Written { number: try decimal.Unbounded.read(text) }
+    ExactNumber { number: try decimal.Unbounded.read(text) }
   }
 }
 
-pub type Limit = Written where not it.number.is_negative, "can't be negative"
+pub type Limit = ExactNumber where not it.number.is_negative, "can't be negative"
 
 pub data Limits { demand: Limit? = none, height: Limit? = none, distance: Limit? = none }
 
@@ -67,7 +67,7 @@ pub fn Survey.of(model: Model, limits: Limits) -> Survey {
 
   Survey {
     demands: Measure {
-      amounts: own_demands(model.demands.entries, network.nodes.size),
+      amounts: total_demands(model.demands.entries, network.nodes.size),
       limit: in_units(limits.demand, model.demands.places),
     },
     elevations: measure(elevations, limits.height),
@@ -100,7 +100,8 @@ fn in_units(limit: Limit?, places: Int) -> big.Integer? {
   limit.map(given => exact.in_units(given.number, places))
 }
 
-fn own_demands(entries: [Demand], node_count: Size) -> List<big.Integer> {
+// Adds up each node's demands, over all patterns and categories.
+fn total_demands(entries: [Demand], node_count: Size) -> List<big.Integer> {
   claim result.size == node_count
   claim every node, total in result {
     total.value()

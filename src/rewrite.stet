@@ -5,7 +5,7 @@ import ./demands
 import ./drawing
 import ./inp { Line, Section }
 import ./model { Model }
-import ./own_demands
+import ./inlining
 import ./reduction { Reduction }
 import ./runs { Run }
 
@@ -67,9 +67,9 @@ fn inlined_fields(
   gains_demand: [Bool],
 ) -> Map<Size, List<Text>> {
   var inlined = Map<Size, List<Text>>()
-  for node, own in own_demands.at_nodes(reduction.demands, model.network.nodes.size) {
+  for node, own in inlining.at_nodes(reduction.demands, model.network.nodes.size) {
     if reduction.contraction.is_node_removed(node) { continue }
-    if not gains_demand[node] and not model.demands.is_listed[node] { continue }
+    if not gains_demand[node] and not model.demands.has_demand_line[node] { continue }
     match own {
       :zero => inlined[node] = ["0"]
       :single(pattern, amount) => inlined[node] = demand_fields(model, amount, pattern)

@@ -1,7 +1,7 @@
 // Compares the program with a slow model of the rounds, which reduces the original afresh each time
 // by way of --keep, and reads the homes from the map.
 import random
-import ./limits { Limit, Limits, Written }
+import ./limits { Limit, Limits, ExactNumber }
 import ./simplify { Settings, Simplified }
 
 // Every number is in tenths, so that many tie, and few are exact as floats.
@@ -68,7 +68,7 @@ fn Suburb.text(self) -> Text {
   text
 }
 
-fn limit_of(tenths: Int?) -> Limit? { try Written.read("{try tenths}e-1") }
+fn limit_of(tenths: Int?) -> Limit? { try ExactNumber.read("{try tenths}e-1") }
 
 fn Suburb.reduced(self, bounds: Bounds) -> Simplified {
   limits = Limits {

@@ -1,5 +1,5 @@
 import decimal
-import ./limits { Limits, Written }
+import ./limits { Limits, ExactNumber }
 import ./model { Model }
 
 // Checks every stretch of a main of these lengths, whose junctions are listed from either end.
@@ -13,7 +13,8 @@ fn expect_same_survivors(lengths: [Text], is_reversed: Bool) {
   }
 
   model = Model.parse(text)
-  survey = Survey.of(model, Limits { distance: Written { number: decimal.Unbounded.of_int(0) } })
+  survey =
+    Survey.of(model, Limits { distance: ExactNumber { number: decimal.Unbounded.of_int(0) } })
   pipes: List<Size> = List.filled_by(lengths.size, at => at)
   route = Stretch.whole(Chain { nodes, pipes }, 0, survey, _ => Extremes.empty()).route
   for start in 0..lengths.size {

@@ -6,7 +6,7 @@ import ../helpers/listing { Listing }
 import ../helpers/outcomes { demand_from, demands_in, outcome_for, totals }
 import ../helpers/sketch
 import ../helpers/towns { Demand, Town }
-import ../limits { Limits, Written }
+import ../limits { Limits, ExactNumber }
 import ../simplify { Settings }
 
 // Returns the model that --inline-demands writes. The map and the summary have to be as without it.
@@ -146,7 +146,7 @@ test "--inline-demands edits the plain model as its rules say, and changes nothi
   settings = Settings {
     keep: if kept is some(at) { ["{at}"] } else { [] },
     limits: Limits {
-      demand: if most_demand is some(most) { Written.read("{most}e-3") } else { none },
+      demand: if most_demand is some(most) { ExactNumber.read("{most}e-3") } else { none },
     },
   }
 

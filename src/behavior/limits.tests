@@ -7,7 +7,7 @@ import ../helpers/outcomes { outcome_for }
 import ../helpers/routes { direct_routes }
 import ../helpers/sketch
 import ../helpers/towns { Town }
-import ../limits { Limits, Written }
+import ../limits { Limits, ExactNumber }
 import ../simplify { Settings }
 
 // `counts` is how many are kept for demand, for height and for distance.
@@ -174,8 +174,8 @@ test "with limits, a junction goes to the nearest end, and is within them" (
   most_distance: u8,
 ) {
   given = Limits {
-    demand: Written.read("{most_demand}e-3"),
-    distance: Written.read("{most_distance}"),
+    demand: ExactNumber.read("{most_demand}e-3"),
+    distance: ExactNumber.read("{most_distance}"),
   }
 
   outcome = outcome_for(town, Settings { limits: given })
