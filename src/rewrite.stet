@@ -14,11 +14,17 @@ type Edit = keep | drop | replace(Text)
 // Lines to add before the line at this index.
 data Addition { before: Size, lines: List<Text>, is_new_section: Bool = false }
 
+// Where the reduced model gives a node's demand.
+type Placement =
+  | unchanged                     // wherever the original did
+  | removed                       // at its home
+  | demands_section               // all in new lines of [DEMANDS]
+  | own_line(fields: List<Text>)  // as one number and pattern, with no line in [DEMANDS]
+
 type Rewriter {
   model: read Model,
   reduction: read Reduction,
-  gains_demand: List<Bool>,        // Such a junction gets all of its demands written anew.
-  inlined: Map<Size, List<Text>>,  // what goes on a junction's own line, in place of [DEMANDS]
+  placements: List<Placement>,  // by node
 }
 
 pub fn reduced_lines(
@@ -27,14 +33,8 @@ pub fn reduced_lines(
   pipe_runs: [Run],
   inline_demands: Bool,
 ) -> List<Text> {
-  var gains_demand = List.filled(model.network.nodes.size, false)
-  for demand in model.demands.entries {
-    home = reduction.contraction.home[demand.junction]
-    if home != demand.junction { gains_demand[home] = true }
-  }
-
-  inlined = if inline_demands { inlined_fields(model, reduction, gains_demand) } else { Map() }
-  rewriter = Rewriter { model, reduction, gains_demand, inlined }
+  placements = place_demands(model, reduction, inline_demands)
+  rewriter = Rewriter { model, reduction, placements }
   var additions = [
     add_to_section(model.lines, :demands, rewriter.demand_lines()),
     add_to_section(model.lines, :vertices, drawing.vertex_lines(model, pipe_runs)),
@@ -59,25 +59,33 @@ pub fn reduced_lines(
   lines
 }
 
-// The number and the pattern of each junction that would have had lines in [DEMANDS], if its own
-// line can stand for them.
-fn inlined_fields(
-  model: Model,
-  reduction: Reduction,
-  gains_demand: [Bool],
-) -> Map<Size, List<Text>> {
-  var inlined = Map<Size, List<Text>>()
-  for node, own in inlining.at_nodes(reduction.demands, model.network.nodes.size) {
-    if reduction.contraction.is_node_removed(node) { continue }
-    if not gains_demand[node] and not model.demands.has_demand_line[node] { continue }
-    match own {
-      :zero => inlined[node] = ["0"]
-      :single(pattern, amount) => inlined[node] = demand_fields(model, amount, pattern)
+// A junction that gains demand has all of it written anew in [DEMANDS]. With `inline_demands`, any
+// junction that would have had lines there uses its own line instead, if that can stand for them.
+fn place_demands(model: Model, reduction: Reduction, inline_demands: Bool) -> List<Placement> {
+  contraction = reduction.contraction
+  var placements = List.filled_by(model.network.nodes.size, node => {
+    if contraction.is_node_removed(node) { Placement.removed } else { Placement.unchanged }
+  })
+
+  for demand in model.demands.entries {
+    home = contraction.home[demand.junction]
+    if home != demand.junction { placements[home] = :demands_section }
+  }
+
+  if not inline_demands { return placements }
+  for node, inlined in inlining.at_nodes(reduction.demands, placements.size) {
+    would_have_lines = placements[node] is :demands_section
+      or (placements[node] is :unchanged and model.demands.has_demand_line[node])
+    if not would_have_lines { continue }
+    match inlined {
+      :zero => placements[node] = :own_line(["0"])
+      :single(pattern, amount) =>
+        placements[node] = :own_line(demand_fields(model, amount, pattern))
       :mixed => {}
     }
   }
 
-  inlined
+  placements
 }
 
 fn demand_fields(model: Model, amount: big.Integer, pattern: Str) -> List<Text> {
@@ -108,10 +116,7 @@ fn Rewriter.edit_for(self, line: Line) -> Edit {
     :leakage => drop_if(@names_removed_link(line, 0))
     :vertices => drop_if(@names_removed_link(line, 0) or @names_joined_pipe(line))
     :emitters | :coordinates => drop_if(@names_removed_node(line, 0))
-    :demands => drop_if(
-      demands.is_demand_line(line)
-        and (@names_removed_node(line, 0) or @names_gainer(line) or @inlined_for(line) is not none)
-    )
+    :demands => drop_if(demands.is_demand_line(line) and @placement_for(line) is not :unchanged)
     :tags => drop_if(
       (line.has_keyword(0, "NODE") and @names_removed_node(line, 1))
         or (line.has_keyword(0, "LINK") and @names_removed_link(line, 1))
@@ -158,33 +163,26 @@ fn Rewriter.names_joined_pipe(self, line: Line) -> Bool {
   @link_at(line, 0) is some(link) and @reduction.joined.has(link)
 }
 
-fn Rewriter.names_gainer(self, line: Line) -> Bool {
-  @node_at(line, 0) is some(node) and @gains_demand[node]
-}
-
-fn Rewriter.inlined_for(self, line: Line) -> read List<Text>? {
+// The line is a junction's own, or one of its demands.
+fn Rewriter.placement_for(self, line: Line) -> read Placement {
   from self
 
-  if @inlined.is_empty() { none } else { @inlined.get(try @node_at(line, 0)) }
-}
-
-fn Rewriter.home_id(self, node: Size) -> Text {
-  @model.network.nodes[@reduction.contraction.home[node]].id
+  @placements[@node_at(line, 0) else panic("every junction was read")]
 }
 
 fn Rewriter.edit_junction(self, line: Line) -> Edit {
-  if @inlined_for(line) is some(demand) {
-    start: List<Text> = [line.fields[0], line.fields.get(1) else "0"]
-    return :replace(inp.format_line(start + demand, line.comment))
+  demand: List<Text> = match @placement_for(line) {
+    :unchanged => return :keep
+    :removed => return :drop
+    :own_line(fields) => fields
+
+    // EPANET would ignore a demand that was left on the junction's own line, but a person, or
+    // another program, might count it twice.
+    :demands_section => if line.fields.size > 2 { ["0"] } else { return :keep }
   }
 
-  // EPANET would ignore a demand that was left on the junction's own line, but a person, or another
-  // program, might count it twice.
-  if @names_gainer(line) and line.fields.size > 2 {
-    :replace(inp.format_line([line.fields[0], line.fields[1], "0"], line.comment))
-  } else {
-    drop_if(@names_removed_node(line, 0))
-  }
+  start: List<Text> = [line.fields[0], line.fields.get(1) else "0"]
+  :replace(inp.format_line(start + demand, line.comment))
 }
 
 fn Rewriter.edit_pipe(self, line: Line) -> Edit {
@@ -204,16 +202,14 @@ fn Rewriter.edit_label(self, line: Line) -> Edit {
   anchor = @node_at(line, 3) else return :keep
   if not @reduction.contraction.is_node_removed(anchor) { return :keep }
   var fields = line.fields.map(field => "{field}")
-  fields[3] = @home_id(anchor)
+  fields[3] = @model.network.nodes[@reduction.contraction.home[anchor]].id
   :replace(inp.format_line(fields, line.comment))
 }
 
 fn Rewriter.demand_lines(self) -> List<Text> {
-  listed = @reduction.demands.filter(
-    demand => @gains_demand[demand.junction] and not @inlined.has(demand.junction)
-  )
+  listed = @reduction.demands.filter(demand => @placements[demand.junction] is :demands_section)
   listed.sorted_by(demand => demand.junction).map(demand => {
     fields = demand_fields(@model, demand.amount, demand.pattern)
-    inp.format_line([@home_id(demand.junction)] + fields, demand.category)
+    inp.format_line([@model.network.nodes[demand.junction].id] + fields, demand.category)
   })
 }
