@@ -149,7 +149,13 @@ fn keep_watched_node(edit network: Network, line: Line, at: Int) {
 fn mark_status(edit network: Network, line: Line, charset: Charset) {
   claim only_gains_marks(old network, network)
 
-  for link in statuses.links_to_keep(network, line, charset) { network.links[link].is_kept = true }
+  held = statuses.held_by(line, network, charset)
+  if held.link is some(link) { network.links[link].is_kept = true }
+  if held.range is some(range) {
+    for edit link in network.links {
+      if range.has(link.id) { link.is_kept = true }
+    }
+  }
 }
 
 // NODES or LINKS, and then ALL, NONE or a list of names.
